@@ -1,0 +1,19 @@
+// The tables. Codes use the "C" collation, so that every database sorts them the same way.
+import server/db
+import server/idempotency_sql
+
+pub type Migrations {}
+
+// At startup the server runs any of these that it hasn't run before. To change a table, add a step
+// at the end, and never edit one that has run.
+pub Migrations is db.Schema {
+  steps = [
+    // Another app has another id, so neither starts on the other's database.
+    db.app_id("99446d31a457fb71"),
+    idempotency_sql.create_table,
+    db.step(
+      "create_department",
+      `create table department (code text collate "C" primary key, name text not null)`,
+    ),
+  ]
+}
