@@ -1,0 +1,92 @@
+// Head office's calendar: trading years made of whole weeks, and named holidays.
+import ./days { Day, Period }
+
+// How far a holiday may move from one year to the next, and still be matched with itself. Easter
+// and the lunar holidays move by a month or less.
+pub const max_holiday_move = 90
+
+pub type YearNumber = Int where 1 <= it <= 9999
+pub type WeekCount = Int where 52 <= it <= 53
+
+pub data TradingYear { number: YearNumber, first_day: Day, weeks: WeekCount }
+pub data Holiday { day: Day, name: Text }
+
+// A year's first week is number 1.
+pub data Week { year: YearNumber, number: Int }
+
+pub type CalendarError = broken_run_of_years | holidays_clash
+
+pub type Calendar {
+  pub readonly years: List<TradingYear> = [],
+  pub readonly holidays: Map<Day, Text> = Map(),
+}
+  // Holidays of one name are so far apart that no two can be matched with the same one last year.
+  claim every day, name in @holidays {
+    every other_day, other_name in @holidays {
+      if name == other_name and day < other_day { other_day - day > 2 * max_holiday_move }
+    }
+  }
+
+// The years have to be in order, with no gap or overlap. The holidays may be in any order.
+pub fn Calendar.new(years: [TradingYear], holidays: [Holiday]) -> Calendar {
+  var calendar = Calendar {}
+  for year in years { calendar.add_year(year) }
+  for holiday in holidays { calendar.add_holiday(holiday) }
+  calendar
+}
+
+fn Calendar.add_year(edit self, year: TradingYear) {
+  if @years.last() is some(previous) and not year.follows(previous) {
+    fail CalendarError.broken_run_of_years
+  }
+
+  @years.push(year)
+}
+
+fn Calendar.add_holiday(edit self, holiday: Holiday) {
+  namesake = @find_holiday(holiday.name, near: holiday.day, reach: 2 * max_holiday_move)
+  if namesake is not none or @is_holiday(holiday.day) { fail CalendarError.holidays_clash }
+  @holidays[holiday.day] = holiday.name
+}
+
+fn TradingYear.last_day(self) -> Day { @first_day + 7 * @weeks - 1 }
+
+fn TradingYear.follows(self, previous: TradingYear) -> Bool {
+  @number == previous.number + 1 and @first_day == previous.last_day() + 1
+}
+
+// Returns none for a day that's outside the calendar.
+pub fn Calendar.week_of(self, day: Day) -> Week? {
+  year = try @years.first_where(each => each.first_day <= day <= each.last_day())
+  Week { year: year.number, number: (day - year.first_day) / 7 + 1 }
+}
+
+pub fn Calendar.covers(self, day: Day) -> Bool { @week_of(day) is not none }
+
+// Returns the days of a run of weeks, which ends with the year if `last_week` is none. Returns none
+// unless the calendar has all of those weeks.
+pub fn Calendar.weeks(self, year_number: Int, first_week: Int, last_week: Int?) -> Period? {
+  year = try @years.first_where(each => each.number == year_number)
+  last = last_week else year.weeks
+  if not (1 <= first_week <= last <= year.weeks) { return none }
+  Period { first: year.first_day + 7 * (first_week - 1), last: year.first_day + 7 * last - 1 }
+}
+
+pub fn Calendar.is_holiday(self, day: Day) -> Bool { @holidays.has(day) }
+
+// Returns the day of a holiday with this name that's at most `reach` days from `near`.
+pub fn Calendar.find_holiday(self, name: Str, near: Day, reach: Int = max_holiday_move) -> Day? {
+  claim if result is some(day) {
+    @holidays.get(day) == name and near - reach <= day <= near + reach
+  }
+
+  claim if result is none {
+    every day in near - reach..=near + reach { @holidays.get(day) != name }
+  }
+
+  for day in near - reach..=near + reach {
+    if @holidays.get(day) == name { return day }
+  }
+
+  none
+}
