@@ -5,14 +5,16 @@ import ./days { Day }
 import ./reason { Reason }
 
 // 52 whole weeks, so that going back a year keeps the weekday.
-const year_of_weeks = 364
+pub const year_of_weeks = 364
 
 pub type Basis = weekday | holiday | holiday_swap
 pub Basis is Json
 
 pub type Counterpart = found(Day, Basis) | missing(Reason)
 
-fn is_in_extra_week(calendar: Calendar, day: Day) -> Bool { calendar.week_of(day)?.number == 53 }
+pub fn is_in_extra_week(calendar: Calendar, day: Day) -> Bool {
+  calendar.week_of(day)?.number == 53
+}
 
 // Returns the day that `day` is compared with, or why there isn't one.
 pub fn counterpart(calendar: Calendar, day: Day) -> Counterpart {

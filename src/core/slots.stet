@@ -1,0 +1,123 @@
+// Sets a period beside last year, so that each day of both has exactly one place in a report.
+import ./calendar { Calendar, max_holiday_move }
+import ./days { Day, Period }
+import ./pairing { Basis, counterpart, year_of_weeks }
+import ./reason { Reason }
+
+pub type Slot =
+  | pair(Day, Day, Basis)  // This year's day comes first.
+  | this_year_only(Day, Reason)
+  | last_year_only(Day, Reason)
+
+pub fn Slot.this_year(self) -> Day? {
+  match self {
+    :pair(day, _, _) | :this_year_only(day, _) => day
+    :last_year_only(_, _) => none
+  }
+}
+
+pub fn Slot.last_year(self) -> Day? {
+  match self {
+    :pair(_, day, _) | :last_year_only(day, _) => day
+    :this_year_only(_, _) => none
+  }
+}
+
+// Returns a slot for each day of the period, in order. After those come the days from 52 weeks
+// earlier that no day is paired with, in this period or any other. So the reports for two periods
+// add up to the report for both.
+pub fn line_up(calendar: Calendar, period: Period) -> List<Slot> {
+  spec length = period.last - period.first + 1
+
+  // Each day of the period has one slot, which is a pair just when the day has a counterpart.
+  claim result.size >= length
+  claim every at in 0..length { fits(calendar, period.first + at, result[at]) }
+  claim every at in length..result.size { result[at] is :last_year_only(_, _) }
+
+  // No day of last year has two slots.
+  claim has_no_repeats(result)
+
+  var slots = List<Slot>()
+  for day in period.first..period.last + 1 {
+    invariant slots.size == day - period.first
+    invariant every at, slot in slots { fits(calendar, period.first + at, slot) }
+    invariant has_no_repeats(slots)
+
+    next = slot_of(calendar, day)
+    prove every at, slot in slots {
+      slot.last_year() is none or slot.last_year() != next.last_year()
+    } by {
+      pairing.no_day_is_a_counterpart_twice(calendar, period.first + at, day)
+    }
+
+    slots.push(next)
+  }
+
+  for day in period.first..period.last + 1 {
+    invariant slots.size >= length
+    invariant every at in 0..length { fits(calendar, period.first + at, slots[at]) }
+    invariant every at in length..slots.size {
+      slots[at] is :last_year_only(left, _) and left < day - year_of_weeks
+    }
+
+    invariant has_no_repeats(slots)
+
+    if left_over(calendar, day) is some(slot) { slots.push(slot) }
+  }
+
+  slots
+}
+
+spec fn fits(calendar: Calendar, day: Day, slot: Slot) -> Bool {
+  match slot {
+    :pair(this_year, last_year, basis) =>
+      this_year == day and counterpart(calendar, day) == :found(last_year, basis)
+    :this_year_only(this_year, reason) =>
+      this_year == day and counterpart(calendar, day) == :missing(reason)
+    :last_year_only(_, _) => false
+  }
+}
+
+spec fn has_no_repeats(slots: [Slot]) -> Bool {
+  every at, slot in slots {
+    every earlier in 0..at {
+      slot.last_year() is none or slot.last_year() != slots[earlier].last_year()
+    }
+  }
+}
+
+fn slot_of(calendar: Calendar, day: Day) -> Slot {
+  match counterpart(calendar, day) {
+    :found(last_year, basis) => :pair(day, last_year, basis)
+    :missing(reason) => :this_year_only(day, reason)
+  }
+}
+
+// Returns a slot for the day 52 weeks before `day`, if that would otherwise be in no report.
+fn left_over(calendar: Calendar, day: Day) -> Slot? {
+  claim if result is some(slot) {
+    slot is :last_year_only(left, _) and left == day - year_of_weeks
+  }
+
+  claim every other: Day {
+    if counterpart(calendar, other) returns found {
+      if result is not none and found is :found(taken, _) { taken != day - year_of_weeks }
+    }
+  }
+
+  usual = day - year_of_weeks
+
+  // For week 53, that day is in week 1 of the same year.
+  if pairing.is_in_extra_week(calendar, day) or not calendar.covers(usual) { return none }
+  for nearby in day - max_holiday_move..=day + max_holiday_move {
+    if counterpart(calendar, nearby) is :found(taken, _) and taken == usual { return none }
+  }
+
+  reason: Reason = if calendar.is_holiday(usual) {
+    :unmatched_holiday
+  } else {
+    :displaced_by_holiday
+  }
+
+  :last_year_only(usual, reason)
+}
