@@ -7,7 +7,7 @@ import sql { Row }
 import server/auth
 import server/http { Staff }
 import server/tables
-import ./code { Code, Name }
+import ./fields { Code, Name }
 
 // ## Callers
 
@@ -39,6 +39,27 @@ Departments is tables.Unowned {
   Public = Heading
 }
 
+pub type Regions {}
+
+Regions is tables.Unowned {
+  name = "region"
+  Public = Heading
+}
+
+pub fn departments() -> sql.Rows<Heading> { Departments.readable() }
+pub fn regions() -> sql.Rows<Heading> { Regions.readable() }
+
+pub fn regions_to_edit(office: HeadOffice) -> sql.Writable<Regions, sql.Everyone> {
+  Regions.whole().for_staff(office)
+}
+
 pub fn departments_to_edit(office: HeadOffice) -> sql.Writable<Departments, sql.Everyone> {
   Departments.whole().for_staff(office)
 }
+
+// ## Tables whose rows are about one store
+
+pub type Stores {}
+Stores is tables.Shared { name = "store" }
+
+pub fn stores_to_edit(_: HeadOffice) -> sql.Writable<Stores, sql.Everyone> { Stores.rows() }

@@ -15,5 +15,20 @@ pub Migrations is db.Schema {
       "create_department",
       `create table department (code text collate "C" primary key, name text not null)`,
     ),
+    db.step(
+      "create_region",
+      `create table region (code text collate "C" primary key, name text not null)`,
+    ),
+    db.step(
+      "create_store",
+      """
+        create table store (
+          code text collate "C" primary key,
+          name text not null,
+          region text collate "C" not null references region,
+          opened_on date not null,
+          settling_days integer not null check (settling_days >= 0))
+        """,
+    ),
   ]
 }

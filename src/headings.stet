@@ -1,13 +1,16 @@
 // The routes for the headings that sales are reported under.
 import json { Json }
-import server/db { Tx }
-import server/http
+import server/db { Page, Tx }
+import server/http { SignedIn }
 import server/verbs { Verbs }
-import ./access { HeadOffice }
-import ./code { Code, Name }
+import ./access { HeadOffice, Heading }
+import ./fields { Code, Name, Paging }
 
 pub fn add_routes(edit router: http.Router<Text>) {
   router.change("PUT /departments/:department", put_department)
+  router.read("GET /departments", list_departments)
+  router.change("PUT /regions/:region", put_region)
+  router.read("GET /regions", list_regions)
 }
 
 data Named is Json { name: Name }
@@ -17,4 +20,19 @@ fn put_department(office: HeadOffice, edit tx: Tx, department: Code, body: Named
     insert into {access.departments_to_edit(office)} (code, name) values ({department}, {body.name})
     on conflict (code) do update set name = excluded.name
     """)
+}
+
+fn list_departments(_: SignedIn<Text>, paging: Paging) -> Page<Heading> {
+  db.page<Heading>(access.departments(), "code", paging.page())
+}
+
+fn put_region(office: HeadOffice, edit tx: Tx, region: Code, body: Named) {
+  tx.execute("""
+    insert into {access.regions_to_edit(office)} (code, name) values ({region}, {body.name})
+    on conflict (code) do update set name = excluded.name
+    """)
+}
+
+fn list_regions(_: SignedIn<Text>, paging: Paging) -> Page<Heading> {
+  db.page<Heading>(access.regions(), "code", paging.page())
 }

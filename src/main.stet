@@ -11,9 +11,11 @@ import server/http
 import ./access { Role }
 import ./database
 import ./headings
+import ./stores
 
 fn add_routes(edit router: http.Router<Text>) {
   headings.add_routes(edit router)
+  stores.add_routes(edit router)
   router.health("/healthz", () => true)
 }
 

@@ -1,0 +1,55 @@
+// The routes for stores and their openings.
+import error
+import json { Json }
+import sql { Row }
+import time { Date }
+import server/db { Page, Tx }
+import server/http
+import server/verbs { Verbs }
+import ./access { HeadOffice, Heading }
+import ./fields { Code, Name, Paging, SavedDate }
+
+pub fn add_routes(edit router: http.Router<Text>) {
+  router.change("PUT /stores/:store", put_store)
+  router.query("GET /stores/:store", find)
+  router.read("GET /stores", list_stores)
+}
+
+type SettlingDays = Int where 0 <= it <= 36_500
+
+pub data Store {
+  code: Code,
+  name: Name,
+  region: Code,
+  opened_on: Date,
+  settling_days: SettlingDays,
+}
+
+pub Store is Json
+pub Store is Row { keyed_by = ["code"] }
+
+data Opening is Json {
+  name: Name,
+  region: Code,
+  opened_on: SavedDate,
+  settling_days: SettlingDays = 0,
+}
+
+fn put_store(office: HeadOffice, edit tx: Tx, store: Code, body: Opening) {
+  known = tx.one<Heading>("select * from {access.regions()} where code = {body.region}")
+  region = error.check_field("region", known, "isn't a known region")
+  tx.execute("""
+    insert into {access.stores_to_edit(office)} (code, name, region, opened_on, settling_days)
+    values ({store}, {body.name}, {region.code}, {body.opened_on}, {body.settling_days})
+    on conflict (code) do update set name = excluded.name, region = excluded.region,
+      opened_on = excluded.opened_on, settling_days = excluded.settling_days
+    """)
+}
+
+pub fn find(office: HeadOffice, edit tx: Tx, store: Code) -> Store {
+  error.found(tx.find<Store>(access.stores_to_edit(office), store))
+}
+
+fn list_stores(office: HeadOffice, paging: Paging) -> Page<Store> {
+  db.page<Store>(access.stores_to_edit(office), "code", paging.page())
+}
