@@ -1,30 +1,74 @@
 // Who is calling, and which rows they may reach. Every statement takes its tables from here, so a
 // handler can't forget the rule.
 
+import error
 import json { Json }
 import keys
 import sql { Row }
 import server/auth
-import server/http { Staff }
+import server/db { Tx }
+import server/http { SignedIn, Staff }
 import server/tables
+import server/verbs
 import ./fields { Code, Name }
 
 // ## Callers
 
 // In order of rank, since the library knows a role by its number.
 pub type Role = manager | head_office
+pub Role is Json
+pub Role is Row
 
 pub type HeadOffice = Staff<Text>
 
-const admin_id: Str = "1"
+// A caller in either role, with the stores that they may reach.
+pub check User { reach: Reach }
 
-// The admin is head office, and their token is a setting.
+type Reach = every_store | only(Code)
+
+data Account is Row { id: Int, role: Role, store: Code? }
+
+pub User is verbs.Caller<Text> {
+  checks = ["account"]
+
+  fn admit(take by: SignedIn<Text>, _given: (), edit tx: Tx) -> User {
+    account =
+      tx.one<Account>("select * from {Accounts.readable(by.owner())}") else fail error.forbidden()
+    match account.role {
+      :head_office => User { reach: :every_store }
+      :manager => User { reach: :only(account.store else panic("a manager's row has a store")) }
+    }
+  }
+}
+
+// A migration adds this account, which is head office.
+pub const admin_id = 1
+
+// The admin's token is a setting. Every other is stored, as its hash.
 pub fn sign_in(request: http.SignInRequest, admin_token: keys.Key) -> auth.SignIn<Text> {
   proof = auth.verify_key("ADMIN_TOKEN", request.bearer(), admin_token) catch e {
     return auth.key_unavailable(e)
   }
 
-  auth.by_proof_lookup(proof, _ => :found(copy admin_id, Int(Role.head_office)))
+  if proof is not none {
+    return auth.by_proof_lookup(proof, _ => :found("{admin_id}", Int(Role.head_office)))
+  }
+
+  auth.by_hash(request.bearer(), hash => {
+    owner = Accounts.whole().find_by_token<Account>("token_hash", hash) else return :unknown
+    :found("{owner.id}", Int(owner.role))
+  })
+}
+
+pub type Accounts {}
+
+Accounts is tables.OfMember {
+  name = "account"
+  member_column = "id"
+}
+
+pub fn accounts(office: HeadOffice) -> sql.Writable<Accounts, sql.Everyone> {
+  Accounts.whole().for_staff(office)
 }
 
 // ## Tables that everyone reads, and head office keeps
@@ -61,5 +105,12 @@ pub fn departments_to_edit(office: HeadOffice) -> sql.Writable<Departments, sql.
 
 pub type Stores {}
 Stores is tables.Shared { name = "store" }
+
+pub fn stores(user: User) -> sql.Rows<Stores> {
+  match user.reach {
+    :every_store => Stores.rows().read_only()
+    :only(store) => Stores.rows().where("code = {store}").read_only()
+  }
+}
 
 pub fn stores_to_edit(_: HeadOffice) -> sql.Writable<Stores, sql.Everyone> { Stores.rows() }

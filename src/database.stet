@@ -30,5 +30,18 @@ pub Migrations is db.Schema {
           settling_days integer not null check (settling_days >= 0))
         """,
     ),
+    db.step(
+      "create_account",
+      """
+        create table account (
+          id bigserial primary key,
+          name text not null,
+          role text not null,
+          store text collate "C" references store,
+          token_hash bytea unique,
+          constraint only_a_manager_has_a_store check ((role = 'manager') = (store is not null)));
+        insert into account (name, role) values ('admin', 'head_office')
+        """,
+    ),
   ]
 }

@@ -9,6 +9,7 @@ import server/config
 import server/db { Db, Tx }
 import server/http
 import ./access { Role }
+import ./accounts
 import ./database
 import ./headings
 import ./stores
@@ -16,6 +17,7 @@ import ./stores
 fn add_routes(edit router: http.Router<Text>) {
   headings.add_routes(edit router)
   stores.add_routes(edit router)
+  accounts.add_routes(edit router)
   router.health("/healthz", () => true)
 }
 

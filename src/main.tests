@@ -70,3 +70,54 @@ test "a store needs a known region and a real date" {
     }
   })
 }
+
+fn add_manager(store: Str) -> TestClient {
+  body = json.object().text("name", store).text("role", "manager").text("store", store).finish()
+  id = admin().post("/accounts", body).int_at("id")
+  with_token(store, admin().post("/accounts/{id}/token", "").text_at("token"))
+}
+
+test "a manager sees only their own store, and can't change it" {
+  with_server(() => {
+    for store in ["leeds", "york"] { open_store(store) }
+    manager = add_manager("york")
+    expect manager.get("/stores").int_at("items.size") == 1
+    expect manager.get("/stores/york").status() == 200
+    expect manager.get("/stores/leeds").status() == 404
+    body = `{"name":"York","region":"north","opened_on":"2027-01-01"}`
+    expect manager.put("/stores/york", body).status() == 403
+    expect manager.get("/accounts").status() == 403
+  })
+}
+
+test "a token ends when it's replaced, or its account is removed" {
+  with_server(() => {
+    open_store("york")
+    (first, second) = (add_manager("york"), add_manager("york"))
+    expect admin().post("/accounts/2/token", "").status() == 201
+    expect first.get("/stores").status() == 401 and second.get("/stores").status() == 200
+    expect admin().delete("/accounts/3").status() == 204
+    expect second.get("/stores").status() == 401
+    expect admin().get("/accounts").json_at("items.1")
+      == `{"id":2,"name":"york","role":"manager","store":"york"}`
+    expect admin().delete("/accounts/1").status() == 409
+    expect admin().post("/accounts/1/token", "").status() == 409
+  })
+}
+
+test "a manager has a store, and head office has none" {
+  with_server(() => {
+    open_store("york")
+    for (body, status) in [
+      (`{"name":"Ann","role":"manager"}`, 400),
+      (`{"name":"Ann","role":"manager","store":"leeds"}`, 400),
+      (`{"name":"Ann","role":"head_office","store":"york"}`, 400),
+      (`{"name":"Ann","role":"head_office"}`, 201),
+    ] {
+      expect admin().post("/accounts", body).status() == status
+    }
+
+    ann = with_token("ann", admin().post("/accounts/2/token", "").text_at("token"))
+    expect ann.get("/stores/york").status() == 200 and ann.get("/accounts").status() == 200
+  })
+}

@@ -6,13 +6,13 @@ import time { Date }
 import server/db { Page, Tx }
 import server/http
 import server/verbs { Verbs }
-import ./access { HeadOffice, Heading }
+import ./access { HeadOffice, Heading, User }
 import ./fields { Code, Name, Paging, SavedDate }
 
 pub fn add_routes(edit router: http.Router<Text>) {
   router.change("PUT /stores/:store", put_store)
   router.query("GET /stores/:store", find)
-  router.read("GET /stores", list_stores)
+  router.query("GET /stores", list_stores)
 }
 
 type SettlingDays = Int where 0 <= it <= 36_500
@@ -46,10 +46,11 @@ fn put_store(office: HeadOffice, edit tx: Tx, store: Code, body: Opening) {
     """)
 }
 
-pub fn find(office: HeadOffice, edit tx: Tx, store: Code) -> Store {
-  error.found(tx.find<Store>(access.stores_to_edit(office), store))
+// Another manager's store gets 404, as if it didn't exist.
+pub fn find(user: User, edit tx: Tx, store: Code) -> Store {
+  error.found(tx.find<Store>(access.stores(user), store))
 }
 
-fn list_stores(office: HeadOffice, paging: Paging) -> Page<Store> {
-  db.page<Store>(access.stores_to_edit(office), "code", paging.page())
+fn list_stores(user: User, edit tx: Tx, paging: Paging) -> Page<Store> {
+  tx.page<Store>(access.stores(user), "code", paging.page())
 }
