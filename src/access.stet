@@ -114,3 +114,17 @@ pub fn stores(user: User) -> sql.Rows<Stores> {
 }
 
 pub fn stores_to_edit(_: HeadOffice) -> sql.Writable<Stores, sql.Everyone> { Stores.rows() }
+
+pub type Disruptions {}
+Disruptions is tables.Shared { name = "disruption" }
+
+pub fn disruptions(user: User) -> sql.Rows<Disruptions> {
+  match user.reach {
+    :every_store => Disruptions.rows().read_only()
+    :only(store) => Disruptions.rows().where("store = {store}").read_only()
+  }
+}
+
+pub fn disruptions_to_edit(_: HeadOffice) -> sql.Writable<Disruptions, sql.Everyone> {
+  Disruptions.rows()
+}

@@ -43,5 +43,17 @@ pub Migrations is db.Schema {
         insert into account (name, role) values ('admin', 'head_office')
         """,
     ),
+    db.step(
+      "create_disruption",
+      """
+        create table disruption (
+          id bigserial primary key,
+          store text collate "C" not null references store,
+          kind text not null,
+          first_day date not null,
+          last_day date check (last_day >= first_day));
+        create index disruption_by_store on disruption (store, id)
+        """,
+    ),
   ]
 }

@@ -11,6 +11,7 @@ import server/http
 import ./access { Role }
 import ./accounts
 import ./database
+import ./disruptions
 import ./headings
 import ./stores
 
@@ -18,6 +19,7 @@ fn add_routes(edit router: http.Router<Text>) {
   headings.add_routes(edit router)
   stores.add_routes(edit router)
   accounts.add_routes(edit router)
+  disruptions.add_routes(edit router)
   router.health("/healthz", () => true)
 }
 

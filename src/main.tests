@@ -121,3 +121,25 @@ test "a manager has a store, and head office has none" {
     expect ann.get("/stores/york").status() == 200 and ann.get("/accounts").status() == 200
   })
 }
+
+test "head office records a refit, gives it an end, and takes it back" {
+  with_server(() => {
+    for store in ["leeds", "york"] { open_store(store) }
+    path = "/stores/york/disruptions"
+    id = admin().post(path, `{"kind":"refit","first_day":"2026-05-01"}`).int_at("id")
+    ended = `{"kind":"refit","first_day":"2026-05-01","last_day":"2026-05-01"}`
+    record("{path}/{id}", ended)
+    expect add_manager("york").get(path).text_at("items.0.last_day") == "2026-05-01"
+    expect add_manager("leeds").get(path).status() == 404
+
+    backwards = `{"kind":"refit","first_day":"2026-05-01","last_day":"2026-04-30"}`
+    expect admin().post(path, backwards).status() == 400
+    expect admin().put("{path}/{id}", backwards).status() == 400
+    expect admin().post("/stores/hull/disruptions", ended).status() == 404
+    expect admin().put("/stores/leeds/disruptions/{id}", ended).status() == 404
+    expect admin().delete("/stores/leeds/disruptions/{id}").status() == 404
+
+    expect admin().delete("{path}/{id}").status() == 204
+    expect admin().get(path).int_at("items.size") == 0
+  })
+}
