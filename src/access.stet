@@ -5,11 +5,13 @@ import error
 import json { Json }
 import keys
 import sql { Row }
+import time { Date }
 import server/auth
 import server/db { Tx }
 import server/http { SignedIn, Staff }
 import server/tables
 import server/verbs
+import ./core/calendar { WeekCount, YearNumber }
 import ./fields { Code, Name }
 
 // ## Callers
@@ -99,6 +101,35 @@ pub fn regions_to_edit(office: HeadOffice) -> sql.Writable<Regions, sql.Everyone
 
 pub fn departments_to_edit(office: HeadOffice) -> sql.Writable<Departments, sql.Everyone> {
   Departments.whole().for_staff(office)
+}
+
+pub data YearRow is Json, Row { year: YearNumber, first_day: Date, weeks: WeekCount }
+
+pub type Years {}
+
+Years is tables.Unowned {
+  name = "trading_year"
+  Public = YearRow
+}
+
+pub data HolidayRow is Json, Row { day: Date, name: Code }
+
+pub type Holidays {}
+
+Holidays is tables.Unowned {
+  name = "holiday"
+  Public = HolidayRow
+}
+
+pub fn years() -> sql.Rows<YearRow> { Years.readable() }
+pub fn holidays() -> sql.Rows<HolidayRow> { Holidays.readable() }
+
+pub fn years_to_edit(office: HeadOffice) -> sql.Writable<Years, sql.Everyone> {
+  Years.whole().for_staff(office)
+}
+
+pub fn holidays_to_edit(office: HeadOffice) -> sql.Writable<Holidays, sql.Everyone> {
+  Holidays.whole().for_staff(office)
 }
 
 // ## Tables whose rows are about one store

@@ -55,5 +55,15 @@ pub Migrations is db.Schema {
         create index disruption_by_store on disruption (store, id)
         """,
     ),
+    db.step(
+      "create_calendar",
+      """
+        create table trading_year (
+          year integer primary key,
+          first_day date not null,
+          weeks integer not null check (weeks in (52, 53)));
+        create table holiday (day date primary key, name text not null)
+        """,
+    ),
   ]
 }

@@ -3,7 +3,7 @@ import time { Date }
 import server/owned
 
 // A short key that head office chooses, such as "leeds-2". It has just one spelling, so that
-// "Bakery" and "bakery" can't become two departments.
+// "Easter" and "easter" can't become two holidays.
 pub type Code = Text where is_code(it), "must be 1 to 40 lower-case letters, digits or hyphens"
 
 pub type Name = Text where 1 <= it.char_count() <= 100

@@ -10,6 +10,7 @@ import server/db { Db, Tx }
 import server/http
 import ./access { Role }
 import ./accounts
+import ./calendars
 import ./database
 import ./disruptions
 import ./headings
@@ -20,6 +21,7 @@ fn add_routes(edit router: http.Router<Text>) {
   stores.add_routes(edit router)
   accounts.add_routes(edit router)
   disruptions.add_routes(edit router)
+  calendars.add_routes(edit router)
   router.health("/healthz", () => true)
 }
 

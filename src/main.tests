@@ -2,6 +2,7 @@
 // clock starts on Monday 2027-03-01.
 import json
 import keys { FakeKeys }
+import tasks
 import server/db { Schema }
 import server/scenarios { TestClient, anonymous, as_user }
 import server/test_db
@@ -141,5 +142,61 @@ test "head office records a refit, gives it an end, and takes it back" {
 
     expect admin().delete("{path}/{id}").status() == 204
     expect admin().get(path).int_at("items.size") == 0
+  })
+}
+
+fn record_years() {
+  record("/calendar/years/2025", `{"first_day":"2025-02-02","weeks":52}`)
+  record("/calendar/years/2026", `{"first_day":"2026-02-01","weeks":52}`)
+  record("/calendar/years/2027", `{"first_day":"2027-01-31","weeks":52}`)
+}
+
+fn record_holiday(day: Str, name: Str) {
+  record("/calendar/holidays/{day}", json.object().text("name", name).finish())
+}
+
+test "the calendar's years always run on without a gap or an overlap" {
+  with_server(() => {
+    record_years()
+    before = admin().get("/calendar").body
+    for reply in [
+      admin().put("/calendar/years/2028", `{"first_day":"2028-02-06","weeks":52}`),
+      admin().put("/calendar/years/2026", `{"first_day":"2026-02-01","weeks":53}`),
+      admin().delete("/calendar/years/2026"),
+    ] {
+      expect reply.status() == 409 and reply.text_at("code") == "broken_run_of_years"
+    }
+
+    expect admin().get("/calendar").body == before
+    record("/calendar/years/2024", `{"first_day":"2024-01-28","weeks":53}`)
+    expect admin().delete("/calendar/years/2027").status() == 204
+    expect admin().delete("/calendar/years/2027").status() == 404
+    expect admin().get("/calendar").json_at("years.0")
+      == `{"year":2024,"first_day":"2024-01-28","weeks":53}`
+  })
+}
+
+test "a holiday is moved by removing it first" {
+  with_server(() => {
+    record_holiday("2026-04-12", "easter")
+    refused = admin().put("/calendar/holidays/2026-04-05", `{"name":"easter"}`)
+    expect refused.status() == 409 and refused.text_at("code") == "holidays_clash"
+    expect admin().delete("/calendar/holidays/2026-04-12").status() == 204
+    record_holiday("2026-04-05", "easter")
+    expect admin().get("/calendar").json_at("holidays") == `[{"day":"2026-04-05","name":"easter"}]`
+  })
+}
+
+test "of several changes at once that would spoil the calendar, only one is saved" {
+  with_server(() => {
+    holidays = tasks.map_index(3, i => {
+      admin().put("/calendar/holidays/2026-04-0{i + 1}", `{"name":"easter"}`).status()
+    })
+
+    years = tasks.map_index(3, i => {
+      admin().put("/calendar/years/{2025 + i}", `{"first_day":"2025-02-02","weeks":52}`).status()
+    })
+
+    expect holidays.sorted() == [204, 409, 409] and years.sorted() == [204, 409, 409]
   })
 }
