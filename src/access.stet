@@ -159,3 +159,14 @@ pub fn disruptions(user: User) -> sql.Rows<Disruptions> {
 pub fn disruptions_to_edit(_: HeadOffice) -> sql.Writable<Disruptions, sql.Everyone> {
   Disruptions.rows()
 }
+
+pub type Sales {}
+Sales is tables.Shared { name = "sale" }
+
+// Head office may submit for any store, as when its manager is away.
+pub fn sales(user: User) -> sql.Writable<Sales, sql.Everyone> {
+  match user.reach {
+    :every_store => Sales.rows()
+    :only(store) => Sales.rows().restrict_to("store = {store}")
+  }
+}

@@ -65,5 +65,16 @@ pub Migrations is db.Schema {
         create table holiday (day date primary key, name text not null)
         """,
     ),
+    db.step(
+      "create_sale",
+      """
+        create table sale (
+          store text collate "C" not null references store,
+          day date not null,
+          department text collate "C" not null references department,
+          amount numeric(12, 2) not null,
+          primary key (store, day, department))
+        """,
+    ),
   ]
 }

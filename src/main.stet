@@ -15,6 +15,7 @@ import ./database
 import ./disruptions
 import ./headings
 import ./stores
+import ./submissions
 
 fn add_routes(edit router: http.Router<Text>) {
   headings.add_routes(edit router)
@@ -22,6 +23,7 @@ fn add_routes(edit router: http.Router<Text>) {
   accounts.add_routes(edit router)
   disruptions.add_routes(edit router)
   calendars.add_routes(edit router)
+  submissions.add_routes(edit router)
   router.health("/healthz", () => true)
 }
 
