@@ -14,6 +14,7 @@ import ./calendars
 import ./database
 import ./disruptions
 import ./headings
+import ./reports
 import ./stores
 import ./submissions
 
@@ -24,6 +25,7 @@ fn add_routes(edit router: http.Router<Text>) {
   disruptions.add_routes(edit router)
   calendars.add_routes(edit router)
   submissions.add_routes(edit router)
+  reports.add_routes(edit router)
   router.health("/healthz", () => true)
 }
 

@@ -300,3 +300,48 @@ test "a retry doesn't count a day twice, even if a reply is lost" {
     expect test_db.rows("select sum(amount) from sale") == [["7.00"]]
   })
 }
+
+test "the pairs show what each day is compared with" {
+  with_server(() => {
+    record_years()
+    for day in ["2025-12-25", "2026-12-25"] { record_holiday(day, "christmas") }
+    reply = admin().get("/reports/pairs?from=2026-12-24&to=2026-12-25")
+    expect reply.int_at("pairs.size") == 3
+    expect reply.json_at("pairs.0")
+      == `{"this_year":{"day":"2026-12-24","year":2026,"week":47},"reason":"displaced_by_holiday"}`
+    expect reply.json_at("pairs.1.last_year")
+      == `{"day":"2025-12-25","year":2025,"week":47,"holiday":"christmas"}`
+    expect reply.text_at("pairs.1.basis") == "holiday"
+    expect reply.text_at("pairs.2.last_year.day") == "2025-12-26"
+  })
+}
+
+test "a period is a year, some of its weeks, or two dates in the calendar" {
+  with_server(() => {
+    record_years()
+    for (query, days) in [
+      ("year=2026", 364),
+      ("year=2026&from_week=51", 14),
+      ("year=2026&to_week=1", 7),
+      ("from=2026-02-01&to=2027-02-06", 371),
+    ] {
+      expect admin().get("/reports/pairs?{query}").int_at("pairs.size") == days
+    }
+
+    for query in [
+      "",
+      "year=2024",
+      "year=2026&to_week=53",
+      "year=2026&from_week=-9223372036854775808",
+      "year=2026&from=2026-03-01&to=2026-03-01",
+      "from=2026-03-01",
+      "from=2026-03-01&to=2026-03-01&to_week=3",
+      "from=2026-03-02&to=2026-03-01",
+      "from=2025-02-01&to=2025-02-02",
+      "from=2028-01-29&to=2028-01-30",
+      "from=2026-02-01&to=2027-02-07",
+    ] {
+      expect admin().get("/reports/pairs?{query}").status() == 400
+    }
+  })
+}
