@@ -78,6 +78,8 @@ pub Figures is Json { writes_null = true }
 pub fn Figures.of(tallies: [Tally]) -> Figures {
   claim result.comparable.this_year == tallies.sum(each => each.comparable.this_year)
   claim result.comparable.last_year == tallies.sum(each => each.comparable.last_year)
+  claim result.excluded.this_year == tallies.sum(each => each.excluded.this_year)
+  claim result.excluded.last_year == tallies.sum(each => each.excluded.last_year)
   claim result.total.this_year == tallies.sum(each => each.total.this_year)
   claim result.total.last_year == tallies.sum(each => each.total.last_year)
   claim result.comparable.this_year + result.excluded.this_year == result.total.this_year

@@ -1,0 +1,115 @@
+// Gathers the stores' tallies into growth by region and department.
+import json { Json }
+import ./days { Day }
+import ./reason { Reason }
+import ./sales { Money, Sales, Takings }
+import ./tally { Figures, Tally, Verdict }
+
+// One store's sales. A day is in `whole_store` just when it was submitted.
+pub type Ledger {
+  pub readonly whole_store: Takings = Map(),
+  pub readonly by_department: Map<Text, Takings> = Map(),
+}
+
+pub fn Ledger.add(edit self, day: Day, department: Str, amount: Money) {
+  @whole_store.get_or_insert(day, 0) += amount
+  @by_department.get_or_insert(department, Map()).get_or_insert(day, 0) += amount
+}
+
+pub data DepartmentGrowth is Json { department: Text, sales: Figures }
+pub data RegionGrowth is Json { region: Text, sales: Figures, departments: List<DepartmentGrowth> }
+
+// A pair of days counts as one in `store_days`.
+pub data LeftOut is Json { reason: Reason, store_days: Int = 0, sales: Sales = Sales {} }
+
+pub data Growth is Json {
+  sales: Figures,
+  regions: List<RegionGrowth>,
+  departments: List<DepartmentGrowth>,
+  compared_store_days: Int,
+  left_out: List<LeftOut>,
+}
+
+// One department of one store.
+data Cell { region: Text, department: Text, tally: Tally }
+
+// It keeps no daily sales, so a large chain can be added one store at a time.
+pub type Summary {
+  regions: Set<Text> = Set(),
+  cells: List<Cell> = [],
+  compared_store_days: Int = 0,
+  left_out: Map<Reason, LeftOut> = Map(),
+}
+
+pub fn Summary.add_store(edit self, region: Str, verdicts: [Verdict], ledger: Ledger) {
+  @regions.add(region)
+  for department, takings in ledger.by_department {
+    @cells.push(Cell { region, department, tally: Tally.of(verdicts, takings) })
+  }
+
+  for verdict in verdicts {
+    if verdict.exclusion is some(exclusion) {
+      edit left_out =
+        @left_out.get_or_insert(exclusion.reason, LeftOut { reason: exclusion.reason })
+      left_out.store_days += 1
+      left_out.sales = left_out.sales.plus(Sales.in_slot(verdict.slot, ledger.whole_store))
+    } else {
+      @compared_store_days += 1
+    }
+  }
+}
+
+pub fn Summary.growth(self) -> Growth {
+  claim sums_up(result.sales, @cells)
+  claim every row in result.regions {
+    sums_up(row.sales, @cells.filter(cell => cell.region == row.region))
+  }
+
+  claim every row in result.departments {
+    sums_up(row.sales, @cells.filter(cell => cell.department == row.department))
+  }
+
+  Growth {
+    sales: figures(@cells),
+    regions: @regions.keys().sorted().map(region => region_growth(@cells, region)),
+    departments: by_department(@cells),
+    compared_store_days: @compared_store_days,
+    left_out: Reason.all.filter_map(reason => @left_out.get(reason)),
+  }
+}
+
+spec fn sums_up(shown: Figures, cells: [Cell]) -> Bool {
+  shown.comparable.this_year == cells.sum(cell => cell.tally.comparable.this_year)
+    and shown.comparable.last_year == cells.sum(cell => cell.tally.comparable.last_year)
+    and shown.excluded.this_year == cells.sum(cell => cell.tally.excluded.this_year)
+    and shown.excluded.last_year == cells.sum(cell => cell.tally.excluded.last_year)
+    and shown.total.this_year == shown.comparable.this_year + shown.excluded.this_year
+    and shown.total.last_year == shown.comparable.last_year + shown.excluded.last_year
+    and shown.growth_percent == shown.comparable.growth()
+}
+
+fn region_growth(cells: [Cell], region: Str) -> RegionGrowth {
+  claim result.region == region
+  claim sums_up(result.sales, cells.filter(cell => cell.region == region))
+
+  own = cells.filter(cell => cell.region == region)
+  RegionGrowth { region, sales: figures(own), departments: by_department(own) }
+}
+
+fn by_department(cells: [Cell]) -> List<DepartmentGrowth> {
+  claim every row in result {
+    sums_up(row.sales, cells.filter(cell => cell.department == row.department))
+  }
+
+  groups = cells.group_by(cell => cell.department)
+  groups.keys().sorted().map(department => DepartmentGrowth {
+    department,
+    sales: figures(groups.get(department) else panic("it's one of the keys")),
+  })
+}
+
+fn figures(cells: [Cell]) -> Figures {
+  claim sums_up(result, cells)
+
+  Figures.of(cells.map(cell => cell.tally))
+}
