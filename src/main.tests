@@ -345,3 +345,57 @@ test "a period is a year, some of its weeks, or two dates in the calendar" {
     }
   })
 }
+
+// On Easter Sunday, Leeds shrinks by a tenth, York grows by a half, Hull is new and Bath has
+// closed.
+fn set_up_easter() {
+  set_up_chain()
+  for day in ["2025-04-20", "2026-04-05"] { record_holiday(day, "easter") }
+  open_store("hull", opened_on: "2026-01-10")
+  open_store("bath", region: "south")
+  closure = `{"kind":"closure","first_day":"2025-09-01"}`
+  expect admin().post("/stores/bath/disruptions", closure).status() == 201
+
+  record("/stores/leeds/sales/2025-04-20", submission(["food 800", "toys 200"]))
+  record("/stores/leeds/sales/2026-04-05", submission(["food 900"]))
+  record("/stores/york/sales/2025-04-20", submission(["toys 100"]))
+  record("/stores/york/sales/2026-04-05", submission(["toys 150"]))
+  record("/stores/hull/sales/2026-04-05", submission(["food 700.01"]))
+  record("/stores/bath/sales/2025-04-20", submission(["food 300"]))
+
+  // This is 52 weeks before this year's Easter, and has no place in its report.
+  record("/stores/leeds/sales/2025-04-06", submission(["food 5000"]))
+}
+
+const easter: Str = "from=2026-04-05&to=2026-04-05"
+
+test "a new store doesn't hide that the old ones shrank" {
+  with_server(() => {
+    set_up_easter()
+    reply = admin().get("/reports/growth?{easter}")
+    expect reply.json_at("sales.comparable") == `{"this_year":1050.00,"last_year":1100.00}`
+    expect reply.json_at("sales.excluded") == `{"this_year":700.01,"last_year":300.00}`
+    expect reply.json_at("sales.total") == `{"this_year":1750.01,"last_year":1400.00}`
+    expect reply.json_at("sales.growth_percent") == "-4.55"
+    expect reply.json_at("sales.total_growth_percent") == "25.00"
+    expect reply.json_at("regions.0.departments.0.sales.growth_percent") == "12.50"
+    expect reply.json_at("regions.1.sales.growth_percent") == "null"
+    expect reply.json_at("departments.1.sales.growth_percent") == "-50.00"
+    expect reply.int_at("compared_store_days") == 2
+    expect reply.json_at("left_out.1")
+      == `{"reason":"closure","store_days":1,"sales":{"this_year":0.00,"last_year":300.00}}`
+  })
+}
+
+test "a report can be narrowed, and a manager's has only their store" {
+  with_server(() => {
+    set_up_easter()
+    (path, manager) = ("/reports/growth?{easter}", add_manager("york"))
+    expect admin().get("{path}&region=south").json_at("sales.total.last_year") == "300.00"
+    expect admin().get("{path}&store=york").json_at("sales.growth_percent") == "50.00"
+    expect admin().get("{path}&region=suoth").status() == 404
+    expect manager.get(path).body == admin().get("{path}&store=york").body
+    expect manager.get("{path}&store=leeds").status() == 404
+    expect manager.get("{path}&region=south").int_at("regions.size") == 0
+  })
+}

@@ -1,18 +1,35 @@
 // The routes for reports. Each is worked out afresh, from one snapshot of the database.
+import error
+import format
 import json { Json }
+import sql
 import time { Date }
 import server/db { Tx }
 import server/http { SignedIn }
 import server/verbs { Verbs }
+import ./access { Heading, Stores, User }
 import ./calendars
+import ./comparison
 import ./core/calendar { Calendar }
 import ./core/days { Day, date_of }
 import ./core/pairing { Basis }
 import ./core/reason { Reason }
+import ./core/report { Growth, Summary }
 import ./core/slots { Slot }
+import ./fields { Code }
 import ./periods { WantedPeriod }
+import ./stores { Store }
 
-pub fn add_routes(edit router: http.Router<Text>) { router.query("GET /reports/pairs", show_pairs) }
+pub fn add_routes(edit router: http.Router<Text>) {
+  router.query("GET /reports/pairs", show_pairs)
+
+  // A large chain's year is millions of rows.
+  router.with(http.Options { time_limit: 5m, cpu: 60s }, long => {
+    long.query("GET /reports/growth", show_growth)
+  })
+}
+
+// ## Pairs of days
 
 data CalendarDay is Json { day: Date, year: Int, week: Int, holiday: Text? }
 
@@ -53,5 +70,46 @@ fn CalendarDay.of(calendar: Calendar, day: Day) -> CalendarDay {
     year: week.year,
     week: week.number,
     holiday: calendar.holidays.get(day),
+  }
+}
+
+// ## Growth
+
+data WantedStores is http.Query { region: Code?, store: Code? }
+
+// A misspelled code gets 404, since an empty report would look like an answer.
+fn WantedStores.rows(self, user: User, edit tx: Tx) -> sql.Rows<Stores> {
+  var rows = access.stores(user)
+  if @region is some(region) {
+    _ = error.found(tx.one<Heading>("select * from {access.regions()} where code = {region}"))
+    rows = rows.where("region = {region}")
+  }
+
+  if @store is some(store) {
+    _ = stores.find(user, edit tx, store)
+    rows = rows.where("code = {store}")
+  }
+
+  rows
+}
+
+data GrowthReport is Json { from: Date, to: Date, growth: format.Flat<Growth> }
+
+fn show_growth(user: User, edit tx: Tx, wanted: WantedPeriod, among: WantedStores) -> GrowthReport {
+  calendar = calendars.load(edit tx)
+  period = wanted.within(calendar)
+  lined_up = slots.line_up(calendar, period)
+  rows = among.rows(user, edit tx)
+
+  var summary = Summary()
+  for store in tx.all<Store>("select * from {rows}") {
+    compared = comparison.compare(user, edit tx, store, lined_up)
+    summary.add_store(store.region, compared.verdicts, compared.ledger)
+  }
+
+  GrowthReport {
+    from: date_of(period.first),
+    to: date_of(period.last),
+    growth: format.Flat(summary.growth()),
   }
 }

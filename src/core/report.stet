@@ -11,6 +11,8 @@ pub type Ledger {
   pub readonly by_department: Map<Text, Takings> = Map(),
 }
 
+pub fn Ledger.new() -> Ledger { Ledger {} }
+
 pub fn Ledger.add(edit self, day: Day, department: Str, amount: Money) {
   @whole_store.get_or_insert(day, 0) += amount
   @by_department.get_or_insert(department, Map()).get_or_insert(day, 0) += amount
@@ -40,6 +42,8 @@ pub type Summary {
   compared_store_days: Int = 0,
   left_out: Map<Reason, LeftOut> = Map(),
 }
+
+pub fn Summary.new() -> Summary { Summary {} }
 
 pub fn Summary.add_store(edit self, region: Str, verdicts: [Verdict], ledger: Ledger) {
   @regions.add(region)

@@ -1,0 +1,53 @@
+// Reads what's saved about one store, and has the rules judge it.
+import sql { Row }
+import time { Date }
+import server/db { Tx }
+import ./access { User }
+import ./core/days
+import ./core/qualifying { Disruption, DisruptionKind, History }
+import ./core/report { Ledger }
+import ./core/sales { Money }
+import ./core/slots { Slot }
+import ./core/tally { Verdict }
+import ./stores { Store }
+
+pub data Comparison { ledger: Ledger, verdicts: List<Verdict> }
+
+pub fn compare(user: User, edit tx: Tx, store: Store, slots: [Slot]) -> Comparison {
+  ledger = read_ledger(user, edit tx, store, slots)
+  history = History {
+    opened_on: store.opened_on.day_number(),
+    settling_days: store.settling_days,
+    disruptions: read_disruptions(user, edit tx, store),
+    submitted: Set.of(ledger.whole_store.keys()),
+  }
+
+  Comparison { ledger, verdicts: tally.judge(history, slots) }
+}
+
+data SaleRow is Row { day: Date, department: Text, amount: Money }
+
+fn read_ledger(user: User, edit tx: Tx, store: Store, slots: [Slot]) -> Ledger {
+  wanted = slots.filter_map(slot => slot.last_year()) + slots.filter_map(slot => slot.this_year())
+  dates = wanted.map(day => days.date_of(day))
+  rows = tx.all<SaleRow>("""
+    select day, department, amount from {access.sales(user)}
+    where store = {store.code} and day = any({dates}::date[])
+    """)
+
+  var ledger = Ledger()
+  for row in rows { ledger.add(row.day.day_number(), row.department, row.amount) }
+  ledger
+}
+
+data DisruptionRow is Row { kind: DisruptionKind, first_day: Date, last_day: Date? }
+
+fn read_disruptions(user: User, edit tx: Tx, store: Store) -> List<Disruption> {
+  rows =
+    tx.all<DisruptionRow>("select * from {access.disruptions(user)} where store = {store.code}")
+  rows.map(row => Disruption {
+    kind: row.kind,
+    first_day: row.first_day.day_number(),
+    last_day: row.last_day.map(date => date.day_number()),
+  })
+}
