@@ -399,3 +399,34 @@ test "a report can be narrowed, and a manager's has only their store" {
     expect manager.get("{path}&region=south").int_at("regions.size") == 0
   })
 }
+
+test "each store's exclusions are listed with their reasons, a page at a time" {
+  with_server(() => {
+    set_up_easter()
+    first = admin().get("/reports/exclusions?{easter}&limit=2")
+    expect first.text_at("items.0.store") == "bath"
+    expect first.text_at("items.0.left_out.0.reason") == "closure"
+    expect first.text_at("items.0.left_out.0.because_of") == "2026-04-05"
+    expect first.json_at("items.1.left_out")
+      == `[{"reason":"not_yet_open","because_of":"2025-04-20",`
+        + `"this_year":{"day":"2026-04-05","sales":700.01},"last_year":{"day":"2025-04-20"}}]`
+
+    second = admin().get("/reports/exclusions?{easter}&limit=2&after={first.text_at("next")}")
+    expect second.text_at("items.0.store") == "leeds" and second.json_at("items.0.left_out") == "[]"
+    expect second.json_at("items.0.sales.growth_percent") == "-10.00"
+    expect add_manager("york").get("/reports/exclusions?{easter}").int_at("items.size") == 1
+  })
+}
+
+test "a correction changes the next report" {
+  with_server(() => {
+    set_up_easter()
+    path = "/reports/exclusions?{easter}&store=york"
+    expect admin().delete("/stores/york/sales/2025-04-20").status() == 204
+    expect admin().get(path).text_at("items.0.left_out.0.reason") == "not_submitted"
+
+    refit = `{"kind":"refit","first_day":"2025-04-20","last_day":"2025-04-20"}`
+    expect admin().post("/stores/york/disruptions", refit).status() == 201
+    expect admin().get(path).text_at("items.0.left_out.0.reason") == "refit"
+  })
+}

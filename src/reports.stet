@@ -4,18 +4,21 @@ import format
 import json { Json }
 import sql
 import time { Date }
-import server/db { Tx }
+import server/db { Page, Tx }
 import server/http { SignedIn }
+import server/owned
 import server/verbs { Verbs }
 import ./access { Heading, Stores, User }
 import ./calendars
-import ./comparison
+import ./comparison { Comparison }
 import ./core/calendar { Calendar }
 import ./core/days { Day, date_of }
 import ./core/pairing { Basis }
 import ./core/reason { Reason }
 import ./core/report { Growth, Summary }
+import ./core/sales { Money, Takings }
 import ./core/slots { Slot }
+import ./core/tally { Figures, Tally }
 import ./fields { Code }
 import ./periods { WantedPeriod }
 import ./stores { Store }
@@ -26,6 +29,7 @@ pub fn add_routes(edit router: http.Router<Text>) {
   // A large chain's year is millions of rows.
   router.with(http.Options { time_limit: 5m, cpu: 60s }, long => {
     long.query("GET /reports/growth", show_growth)
+    long.query("GET /reports/exclusions", list_exclusions)
   })
 }
 
@@ -112,4 +116,57 @@ fn show_growth(user: User, edit tx: Tx, wanted: WantedPeriod, among: WantedStore
     to: date_of(period.last),
     growth: format.Flat(summary.growth()),
   }
+}
+
+// ## Exclusions
+
+// It has no `sales` if none were submitted.
+data DaySales is Json { day: Date, sales: Money? }
+
+data Excluded is Json {
+  reason: Reason,
+  because_of: Date,
+  this_year: DaySales?,
+  last_year: DaySales?,
+}
+
+data StoreExclusions is Json { store: Code, region: Code, sales: Figures, left_out: List<Excluded> }
+
+// A page has whole stores, each of which may have a year of days.
+fn list_exclusions(
+  user: User,
+  edit tx: Tx,
+  wanted: WantedPeriod,
+  among: WantedStores,
+  paging: owned.Wanted<50>,
+) -> Page<StoreExclusions> {
+  calendar = calendars.load(edit tx)
+  lined_up = slots.line_up(calendar, wanted.within(calendar))
+  rows = among.rows(user, edit tx)
+  page = tx.page<Store>(rows, "code", paging.page())
+  items = page.items.map(store => {
+    StoreExclusions.of(store, comparison.compare(user, edit tx, store, lined_up))
+  })
+
+  Page { items, next: page.next }
+}
+
+fn StoreExclusions.of(store: Store, compared: Comparison) -> StoreExclusions {
+  takings = compared.ledger.whole_store
+  left_out = compared.verdicts.filter_map(verdict => {
+    exclusion = try verdict.exclusion
+    Excluded {
+      reason: exclusion.reason,
+      because_of: date_of(exclusion.day),
+      this_year: verdict.slot.this_year().map(day => DaySales.of(takings, day)),
+      last_year: verdict.slot.last_year().map(day => DaySales.of(takings, day)),
+    }
+  })
+
+  sales = Figures.of([Tally.of(compared.verdicts, takings)])
+  StoreExclusions { store: store.code, region: store.region, sales, left_out }
+}
+
+fn DaySales.of(takings: Takings, day: Day) -> DaySales {
+  DaySales { day: date_of(day), sales: takings.get(day) }
 }
