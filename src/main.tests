@@ -3,6 +3,7 @@
 import json
 import keys { FakeKeys }
 import tasks
+import server/access_test { Customer }
 import server/db { Schema }
 import server/scenarios { Reply, TestClient, anonymous, as_user, kill, start, wait }
 import server/test_db
@@ -429,4 +430,56 @@ test "a correction changes the next report" {
     expect admin().post("/stores/york/disruptions", refit).status() == 201
     expect admin().get(path).text_at("items.0.left_out.0.reason") == "refit"
   })
+}
+
+fn set_up_customer(name: Str) -> Customer {
+  set_up_chain()
+  store = name.lower_ascii()
+  record("/regions/{store}-region", `{"name":"A region"}`)
+  opening = json.object().text("name", "The shop of {name}").text("region", "{store}-region")
+  record("/stores/{store}", opening.text("opened_on", "2020-01-01").finish())
+  manager = add_manager(store)
+  refit = `{"kind":"refit","first_day":"2026-05-01","last_day":"2026-05-02"}`
+  id = admin().post("/stores/{store}/disruptions", refit).int_at("id")
+  record("/stores/{store}/disruptions/{id}", refit)
+  record_holiday("2026-04-05", "easter")
+  for day in ["2025-04-06", "2026-04-05"] {
+    expect submit(manager, store, day, ["food 10"]).status() == 204
+  }
+
+  for report in ["pairs", "growth", "exclusions"] {
+    for query in [
+      easter,
+      "year=2026&from_week=10&to_week=10&store={store}&region={store}-region&limit=1",
+    ] {
+      expect manager.get("/reports/{report}?{query}").status() == 200
+    }
+  }
+
+  Customer {
+    people: [manager],
+    staff: [admin()],
+    staff_only: [
+      "/accounts/*",
+      "/calendar/years/*",
+      "/calendar/holidays/*",
+      "/regions/:region",
+      "/departments/:department",
+      "PUT /stores/:store",
+      "POST /stores/:store/disruptions",
+      "/stores/:store/disruptions/:id",
+    ],
+    refused: [(manager, "POST PUT DELETE /* except /stores/:store/sales/:day")],
+  }
+}
+
+// This finds each route by itself, including any that's added later.
+test "each route keeps the stores' managers apart" {
+  set_time_limit(5m)
+  access_test.run(with_server, set_up_customer, [
+    :shared("/calendar"),
+    :shared("/departments"),
+    :shared("/regions"),
+    :shared("/reports/pairs"),
+  ])
 }
