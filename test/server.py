@@ -1,0 +1,57 @@
+"""Starts the built program for a script, and calls it."""
+import contextlib
+import json
+import os
+import subprocess
+import time
+import urllib.error
+import urllib.request
+from decimal import Decimal
+
+TOKEN = "the-admin-token-for-scripts"
+
+
+def call(method, path, body=None):
+    """Calls as head office, and returns the reply's JSON. Any refusal is an error."""
+    request = urllib.request.Request(
+        os.environ["URL"] + path,
+        method=method,
+        data=None if body is None else json.dumps(body).encode(),
+        headers={"authorization": f"Bearer {TOKEN}", "content-type": "application/json"},
+    )
+    try:
+        with urllib.request.urlopen(request, timeout=330) as reply:
+            return json.loads(reply.read() or "null", parse_float=Decimal)
+    except urllib.error.HTTPError as refusal:
+        raise AssertionError(f"{method} {path}: {refusal.code} {refusal.read()}") from None
+
+
+def pages(path):
+    """Yields the items of all of a list's pages. The path has to have a query."""
+    after = ""
+    while after is not None:
+        page = call("GET", f"{path}&after={after}")
+        yield from page["items"]
+        after = page.get("next")
+
+
+@contextlib.contextmanager
+def running():
+    program = subprocess.Popen([os.environ["PROGRAM"]], env={**os.environ, "ADMIN_TOKEN": TOKEN})
+    try:
+        deadline = time.monotonic() + 60
+        while not is_up():
+            assert program.poll() is None and time.monotonic() < deadline, "it didn't start"
+            time.sleep(0.1)
+        yield program
+    finally:
+        program.terminate()
+        program.wait()
+
+
+def is_up():
+    try:
+        urllib.request.urlopen(os.environ["URL"] + "/healthz", timeout=5).close()
+        return True
+    except OSError:
+        return False
