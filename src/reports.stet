@@ -7,6 +7,7 @@ import time { Date }
 import server/db { Page, Tx }
 import server/http { SignedIn }
 import server/owned
+import server/slots as turns
 import server/verbs { Verbs }
 import ./access { Heading, Stores, User }
 import ./calendars
@@ -28,7 +29,7 @@ pub fn add_routes(edit router: http.Router<Text>) {
 
   // A large chain's year is millions of rows.
   router.with(http.Options { time_limit: 5m, cpu: 60s }, long => {
-    long.query("GET /reports/growth", show_growth)
+    long.read("GET /reports/growth", show_growth)
     long.query("GET /reports/exclusions", list_exclusions)
   })
 }
@@ -99,7 +100,22 @@ fn WantedStores.rows(self, user: User, edit tx: Tx) -> sql.Rows<Stores> {
 
 data GrowthReport is Json { from: Date, to: Date, growth: format.Flat<Growth> }
 
-fn show_growth(user: User, edit tx: Tx, wanted: WantedPeriod, among: WantedStores) -> GrowthReport {
+// A report holds a database connection while it runs, so these take turns, and leave most of the
+// connections for submissions.
+const max_growth_reports = 4
+
+fn show_growth(user: User, wanted: WantedPeriod, among: WantedStores) -> GrowthReport {
+  turns.run_when_free("growth", () => max_growth_reports, 2m, () => {
+    db.snapshot(tx => growth_report(user, edit tx, wanted, among))
+  }) else fail error.unavailable("too many reports are running", code: "busy")
+}
+
+fn growth_report(
+  user: User,
+  edit tx: Tx,
+  wanted: WantedPeriod,
+  among: WantedStores,
+) -> GrowthReport {
   calendar = calendars.load(edit tx)
   period = wanted.within(calendar)
   lined_up = slots.line_up(calendar, period)

@@ -45,6 +45,15 @@ def close_the_day():
         list(callers.map(lambda store: submit(store, 20, 1), range(1, STORES + 1)))
 
 
+def submit_during_reports():
+    """Asks for more reports at once than the server has database connections."""
+    with ThreadPoolExecutor(20) as callers:
+        reports = [callers.submit(call, "GET", "/reports/growth?year=2025&to_week=13") for _ in range(20)]
+        time.sleep(0.2)
+        timed("a submission during 20 reports", lambda: submit(1, 20, 1))
+        assert all(report.result() == reports[0].result() for report in reports)
+
+
 with server.running():
     for year, first_day in [(2024, "2024-02-04"), (2025, "2025-02-02"), (2026, "2026-02-01")]:
         call("PUT", f"/calendar/years/{year}", {"first_day": first_day, "weeks": 52})
@@ -59,6 +68,7 @@ with server.running():
     items = timed("a year's exclusions", lambda: list(server.pages("/reports/exclusions?year=2024")))
     assert sum(len(item["left_out"]) for item in items) == STORES * 364
 
+    submit_during_reports()
     timed("every store submitting at once", close_the_day)
     timed("a submission near the body's limit", lambda: submit(1, 1300, 9_999_999_999.99))
     today = call("GET", "/reports/growth?from=2026-02-01&to=2026-02-01")
