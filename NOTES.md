@@ -27,3 +27,29 @@ SPEC.md is silent on these. Each has the answer that the service gives today.
 6. A day's sales count once, however often they're sent.
 7. A manager sees and changes only their own store's sales, and only head office changes what
    qualifies.
+
+## Other rules
+- Last year's total is for the days that stand beside the period: its days' counterparts, and the
+  days 52 weeks earlier that no day is paired with. So it moves with Easter, weekly reports add up
+  to the year's, and week 1 of a 53-week year is in nobody's "last year" unless a holiday pairs it.
+- A holiday meets its namesake of about a year before, even if both fall in one trading year.
+- Holidays of one name have to be over 180 days apart, and a day has at most one. So each day of a
+  longer holiday needs a name of its own, and a wrong date is removed before the right one is added.
+- Each trading year starts the day after the one before it ends. Only the first or the last can be
+  removed, and its sales are kept.
+- Sales are refused for a day that's outside the calendar, or hasn't yet begun in any time zone.
+- Sales from before an opening, or during a refit or a closure, are accepted, and left out.
+- A submission has at least one line. A department that it omits sold nothing, and a day that's
+  submitted as zero is compared like any other, unless head office records a closure.
+- Amounts are in one currency, with two places, and under ten billion either side of zero.
+- A day that's still to come is `not_submitted`. That doesn't affect true growth, but it lowers
+  `total_growth_percent`, so ask for the weeks that have ended.
+- If several reasons apply, the calendar's comes first, then what head office recorded for this
+  year's day, then for last year's, and then missing sales. `because_of` is the day at fault. For one
+  day, the order is `not_yet_open`, `closure`, `refit`, `settling_in`.
+- Growth rounds halves away from zero. It's null if last year's sales aren't above zero, or if it's
+  too large for 64 bits.
+- A store is reported in the region that it's in now, for both years.
+- Stores, regions and departments can't be deleted. A store that's gone has a closure with no end.
+- Head office may submit sales for any store. The admin's account can't be removed or given a token.
+- Each server runs four growth reports at a time. Others wait for two minutes, and then get 503.

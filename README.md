@@ -1,4 +1,112 @@
 # Comparable Store Sales
 
 An HTTP service on Postgres that compares this year's sales with last year's, using only the stores
-and days that can fairly be compared.
+and days that can fairly be compared. Managers submit daily sales by department, and head office
+records openings, refits, closures and the calendar. It reports true growth by region and
+department, and lists everything that it left out, with the reason.
+
+## Running it
+Build it with `stet build`, which writes tmp/main. It needs Postgres 14 or later, and makes its own
+tables.
+
+    export ADMIN_TOKEN=$(openssl rand -hex 16)
+    kit/bin/with-database tmp/main &
+
+That uses the database in `DATABASE_URL`, or starts one for development if there's none. `HOST` and
+`PORT` say where it listens (127.0.0.1:8080), and `HOSTS` lists the names that it answers to. Once
+it's ready, try a chain whose old store shrank, while a new one opened:
+
+    api() { curl -sS -X "$1" "127.0.0.1:8080$2" -H "Authorization: Bearer $ADMIN_TOKEN" ${3:+--json "$3"}; }
+    api PUT /calendar/years/2025 '{"first_day": "2025-02-02", "weeks": 52}'
+    api PUT /calendar/years/2026 '{"first_day": "2026-02-01", "weeks": 52}'
+    api PUT /calendar/holidays/2025-04-20 '{"name": "easter"}'
+    api PUT /calendar/holidays/2026-04-05 '{"name": "easter"}'
+    api PUT /regions/north '{"name": "North"}'
+    api PUT /departments/food '{"name": "Food"}'
+    api PUT /stores/leeds '{"name": "Leeds", "region": "north", "opened_on": "2015-03-01"}'
+    api PUT /stores/hull '{"name": "Hull", "region": "north", "opened_on": "2026-01-10"}'
+    api PUT /stores/leeds/sales/2025-04-20 '{"lines": [{"department": "food", "amount": 1000}]}'
+    api PUT /stores/leeds/sales/2026-04-05 '{"lines": [{"department": "food", "amount": 900}]}'
+    api PUT /stores/hull/sales/2026-04-05 '{"lines": [{"department": "food", "amount": 600}]}'
+    api GET '/reports/growth?from=2026-04-05&to=2026-04-05'
+    api GET '/reports/exclusions?from=2026-04-05&to=2026-04-05'
+
+The chain, each region, each department, and each department within a region get figures like these:
+
+    {"comparable": {"this_year": 900.00, "last_year": 1000.00},
+     "excluded": {"this_year": 600.00, "last_year": 0.00},
+     "total": {"this_year": 1500.00, "last_year": 1000.00},
+     "growth_percent": -10.00, "total_growth_percent": 50.00}
+
+## How days are compared
+- An ordinary day meets the same weekday 52 weeks earlier.
+- A holiday meets the holiday of the same name that's within 90 days of that date.
+- If a holiday took an ordinary day's counterpart, that day gets the one that the holiday gave up,
+  provided that it's an ordinary day on the same weekday.
+
+A store's pair of days is compared only if both qualify. Otherwise both are left out:
+
+| Reason | Meaning |
+|-|-|
+| `not_yet_open` | One of the days is before the store opened |
+| `settling_in` | One is among the store's first `settling_days` |
+| `closure`, `refit` | One is in a closure or a refit |
+| `not_submitted` | The store has sent no sales for one of them |
+| `extra_week` | The day is in week 53 |
+| `no_last_year` | The calendar doesn't go back far enough |
+| `unmatched_holiday` | It's a holiday that has no match in the other year |
+| `displaced_by_holiday` | It's an ordinary day that a holiday left without a partner |
+
+## Routes
+Every route but `/healthz` takes a bearer token. `ADMIN_TOKEN` is head office's first. A manager
+belongs to one store, and sees only that store, even in reports. Stores, regions, departments and
+holidays are named by codes of lower-case letters, digits and hyphens.
+
+| Head office only | Body |
+|-|-|
+| `POST /accounts` | `name`, `role` (`manager` or `head_office`), and a manager's `store` |
+| `POST /accounts/:id/token` | None. It returns a new `token`, and ends the last one |
+| `GET /accounts`, `DELETE /accounts/:id` | |
+| `PUT /regions/:code`, `PUT /departments/:code` | `name` |
+| `PUT /stores/:store` | `name`, `region`, `opened_on`, and any `settling_days` |
+| `POST /stores/:store/disruptions` | `kind` (`refit` or `closure`), `first_day`, and `last_day` unless it has no end |
+| `PUT` or `DELETE /stores/:store/disruptions/:id` | The same, for `PUT` |
+| `PUT` or `DELETE /calendar/years/:year` | `first_day` and `weeks` (52 or 53), for `PUT` |
+| `PUT` or `DELETE /calendar/holidays/:day` | `name`, for `PUT` |
+
+| Managers too | What it does |
+|-|-|
+| `PUT /stores/:store/sales/:day` | Replaces the day's sales with `lines` of `department` and `amount` |
+| `GET` or `DELETE /stores/:store/sales/:day` | Shows or withdraws them |
+| `GET /stores`, `/stores/:store`, `/stores/:store/disruptions`, `/regions`, `/departments`, `/calendar` | Shows what head office recorded |
+| `GET /reports/pairs` | Shows each day's counterpart |
+| `GET /reports/growth` | Gives the figures, and sums what was left out by reason |
+| `GET /reports/exclusions` | Gives each store's figures, and each of its days that was left out |
+
+A report takes `year`, with any `from_week` and `to_week`, or else `from` and `to` dates that span up
+to 53 weeks. The last two reports can be narrowed by `region` or `store`. Lists and exclusions come
+in pages: pass a page's `next` as `after`, with any `limit`.
+
+On four cores, with 1,000 stores and 20 departments, a week's growth takes 0.6 s and a year's 17 s.
+
+## What's proved, and what's tested
+These are proved of the rules in src/core, for every calculation that finishes. A sum that's too
+large for 64 bits fails its request.
+- No day is the counterpart of two days, whatever the holidays are.
+- A holiday only meets the same holiday, and any other day an ordinary day on the same weekday.
+- A period's days each have one place in its report, and no day of last year has two.
+- A pair is compared exactly when the store qualifies on both of its days.
+- Comparable and excluded sales add up to the total exactly, in both years.
+- The figures for the chain, a region or a department are the sums of its stores' figures. Their
+  growth is that of the sums, to the nearest hundredth of a percent.
+
+The rest is only tested:
+- Numbering the weeks, exchanging a displaced day, listing every unpaired day of last year, and
+  choosing each exclusion's reason.
+- Reading sales from the database, filing them under the right store, region and department, and
+  writing the replies. test/model.py compares three years of reports with a plain model.
+- Who may see and change what, and that a day counts once when it's sent twice or by several
+  callers at once.
+
+That the years run on without a gap, and that holidays don't clash, is checked at each change to the
+calendar.
