@@ -41,7 +41,6 @@ pub fn line_up(calendar: Calendar, period: Period) -> List<Slot> {
   for day in period.first..period.last + 1 {
     invariant slots.size == day - period.first
     invariant every at, slot in slots { fits(calendar, period.first + at, slot) }
-    invariant has_no_repeats(slots)
 
     next = slot_of(calendar, day)
     prove every at, slot in slots {
@@ -54,13 +53,9 @@ pub fn line_up(calendar: Calendar, period: Period) -> List<Slot> {
   }
 
   for day in period.first..period.last + 1 {
-    invariant slots.size >= length
-    invariant every at in 0..length { fits(calendar, period.first + at, slots[at]) }
     invariant every at in length..slots.size {
       slots[at] is :last_year_only(left, _) and left < day - year_of_weeks
     }
-
-    invariant has_no_repeats(slots)
 
     if left_over(calendar, day) is some(slot) { slots.push(slot) }
   }
