@@ -415,7 +415,12 @@ test "each store's exclusions are listed with their reasons, a page at a time" {
     second = admin().get("/reports/exclusions?{easter}&limit=2&after={first.text_at("next")}")
     expect second.text_at("items.0.store") == "leeds" and second.json_at("items.0.left_out") == "[]"
     expect second.json_at("items.0.sales.growth_percent") == "-10.00"
-    expect add_manager("york").get("/reports/exclusions?{easter}").int_at("items.size") == 1
+
+    (path, manager) = ("/reports/exclusions?{easter}", add_manager("york"))
+    expect manager.get(path).int_at("items.size") == 1
+    expect manager.get("{path}&region=south").int_at("items.size") == 0
+    expect manager.get("{path}&store=bath").status() == 404
+    expect manager.get("{path}&limit=2&after={first.text_at("next")}").int_at("items.size") == 1
   })
 }
 
