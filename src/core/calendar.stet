@@ -20,6 +20,14 @@ pub type Calendar {
   pub readonly years: List<TradingYear> = [],
   pub readonly holidays: Map<Day, Text> = Map(),
 }
+  // The years run on without a gap, and no day is in two of them.
+  claim run_on(@years)
+  claim every at, year in @years {
+    every earlier in 0..at {
+      @years[earlier].number < year.number and @years[earlier].day_after() <= year.first_day
+    }
+  }
+
   // Holidays of one name are so far apart that no two can be matched with the same one last year.
   claim every day, name in @holidays {
     every other_day, other_name in @holidays {
@@ -27,11 +35,50 @@ pub type Calendar {
     }
   }
 
+pub spec fn TradingYear.day_after(self) -> Int { @first_day + 7 * @weeks }
+
+pub spec fn TradingYear.has(self, day: Int) -> Bool { @first_day <= day < @day_after() }
+
+spec fn run_on(years: [TradingYear]) -> Bool {
+  every at in 1..years.size {
+    years[at].number == years[at - 1].number + 1
+      and years[at].first_day == years[at - 1].day_after()
+  }
+}
+
+spec fn are_apart(holidays: [Holiday]) -> Bool {
+  every at, holiday in holidays {
+    every earlier in 0..at {
+      holiday.day != holidays[earlier].day
+        and (holiday.name != holidays[earlier].name
+          or not (-180 <= holiday.day - holidays[earlier].day <= 180))
+    }
+  }
+}
+
 // The years have to be in order, with no gap or overlap. The holidays may be in any order.
 pub fn Calendar.new(years: [TradingYear], holidays: [Holiday]) -> Calendar {
+  claim succeeds == (run_on(years) and are_apart(holidays))
+
+  // It has all that it was given, and nothing else.
+  claim if succeeds { result.years == years }
+  claim if succeeds {
+    result.holidays.size == holidays.size
+      and every holiday in holidays { result.holidays.get(holiday.day) == holiday.name }
+  }
+
   var calendar = Calendar {}
   for year in years { calendar.add_year(year) }
-  for holiday in holidays { calendar.add_holiday(holiday) }
+  for at, holiday in holidays {
+    invariant every day, name in calendar.holidays {
+      any earlier in 0..at {
+        holidays[earlier].day == day and holidays[earlier].name == name
+      }
+    }
+
+    calendar.add_holiday(holiday)
+  }
+
   calendar
 }
 
@@ -57,15 +104,41 @@ fn TradingYear.follows(self, previous: TradingYear) -> Bool {
 
 // Returns none for a day that's outside the calendar.
 pub fn Calendar.week_of(self, day: Day) -> Week? {
+  claim (result is not none) == @years.any(year => year.has(day))
+
+  // Week 1 is its year's first seven days, and so on.
+  claim every year in @years {
+    if year.has(day) {
+      result is some(week)
+        and week.year == year.number
+        and 7 * (week.number - 1) <= day - year.first_day < 7 * week.number
+    }
+  }
+
   year = try @years.first_where(each => each.first_day <= day <= each.last_day())
   Week { year: year.number, number: (day - year.first_day) / 7 + 1 }
 }
 
-pub fn Calendar.covers(self, day: Day) -> Bool { @week_of(day) is not none }
+pub fn Calendar.covers(self, day: Day) -> Bool {
+  claim result == @years.any(year => year.has(day))
+
+  @week_of(day) is not none
+}
 
 // Returns the days of a run of weeks, which ends with the year if `last_week` is none. Returns none
 // unless the calendar has all of those weeks.
 pub fn Calendar.weeks(self, year_number: Int, first_week: Int, last_week: Int?) -> Period? {
+  claim (result is not none) == @years.any(year => {
+    year.number == year_number and 1 <= first_week <= (last_week else year.weeks) <= year.weeks
+  })
+
+  claim every year in @years {
+    if year.number == year_number and result is some(period) {
+      period.first == year.first_day + 7 * (first_week - 1)
+        and period.last + 1 == year.first_day + 7 * (last_week else year.weeks)
+    }
+  }
+
   year = try @years.first_where(each => each.number == year_number)
   last = last_week else year.weeks
   if not (1 <= first_week <= last <= year.weeks) { return none }

@@ -13,6 +13,9 @@ pub Basis is Json
 pub type Counterpart = found(Day, Basis) | missing(Reason)
 
 pub fn is_in_extra_week(calendar: Calendar, day: Day) -> Bool {
+  // Those are the days that a year has beyond its first 364.
+  claim result == calendar.years.any(year => year.first_day + 364 <= day < year.day_after())
+
   calendar.week_of(day)?.number == 53
 }
 
