@@ -35,9 +35,16 @@ pub type Calendar {
     }
   }
 
-pub spec fn TradingYear.day_after(self) -> Int { @first_day + 7 * @weeks }
+spec fn TradingYear.day_after(self) -> Int { @first_day + 7 * @weeks }
 
-pub spec fn TradingYear.has(self, day: Int) -> Bool { @first_day <= day < @day_after() }
+spec fn TradingYear.has(self, day: Int) -> Bool { @first_day <= day < @day_after() }
+
+pub spec fn Calendar.has_day(self, day: Int) -> Bool { @years.any(year => year.has(day)) }
+
+// Week 53 is the days that a year has beyond its first 364.
+pub spec fn Calendar.has_extra_day(self, day: Int) -> Bool {
+  @years.any(year => year.first_day + 364 <= day < year.day_after())
+}
 
 spec fn run_on(years: [TradingYear]) -> Bool {
   every at in 1..years.size {
@@ -104,7 +111,7 @@ fn TradingYear.follows(self, previous: TradingYear) -> Bool {
 
 // Returns none for a day that's outside the calendar.
 pub fn Calendar.week_of(self, day: Day) -> Week? {
-  claim (result is not none) == @years.any(year => year.has(day))
+  claim (result is not none) == @has_day(day)
 
   // Week 1 is its year's first seven days, and so on.
   claim every year in @years {
@@ -120,7 +127,7 @@ pub fn Calendar.week_of(self, day: Day) -> Week? {
 }
 
 pub fn Calendar.covers(self, day: Day) -> Bool {
-  claim result == @years.any(year => year.has(day))
+  claim result == @has_day(day)
 
   @week_of(day) is not none
 }

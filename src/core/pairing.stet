@@ -13,10 +13,23 @@ pub Basis is Json
 pub type Counterpart = found(Day, Basis) | missing(Reason)
 
 pub fn is_in_extra_week(calendar: Calendar, day: Day) -> Bool {
-  // Those are the days that a year has beyond its first 364.
-  claim result == calendar.years.any(year => year.first_day + 364 <= day < year.day_after())
+  claim result == calendar.has_extra_day(day)
 
   calendar.week_of(day)?.number == 53
+}
+
+// The whole rule for pairing days, which shares nothing with the code.
+pub spec fn meets(calendar: Calendar, day: Int, last_year: Int) -> Bool {
+  holidays = calendar.holidays
+  if calendar.has_extra_day(day) or not calendar.has_day(last_year) { return false }
+  if not (364 - 90 <= day - last_year <= 364 + 90) { return false }
+  if holidays.has(day) { return holidays.get(last_year) == holidays.get(day) }
+  if not holidays.has(day - 364) { return last_year == day - 364 }
+
+  // A holiday took this day's counterpart, and gave up `last_year`.
+  holidays.get(last_year + 364) == holidays.get(day - 364)
+    and not holidays.has(last_year)
+    and (day - last_year) % 7 == 0
 }
 
 // Returns the day that `day` is compared with, or why there isn't one.
@@ -48,11 +61,38 @@ pub fn counterpart(calendar: Calendar, day: Day) -> Counterpart {
     }
   }
 
+  // It finds just the day that the rules give, and tells the truth about how, or why there's none.
+  claim every last_year: Day {
+    (result is :found(matched, _) and matched == last_year) == meets(calendar, day, last_year)
+  }
+
+  claim (result is :missing(:extra_week)) == calendar.has_extra_day(day)
+  claim is_truthful(calendar, day, result)
+
   if is_in_extra_week(calendar, day) { return :missing(:extra_week) }
   match by_holidays_and_weekdays(calendar, day) {
     :found(last_year, basis) if calendar.covers(last_year) => :found(last_year, basis)
     :missing(reason) if calendar.covers(day - year_of_weeks) => :missing(reason)
     else => :missing(:no_last_year)
+  }
+}
+
+// Whether the basis or the reason in `answer` is true of `day`.
+spec fn is_truthful(calendar: Calendar, day: Day, answer: Counterpart) -> Bool {
+  match answer {
+    :found(last_year, :weekday) => not calendar.holidays.has(day) and last_year == day - 364
+    :found(_, :holiday) => calendar.holidays.has(day)
+    :found(last_year, :holiday_swap) => not calendar.holidays.has(day)
+      and calendar.holidays.has(day - 364)
+      and calendar.holidays.get(last_year + 364) == calendar.holidays.get(day - 364)
+    :missing(:unmatched_holiday) => calendar.holidays.get(day) is some(name)
+      and every other in day - 364 - 90..=day - 364 + 90 { calendar.holidays.get(other) != name }
+    :missing(:displaced_by_holiday) =>
+      not calendar.holidays.has(day) and calendar.holidays.has(day - 364)
+    :missing(:no_last_year) => any other in day - 364 - 90..=day - 364 + 90 {
+      not calendar.has_day(other)
+    }
+    :missing(reason) => reason == :extra_week
   }
 }
 
