@@ -1,7 +1,7 @@
 // Sets a period beside last year, so that each day of both has exactly one place in a report.
 import ./calendar { Calendar, max_holiday_move }
 import ./days { Day, Period }
-import ./pairing { Basis, counterpart, year_of_weeks }
+import ./pairing { Basis, counterpart, meets, year_of_weeks }
 import ./reason { Reason }
 
 pub type Slot =
@@ -33,6 +33,13 @@ pub fn line_up(calendar: Calendar, period: Period) -> List<Slot> {
   claim result.size >= length
   claim every at in 0..length { fits(calendar, period.first + at, result[at]) }
   claim every at in length..result.size { result[at] is :last_year_only(_, _) }
+
+  // The rest are all of last year's unpaired days, and no others.
+  claim every day in period.first..period.last + 1 {
+    if is_unpaired(calendar, day - 364) { is_listed_alone(result, day - 364) }
+  }
+
+  claim every slot in result { belongs(calendar, period, slot) }
 
   // No day of last year has two slots.
   claim has_no_repeats(result)
@@ -73,6 +80,27 @@ spec fn fits(calendar: Calendar, day: Day, slot: Slot) -> Bool {
   }
 }
 
+// Whether `day` stands beside the one 52 weeks after it, and yet is no day's counterpart.
+spec fn is_unpaired(calendar: Calendar, day: Int) -> Bool {
+  calendar.has_day(day)
+    and not calendar.has_extra_day(day + 364)
+    and every other: Day { not meets(calendar, other, day) }
+}
+
+spec fn is_listed_alone(slots: [Slot], day: Int) -> Bool {
+  slots.any(slot => slot is :last_year_only(left, _) and left == day)
+}
+
+spec fn belongs(calendar: Calendar, period: Period, slot: Slot) -> Bool {
+  match slot {
+    :pair(day, last_year, _) =>
+      period.first <= day <= period.last and meets(calendar, day, last_year)
+    :this_year_only(day, _) => period.first <= day <= period.last
+    :last_year_only(day, _) =>
+      period.first <= day + 364 <= period.last and is_unpaired(calendar, day)
+  }
+}
+
 spec fn has_no_repeats(slots: [Slot]) -> Bool {
   every at, slot in slots {
     every earlier in 0..at {
@@ -100,6 +128,15 @@ fn left_over(calendar: Calendar, day: Day) -> Slot? {
     }
   }
 
+  claim (result is not none) == is_unpaired(calendar, day - 364)
+  claim if result is some(:last_year_only(left, why)) {
+    if calendar.holidays.has(left) {
+      why == :unmatched_holiday
+    } else {
+      why == :displaced_by_holiday
+    }
+  }
+
   usual = day - year_of_weeks
 
   // For week 53, that day is in week 1 of the same year.
@@ -115,4 +152,15 @@ fn left_over(calendar: Calendar, day: Day) -> Slot? {
   }
 
   :last_year_only(usual, reason)
+}
+
+// So a sale of last year is never counted in the reports of two periods that don't overlap.
+pub proof fn periods_share_no_day(calendar: Calendar, earlier: Period, later: Period) {
+  require earlier.last < later.first
+
+  claim every one in line_up(calendar, earlier) {
+    every another in line_up(calendar, later) {
+      one.last_year() is none or one.last_year() != another.last_year()
+    }
+  }
 }
