@@ -2,7 +2,7 @@
 import json { Json }
 import ./days { Day }
 import ./reason { Reason }
-import ./sales { Money, Sales, Takings }
+import ./sales { Money, Sales, Takings, cents_on }
 import ./tally { Figures, Tally, Verdict }
 
 // One store's sales. A day is in `whole_store` just when it was submitted.
@@ -10,10 +10,35 @@ pub type Ledger {
   pub readonly whole_store: Takings = Map(),
   pub readonly by_department: Map<Text, Takings> = Map(),
 }
+  // On each day, the departments add up to the whole store.
+  claim every day: Day {
+    cents_on(@whole_store, day) == @by_department.values().sum(takings => cents_on(takings, day))
+  }
 
-pub fn Ledger.new() -> Ledger { Ledger {} }
+spec fn Ledger.cents_in(self, department: Str, day: Day) -> Int {
+  if @by_department.get(department) is some(takings) { cents_on(takings, day) } else { 0 }
+}
+
+pub fn Ledger.new() -> Ledger {
+  claim result.whole_store.is_empty() and result.by_department.is_empty()
+
+  Ledger {}
+}
 
 pub fn Ledger.add(edit self, day: Day, department: Str, amount: Money) {
+  // Even an amount of zero makes its day a submitted one.
+  claim every other: Day {
+    @whole_store.has(other) == (other == day or (old @whole_store).has(other))
+  }
+
+  // The amount goes to that department on that day, and nowhere else.
+  claim every name: Text {
+    every other: Day {
+      @cents_in(name, other) - (old self).cents_in(name, other)
+        == (if name == department and other == day { amount.units } else { 0 })
+    }
+  }
+
   @whole_store.get_or_insert(day, 0) += amount
   @by_department.get_or_insert(department, Map()).get_or_insert(day, 0) += amount
 }
