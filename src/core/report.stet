@@ -2,8 +2,8 @@
 import json { Json }
 import ./days { Day }
 import ./reason { Reason }
-import ./sales { Money, Sales, Takings, cents_on }
-import ./tally { Figures, Tally, Verdict }
+import ./sales { Money, Sales, Takings, Year, cents_on, day_in }
+import ./tally { Figures, Part, Tally, Verdict, cents_judged }
 
 // One store's sales. A day is in `whole_store` just when it was submitted.
 pub type Ledger {
@@ -67,16 +67,51 @@ pub type Summary {
   compared_store_days: Int = 0,
   left_out: Map<Reason, LeftOut> = Map(),
 }
+  claim every cell in @cells { @regions.has(cell.region) }
+  claim every reason, row in @left_out { row.reason == reason }
 
-pub fn Summary.new() -> Summary { Summary {} }
-
-pub fn Summary.add_store(edit self, region: Str, verdicts: [Verdict], ledger: Ledger) {
-  @regions.add(region)
-  for department, takings in ledger.by_department {
-    @cells.push(Cell { region, department, tally: Tally.of(verdicts, takings) })
+  // The sums by reason add up to the excluded sales.
+  claim every year: Year {
+    @left_out.values().sum(row => row.sales.cents(year)) == cents_of(@cells, :excluded, year)
   }
 
-  for verdict in verdicts {
+spec fn cents_of(cells: [Cell], part: Part, year: Year) -> Int {
+  cells.sum(cell => cell.tally.cents(part, year))
+}
+
+spec fn left_out_for(rows: Map<Reason, LeftOut>, reason: Reason) -> LeftOut {
+  rows.get(reason) else LeftOut { reason }
+}
+
+pub fn Summary.new() -> Summary {
+  claim result.regions.is_empty() and result.cells.is_empty()
+  claim result.left_out.is_empty() and result.compared_store_days == 0
+
+  Summary {}
+}
+
+pub fn Summary.add_store(edit self, region: Str, verdicts: [Verdict], ledger: Ledger) {
+  claim every name: Text {
+    @regions.has(name) == (name == region or (old @regions).has(name))
+  }
+
+  claim @cells == old @cells + cells_of(region, verdicts, ledger)
+
+  // Each slot counts once, as compared or under its own reason.
+  claim @compared_store_days
+    == old @compared_store_days + verdicts.count(each => each.exclusion is none)
+  claim has_added(old @left_out, @left_out, verdicts, ledger.whole_store)
+
+  @regions.add(region)
+  @cells.append(cells_of(region, verdicts, ledger))
+  for at, verdict in verdicts {
+    invariant has_added(old @left_out, @left_out, verdicts[..at], ledger.whole_store)
+    invariant every year: Year {
+      @left_out.values().sum(row => row.sales.cents(year))
+        == cents_of(old @cells, :excluded, year)
+          + cents_judged(verdicts[..at], ledger.whole_store, :excluded, year)
+    }
+
     if verdict.exclusion is some(exclusion) {
       edit left_out =
         @left_out.get_or_insert(exclusion.reason, LeftOut { reason: exclusion.reason })
@@ -86,6 +121,73 @@ pub fn Summary.add_store(edit self, region: Str, verdicts: [Verdict], ledger: Le
       @compared_store_days += 1
     }
   }
+}
+
+// Whether each reason's row has grown by just the slots that were left out for that reason.
+spec fn has_added(
+  before: Map<Reason, LeftOut>,
+  after: Map<Reason, LeftOut>,
+  verdicts: [Verdict],
+  takings: Takings,
+) -> Bool {
+  every reason: Reason {
+    (was, now) = (left_out_for(before, reason), left_out_for(after, reason))
+    now.store_days == was.store_days + verdicts.count(each => each.exclusion?.reason == reason)
+      and every year: Year {
+        now.sales.cents(year) == was.sales.cents(year) + cents_for(reason, verdicts, takings, year)
+      }
+  }
+}
+
+spec fn cents_for(reason: Reason, verdicts: [Verdict], takings: Takings, year: Year) -> Int {
+  verdicts.sum(each => {
+    if each.exclusion?.reason == reason { cents_on(takings, day_in(each.slot, year)) } else { 0 }
+  })
+}
+
+fn cells_of(region: Str, verdicts: [Verdict], ledger: Ledger) -> List<Cell> {
+  spec departments = ledger.by_department.entry_list()
+
+  claim result.size == departments.size
+  claim every at, cell in result {
+    cell.region == region
+      and cell.department == departments[at].key
+      and cell.tally == Tally.of(verdicts, departments[at].value)
+  }
+
+  // The departments add up to the whole store.
+  claim every part: Part {
+    every year: Year {
+      cents_of(result, part, year) == cents_judged(verdicts, ledger.whole_store, part, year)
+    }
+  }
+
+  cells = ledger.by_department.map((department, takings) => {
+    Cell { region, department, tally: Tally.of(verdicts, takings) }
+  })
+
+  prove every part: Part {
+    every year: Year {
+      cents_of(cells, part, year) == cents_judged(verdicts, ledger.whole_store, part, year)
+    }
+  } by {
+    departments_add_up(ledger, verdicts, part, year)
+  }
+
+  cells
+}
+
+proof fn departments_add_up(ledger: Ledger, verdicts: [Verdict], part: Part, year: Year) {
+  claim ledger.by_department.values().sum(takings => cents_judged(verdicts, takings, part, year))
+    == cents_judged(verdicts, ledger.whole_store, part, year)
+
+  sum_by_rows_or_columns(
+    ledger.by_department.values(),
+    verdicts,
+    (takings, verdict) => cents_on(takings, verdict.day(part, year)),
+    takings => cents_judged(verdicts, takings, part, year),
+    verdict => cents_on(ledger.whole_store, verdict.day(part, year)),
+  )
 }
 
 pub fn Summary.growth(self) -> Growth {

@@ -19,6 +19,17 @@ pub spec fn cents_on(takings: Takings, day: Day?) -> Int {
   if day is some(known) and takings.get(known) is some(amount) { amount.units } else { 0 }
 }
 
+// Lets one claim speak of both years.
+pub type Year = this_year | last_year
+
+pub spec fn Sales.cents(self, year: Year) -> Int {
+  if year == :this_year { @this_year.units } else { @last_year.units }
+}
+
+pub spec fn day_in(slot: Slot, year: Year) -> Day? {
+  if year == :this_year { slot.this_year() } else { slot.last_year() }
+}
+
 pub fn Sales.in_slot(slot: Slot, takings: Takings) -> Sales {
   claim result.this_year.units == cents_on(takings, slot.this_year())
   claim result.last_year.units == cents_on(takings, slot.last_year())

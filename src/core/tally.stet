@@ -1,8 +1,9 @@
 // Splits sales into those that are compared and those that are left out, and adds them up.
 import json { Json }
 import ./qualifying { Exclusion, History }
-import ./sales { Percent, Sales, Takings, cents_on }
+import ./sales { Percent, Sales, Takings, Year, cents_on, day_in }
 import ./slots { Slot }
+import ./days { Day }
 
 // What became of one slot, for one store.
 pub data Verdict { slot: Slot, exclusion: Exclusion? }
@@ -28,6 +29,21 @@ pub type Tally {
   claim @comparable.this_year + @excluded.this_year == @total.this_year
   claim @comparable.last_year + @excluded.last_year == @total.last_year
 
+pub type Part = comparable | excluded
+
+pub spec fn Tally.cents(self, part: Part, year: Year) -> Int {
+  if part == :comparable { @comparable.cents(year) } else { @excluded.cents(year) }
+}
+
+// The day, if any, whose sales this verdict puts in that part of that year.
+pub spec fn Verdict.day(self, part: Part, year: Year) -> Day? {
+  if (@exclusion is none) == (part == :comparable) { day_in(@slot, year) } else { none }
+}
+
+pub spec fn cents_judged(verdicts: [Verdict], takings: Takings, part: Part, year: Year) -> Int {
+  verdicts.sum(verdict => cents_on(takings, verdict.day(part, year)))
+}
+
 pub fn Tally.of(verdicts: [Verdict], takings: Takings) -> Tally {
   claim result.total.this_year.units
     == verdicts.sum(each => cents_on(takings, each.slot.this_year()))
@@ -40,6 +56,12 @@ pub fn Tally.of(verdicts: [Verdict], takings: Takings) -> Tally {
   claim result.comparable.last_year.units == verdicts.sum(each => {
     if each.exclusion is none { cents_on(takings, each.slot.last_year()) } else { 0 }
   })
+
+  claim every part: Part {
+    every year: Year {
+      result.cents(part, year) == cents_judged(verdicts, takings, part, year)
+    }
+  }
 
   var comparable = Sales {}, excluded = Sales {}, total = Sales {}
   for verdict in verdicts {
