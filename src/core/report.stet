@@ -1,4 +1,6 @@
 // Gathers the stores' tallies into growth by region and department.
+part report_lemmas
+
 import json { Json }
 import ./days { Day }
 import ./reason { Reason }
@@ -177,35 +179,72 @@ fn cells_of(region: Str, verdicts: [Verdict], ledger: Ledger) -> List<Cell> {
   cells
 }
 
-proof fn departments_add_up(ledger: Ledger, verdicts: [Verdict], part: Part, year: Year) {
-  claim ledger.by_department.values().sum(takings => cents_judged(verdicts, takings, part, year))
-    == cents_judged(verdicts, ledger.whole_store, part, year)
-
-  sum_by_rows_or_columns(
-    ledger.by_department.values(),
-    verdicts,
-    (takings, verdict) => cents_on(takings, verdict.day(part, year)),
-    takings => cents_judged(verdicts, takings, part, year),
-    verdict => cents_on(ledger.whole_store, verdict.day(part, year)),
-  )
-}
-
 pub fn Summary.growth(self) -> Growth {
   claim sums_up(result.sales, @cells)
-  claim every row in result.regions {
-    sums_up(row.sales, @cells.filter(cell => cell.region == row.region))
+  claim shows_departments(result.departments, @cells)
+
+  // Each region is listed once, with its own stores' figures and departments.
+  claim lists_once(result.regions.map(row => row.region), @regions.keys())
+  claim every row in result.regions { shows_region(row, @cells) }
+
+  // No sales are lost or doubled between the chain and its regions.
+  claim add_up_to(result.regions.map(row => row.sales), @cells)
+
+  // Each reason is listed once, and together they account for all that was excluded.
+  claim result.compared_store_days == @compared_store_days
+  claim every reason: Reason {
+    result.left_out.count(row => row.reason == reason)
+      == (if @left_out.has(reason) { 1 } else { 0 })
   }
 
-  claim every row in result.departments {
-    sums_up(row.sales, @cells.filter(cell => cell.department == row.department))
+  claim every row in result.left_out { @left_out.get(row.reason) == row }
+  claim every year: Year {
+    result.left_out.sum(row => row.sales.cents(year)) == result.sales.excluded.cents(year)
   }
 
+  names = @regions.keys().sorted()
+  regions = names.map(region => region_growth(@cells, region))
+  proof groups_add_up(names, regions.map(row => row.sales), @cells, cell => cell.region)
   Growth {
     sales: figures(@cells),
-    regions: @regions.keys().sorted().map(region => region_growth(@cells, region)),
+    regions,
     departments: by_department(@cells),
     compared_store_days: @compared_store_days,
-    left_out: Reason.all.filter_map(reason => @left_out.get(reason)),
+    left_out: @left_out.values().sorted_by(row => Int(row.reason)),
+  }
+}
+
+// Whether `listed` has each of `names` just once, and nothing else.
+spec fn lists_once(listed: [Text], names: [Text]) -> Bool {
+  are_distinct(listed)
+    and names.all(name => listed.has(name))
+    and listed.all(name => names.has(name))
+}
+
+spec fn are_distinct(names: [Text]) -> Bool {
+  every at, name in names {
+    every earlier in 0..at { names[earlier] != name }
+  }
+}
+
+spec fn shows_region(row: RegionGrowth, cells: [Cell]) -> Bool {
+  own = cells.filter(cell => cell.region == row.region)
+  sums_up(row.sales, own) and shows_departments(row.departments, own)
+}
+
+spec fn shows_departments(rows: [DepartmentGrowth], cells: [Cell]) -> Bool {
+  lists_once(rows.map(row => row.department), cells.map(cell => cell.department))
+    and add_up_to(rows.map(row => row.sales), cells)
+    and every row in rows {
+      sums_up(row.sales, cells.filter(cell => cell.department == row.department))
+    }
+}
+
+spec fn add_up_to(rows: [Figures], cells: [Cell]) -> Bool {
+  every part: Part {
+    every year: Year {
+      rows.sum(row => row.cents(part, year)) == cents_of(cells, part, year)
+    }
   }
 }
 
@@ -217,26 +256,47 @@ spec fn sums_up(shown: Figures, cells: [Cell]) -> Bool {
     and shown.total.this_year == shown.comparable.this_year + shown.excluded.this_year
     and shown.total.last_year == shown.comparable.last_year + shown.excluded.last_year
     and shown.growth_percent == shown.comparable.growth()
+    and shown.total_growth_percent == shown.total.growth()
 }
 
 fn region_growth(cells: [Cell], region: Str) -> RegionGrowth {
   claim result.region == region
-  claim sums_up(result.sales, cells.filter(cell => cell.region == region))
+  claim shows_region(result, cells)
 
   own = cells.filter(cell => cell.region == region)
   RegionGrowth { region, sales: figures(own), departments: by_department(own) }
 }
 
 fn by_department(cells: [Cell]) -> List<DepartmentGrowth> {
-  claim every row in result {
-    sums_up(row.sales, cells.filter(cell => cell.department == row.department))
-  }
+  claim shows_departments(result, cells)
 
   groups = cells.group_by(cell => cell.department)
-  groups.keys().sorted().map(department => DepartmentGrowth {
+  names = groups.keys().sorted()
+  rows = names.map(department => DepartmentGrowth {
     department,
     sales: figures(groups.get(department) else panic("it's one of the keys")),
   })
+
+  prove rows.map(row => row.department) == names
+  prove every name in names {
+    groups.get(name) is some(group)
+      and group.size > 0
+      and cells.has(group[0])
+      and group[0].department == name
+  }
+
+  prove lists_once(names, cells.map(cell => cell.department))
+  prove every row in rows {
+    sums_up(row.sales, cells.filter(cell => cell.department == row.department))
+  }
+
+  prove every at, row in rows {
+    row.department == names[at]
+      and sums_up(row.sales, cells.filter(cell => cell.department == names[at]))
+  }
+
+  proof groups_add_up(names, rows.map(row => row.sales), cells, cell => cell.department)
+  rows
 }
 
 fn figures(cells: [Cell]) -> Figures {

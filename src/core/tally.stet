@@ -97,6 +97,10 @@ pub data Figures {
 
 pub Figures is Json { writes_null = true }
 
+pub spec fn Figures.cents(self, part: Part, year: Year) -> Int {
+  if part == :comparable { @comparable.cents(year) } else { @excluded.cents(year) }
+}
+
 pub fn Figures.of(tallies: [Tally]) -> Figures {
   claim result.comparable.this_year == tallies.sum(each => each.comparable.this_year)
   claim result.comparable.last_year == tallies.sum(each => each.comparable.last_year)
