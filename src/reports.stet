@@ -19,7 +19,7 @@ import ./core/reason { Reason }
 import ./core/report { Growth, Summary }
 import ./core/sales { Money, Takings }
 import ./core/slots { Slot }
-import ./core/tally { Figures, Tally }
+import ./core/tally { Figures, Tally, Verdict }
 import ./fields { Code }
 import ./periods { WantedPeriod }
 import ./stores { Store }
@@ -168,6 +168,14 @@ fn list_exclusions(
 }
 
 fn StoreExclusions.of(store: Store, compared: Comparison) -> StoreExclusions {
+  spec excluded = compared.verdicts.filter(verdict => verdict.exclusion is not none)
+
+  // Everything that's left out is listed once, with its reason and its sales.
+  claim result.left_out.size == excluded.size
+  claim every at, entry in result.left_out {
+    entry.shows(excluded[at], compared.ledger.whole_store)
+  }
+
   takings = compared.ledger.whole_store
   left_out = compared.verdicts.filter_map(verdict => {
     exclusion = try verdict.exclusion
@@ -181,6 +189,18 @@ fn StoreExclusions.of(store: Store, compared: Comparison) -> StoreExclusions {
 
   sales = Figures.of([Tally.of(compared.verdicts, takings)])
   StoreExclusions { store: store.code, region: store.region, sales, left_out }
+}
+
+spec fn Excluded.shows(self, verdict: Verdict, takings: Takings) -> Bool {
+  verdict.exclusion?.reason == @reason
+    and verdict.exclusion?.day == @because_of.day_number()
+    and shows_day(@this_year, verdict.slot.this_year(), takings)
+    and shows_day(@last_year, verdict.slot.last_year(), takings)
+}
+
+spec fn shows_day(shown: DaySales?, day: Day?, takings: Takings) -> Bool {
+  known = day else return shown is none
+  shown is some(entry) and entry.day.day_number() == known and entry.sales == takings.get(known)
 }
 
 fn DaySales.of(takings: Takings, day: Day) -> DaySales {

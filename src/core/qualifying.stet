@@ -31,6 +31,39 @@ pub spec fn qualifies(store: History, day: Day) -> Bool {
     }
 }
 
+spec fn is_disrupted(store: History, kind: DisruptionKind, day: Day) -> Bool {
+  any disruption in store.disruptions {
+    disruption.kind == kind
+      and day >= disruption.first_day
+      and not (disruption.last_day is some(last) and day > last)
+  }
+}
+
+spec fn applies(store: History, reason: Reason, day: Day) -> Bool {
+  match reason {
+    :not_yet_open => day < store.opened_on
+    :settling_in => store.opened_on <= day < store.opened_on + store.settling_days
+    :closure => is_disrupted(store, :closure, day)
+    :refit => is_disrupted(store, :refit, day)
+    :not_submitted => not store.submitted.has(day)
+    :extra_week | :no_last_year | :unmatched_holiday | :displaced_by_holiday => false
+  }
+}
+
+// The order in NOTES.md, in which the lowest comes first.
+spec fn rank(reason: Reason, is_this_year: Bool) -> Int {
+  (this_year, last_year) = match reason {
+    :extra_week | :no_last_year | :unmatched_holiday | :displaced_by_holiday => (0, 0)
+    :not_yet_open => (1, 5)
+    :closure => (2, 6)
+    :refit => (3, 7)
+    :settling_in => (4, 8)
+    :not_submitted => (9, 10)
+  }
+
+  if is_this_year { this_year } else { last_year }
+}
+
 // Returns why the store's sales in this slot are left out, or none if they're compared.
 pub fn exclusion(store: History, slot: Slot) -> Exclusion? {
   claim (result is none)
@@ -39,6 +72,19 @@ pub fn exclusion(store: History, slot: Slot) -> Exclusion? {
   // A day that qualifies never gets the blame for its pair.
   claim if slot is :pair(day, last_year, _) and result is some(found) {
     (found.day == day or found.day == last_year) and not qualifies(store, found.day)
+  }
+
+  // The reason is true of the day that's blamed, and is the first of all that apply.
+  claim if slot is :pair(day, last_year, _) and result is some(found) {
+    place = rank(found.reason, found.day == day)
+    applies(store, found.reason, found.day) and every other: Reason {
+      (not applies(store, other, day) or place <= rank(other, true))
+        and (not applies(store, other, last_year) or place <= rank(other, false))
+    }
+  }
+
+  claim if slot is :this_year_only(day, reason) | :last_year_only(day, reason) {
+    result == Exclusion { reason, day }
   }
 
   match slot {

@@ -18,6 +18,10 @@ pub fn judge(store: History, slots: [Slot]) -> List<Verdict> {
           and qualifying.qualifies(store, last_year))
   }
 
+  claim every verdict in result {
+    verdict.exclusion == qualifying.exclusion(store, verdict.slot)
+  }
+
   slots.map(slot => Verdict { slot, exclusion: qualifying.exclusion(store, slot) })
 }
 
