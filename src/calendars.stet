@@ -35,10 +35,11 @@ fn Saved.calendar(self) -> Calendar {
 
 pub fn load(edit tx: Tx) -> Calendar {
   saved = Saved.read(edit tx)
-  saved.calendar() catch _ { panic("every change to the calendar is checked") }
+  saved.calendar() catch _ { panic("the database only keeps a valid calendar") }
 }
 
-// Each change ends with this, which rolls it back if the rows no longer make a calendar.
+// Each change ends with this, which rolls it back and says why if the rows no longer make a
+// calendar. Without it the database's own rules would refuse the change, but with a 500.
 fn check_change(edit tx: Tx) {
   saved = Saved.read(edit tx)
   _ = saved.calendar() catch e { fail refusal(e) }

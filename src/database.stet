@@ -1,5 +1,6 @@
 // The tables. Codes use the "C" collation, so that every database sorts them the same way.
 import server/db
+import server/db_rules
 import server/idempotency_sql
 
 pub type Migrations {}
@@ -76,5 +77,45 @@ pub Migrations is db.Schema {
           primary key (store, day, department))
         """,
     ),
+
+    // Every submission and report loads the calendar, and would fail on rows that don't make one.
+    // So the database refuses those too, whichever route or program writes them. Older builds keep
+    // the same rules.
+    db.step(
+      "check_trading_year",
+      """
+        alter table trading_year add constraint year_is_readable
+          check (year between 1 and 9999 and first_day between '1000-01-01' and '2999-12-31')
+        """,
+    ).ignorable(),
+    db.step(
+      "check_holiday",
+      """
+        alter table holiday add constraint holiday_is_readable check (
+          day between '1000-01-01' and '2999-12-31'
+          and name collate "C" ~ '^[a-z0-9-]+$' and length(name) <= 40);
+        create index holiday_by_name on holiday (name, day)
+        """,
+    ).ignorable(),
+    db_rules.always(
+      "years_run_on",
+      "trading_year",
+      """
+        not exists (select 1 from trading_year later where later.year > trading_year.year)
+        or exists (
+          select 1 from trading_year later
+          where later.year = trading_year.year + 1
+            and later.first_day = trading_year.first_day + 7 * trading_year.weeks)
+        """,
+    ).ignorable(),
+    db_rules.always(
+      "holidays_are_apart",
+      "holiday",
+      """
+        not exists (
+          select 1 from holiday later
+          where later.name = holiday.name and later.day - holiday.day between 1 and 180)
+        """,
+    ).ignorable(),
   ]
 }

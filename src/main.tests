@@ -2,6 +2,7 @@
 // clock starts on Monday 2027-03-01.
 import json
 import keys { FakeKeys }
+import sql
 import tasks
 import server/access_test { Customer }
 import server/db { Schema }
@@ -199,6 +200,73 @@ test "of several changes at once that would spoil the calendar, only one is save
     })
 
     expect holidays.sorted() == [204, 409, 409] and years.sorted() == [204, 409, 409]
+  })
+}
+
+// Writes to the tables as would a route that forgot to check the calendar, or another program.
+// Returns whether the database kept the change.
+fn write_directly(statement: sql.Statement) -> Bool {
+  before = admin().get("/calendar").body
+  with db.Pool = db.new_pool(), db.Db = test_db.of_scene() {
+    _ = db.execute(statement) catch e {
+      expect "{e}".contains("broke the rule") or "{e}".contains("a value is invalid")
+      expect admin().get("/calendar").body == before
+      return false
+    }
+  }
+
+  expect admin().get("/calendar").body != before
+  expect admin().get("/reports/pairs?year=2026&to_week=1").status() == 200
+  true
+}
+
+test "the database refuses years that don't make a calendar" {
+  with_server(() => {
+    record_years()
+    expect not write_directly("insert into trading_year values (2028, '2028-01-29', 52)")
+    expect not write_directly("insert into trading_year values (2028, '2028-01-31', 52)")
+    expect not write_directly("insert into trading_year values (2029, '2028-01-30', 52)")
+    expect not write_directly("insert into trading_year values (2024, '2024-01-28', 52)")
+    expect not write_directly("update trading_year set weeks = 53 where year = 2026")
+    expect not write_directly("update trading_year set weeks = 54 where year = 2027")
+    expect not write_directly("update trading_year set year = year + 8000")
+    expect not write_directly("update trading_year set first_day = 'infinity'")
+    expect not write_directly("delete from trading_year where year = 2026")
+
+    expect write_directly("insert into trading_year values (2028, '2028-01-30', 52)")
+    expect write_directly("insert into trading_year values (2024, '2024-01-28', 53)")
+    expect write_directly("update trading_year set first_day = first_day + 1")
+    expect write_directly("delete from trading_year where year <> 2026")
+  })
+}
+
+test "the database refuses holidays that don't make a calendar" {
+  with_server(() => {
+    record_years()
+    record_holiday("2026-01-01", "fair")
+    record_holiday("2026-01-02", "feast")
+    expect not write_directly("insert into holiday values (date '2026-01-01' + 180, 'fair')")
+    expect not write_directly("insert into holiday values (date '2026-01-01' - 180, 'fair')")
+    expect not write_directly("update holiday set name = 'fair'")
+    expect not write_directly("insert into holiday values ('2026-04-05', 'Easter')")
+    expect not write_directly("insert into holiday values ('2026-04-05', repeat('a', 41))")
+    expect not write_directly("insert into holiday values ('infinity', 'easter')")
+
+    expect write_directly("insert into holiday values (date '2026-01-01' + 181, 'fair')")
+    expect write_directly("insert into holiday values (date '2026-01-01' - 181, 'fair')")
+    expect write_directly("insert into holiday values ('2026-04-05', repeat('a-19', 10))")
+  })
+}
+
+test "a calendar that was saved before the database had its rules is kept" {
+  saved: [Sql] = [
+    "insert into trading_year values (2025, '2025-02-02', 53), (2026, '2026-02-08', 52)",
+    "insert into holiday values ('2025-04-20', 'easter'), ('2026-04-05', 'easter')",
+  ]
+
+  test_db.run(main, database.Migrations.steps[..9], inserts: saved, () => {
+    expect admin().get("/reports/pairs?{easter}").text_at("pairs.0.last_year.day") == "2025-04-20"
+    expect not write_directly("update trading_year set weeks = 52")
   })
 }
 
