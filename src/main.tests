@@ -6,7 +6,7 @@ import sql
 import tasks
 import server/access_test { Customer }
 import server/db { Schema }
-import server/scenarios { Reply, TestClient, anonymous, as_user, kill, start, wait }
+import server/scenarios { Reply, TestClient, anonymous, as_user, kill, set_peer, start, wait }
 import server/test_db
 
 with scenarios
@@ -503,6 +503,56 @@ test "a correction changes the next report" {
     expect admin().post("/stores/york/disruptions", refit).status() == 201
     expect admin().get(path).text_at("items.0.left_out.0.reason") == "refit"
   })
+}
+
+// Runs `scene` while four growth reports are under way. They'd take minutes over the stores, since
+// the database is slow until `scene` ends.
+fn during_four_reports(scene: concurrent fn()) {
+  set_up_easter()
+  for number in 0..80 { open_store("store-{number}") }
+  expected = ask_for_growth().body
+  set_peer("sql", :slow(1s))
+  _ = tasks.all(
+    () => {
+      _ = tasks.map_index(4, _ => { expect ask_for_growth().body == expected })
+    },
+    () => {
+      wait(20s)
+      scene()
+      set_peer("sql", :ok)
+    },
+  )
+
+  // Their turns have been given back.
+  expect ask_for_growth().status() == 200
+}
+
+fn ask_for_growth() -> Reply { admin().with_timeout(10m).get("/reports/growth?{easter}") }
+
+test "a fifth growth report gets 503 after two minutes, and a submission doesn't wait" {
+  with_server(() => during_four_reports(() => {
+    expect submit(admin(), "york", "2027-02-28", ["food 1"]).status() == 204
+    asked_at = Clock.now()
+    reply = ask_for_growth()
+    expect reply.status() == 503 and reply.text_at("code") == "busy"
+
+    // Signing in takes a few seconds too.
+    expect 2m <= Clock.now() - asked_at < 2m + 10s
+  }))
+}
+
+test "a fifth growth report is answered if its turn comes in time" {
+  with_server(() => during_four_reports(() => {
+    _ = tasks.all(
+      () => {
+        expect ask_for_growth().json_at("sales.growth_percent") == "-4.55"
+      },
+      () => {
+        wait(100s)
+        set_peer("sql", :ok)
+      },
+    )
+  }))
 }
 
 fn set_up_customer(name: Str) -> Customer {
