@@ -555,6 +555,51 @@ test "a fifth growth report is answered if its turn comes in time" {
   }))
 }
 
+// Returns all that a client is told when it asks about Leeds, and about totals that might have it.
+fn pry(client: TestClient) -> List<Text> {
+  var paths: List<Text> = ["/stores", "/stores?limit=1", "/departments", "/reports/pairs?{easter}"]
+  for below in ["", "/disruptions", "/sales/2026-04-05"] { paths.push("/stores/leeds{below}") }
+  for report in ["growth", "exclusions"] {
+    for filter in [
+      "", "&region=north", "&region=south", "&store=leeds", "&store=york", "&limit=1",
+    ] {
+      paths.push("/reports/{report}?{easter}{filter}")
+    }
+  }
+
+  paths.map(path => told(client.get(path)))
+}
+
+fn told(reply: Reply) -> Text { "{reply.status()} {reply.body}" }
+
+// `two_worlds` would find the requests by itself, but it runs for over eight minutes on this
+// server.
+test "no reply to a manager, not even a refusal, depends on what happens at another store" {
+  with_server(() => {
+    set_up_easter()
+    (leeds, york) = (add_manager("leeds"), add_manager("york"))
+    path = "/stores/leeds/sales/2026-04-05"
+    first_told = pry(york)
+    no_such_store = told(york.get("/stores/nowhere"))
+    for change in 0..5 {
+      before = pry(leeds)
+      _ = match change {
+        0 => leeds.put(path, submission(["food -1"]))
+        1 => leeds.put(path, submission(["toys 9999999999"]))
+        2 => leeds.delete(path)
+        3 => admin().post("/stores/leeds/disruptions", `{"kind":"refit","first_day":"2026-04-01"}`)
+        else =>
+          admin().put("/stores/leeds", `{"name":"L","region":"south","opened_on":"2026-01-01"}`)
+      }
+
+      expect pry(leeds) != before
+      expect pry(york) == first_told
+      expect told(york.put(path, submission(["food -1"]))) == no_such_store
+      expect told(york.delete(path)) == told(york.delete("/stores/nowhere/sales/2026-04-05"))
+    }
+  })
+}
+
 fn set_up_customer(name: Str) -> Customer {
   set_up_chain()
   store = name.lower_ascii()
