@@ -38,6 +38,12 @@ STORES = {
     "hull": ("north", "2022-10-05", 28, []),
     "leeds": ("north", "2015-01-01", 0, [("refit", "2023-03-20", "2023-04-12")]),
     "rye": ("south", "2015-01-01", 0, []),
+    # Every reason overlaps the others, on one day and across the two days of a pair.
+    "wells": ("south", "2022-03-01", 420, [
+        ("refit", "2022-02-10", "2022-03-20"),
+        ("closure", "2022-02-20", "2022-03-10"),
+        ("refit", "2023-02-22", "2023-03-04"),
+    ]),
     "york": ("north", "2015-01-01", 0, [("refit", "2024-01-20", "2024-02-20"), ("closure", "2024-02-10", "2024-03-01")]),
 }
 
@@ -74,6 +80,15 @@ def faults(sales, store, on):
     if (store, on) not in sales:
         found.add("not_submitted")
     return found
+
+
+def first_fault(sales, store, slot):
+    """Returns the reason that a slot is left out for, and the day at fault, in NOTES.md's order."""
+    if not all(slot):
+        return why_unpaired(slot), slot[0] or slot[1]
+    order = [(reason, on) for on in slot for reason in ["not_yet_open", "closure", "refit", "settling_in"]]
+    order += [("not_submitted", on) for on in slot]
+    return next((reason, on) for reason, on in order if reason in faults(sales, store, on))
 
 
 def is_compared(sales, store, slot):
@@ -161,9 +176,7 @@ def check_exclusions(sales, query, period, report):
             for side, on in zip(["this_year", "last_year"], slot):
                 sold = {"sales": sum(sales[store, on].values())} if (store, on) in sales else {}
                 assert entry.get(side) == (on and {"day": str(on), **sold}), entry
-            blamed = day(entry["because_of"])
-            assert blamed in slot, entry
-            assert entry["reason"] in (faults(sales, store, blamed) if all(slot) else [why_unpaired(slot)]), entry
+            assert (entry["reason"], day(entry["because_of"])) == first_fault(sales, store, slot), entry
 
     reasons = Counter(entry["reason"] for item in items for entry in item["left_out"])
     assert reasons == {row["reason"]: row["store_days"] for row in report["left_out"]}, query
