@@ -10,6 +10,10 @@ SPEC.md is silent on these. Each has the answer that the service gives today.
 - **What about the ordinary day whose counterpart a holiday took?** It takes the day that the
   holiday gave up, if that's an ordinary day on the same weekday, as it is when Easter moves.
   Otherwise it's left out, as one day beside Christmas is.
+- **Does a holiday that's recorded past the calendar's last day count yet?** Yes. It keeps last
+  year's holiday for itself, so that day is in no report's "last year" until the next year is added.
+  So is a day that's given in exchange to one past the end. Listing them as unmatched meanwhile would
+  give a false reason, and would change old reports when the year is added.
 - **Does a refit of one department spoil the whole store's day?** Yes. The spec compares a store's
   day, so a refit or a closure is always the whole store's.
 - **Can a manager correct an old day?** Yes, at any time. No period is ever locked, so a report
@@ -27,12 +31,16 @@ SPEC.md is silent on these. Each has the answer that the service gives today.
 6. A day's sales count once, however often they're sent.
 7. A manager sees and changes only their own store's sales, and only head office changes what
    qualifies.
+8. The saved calendar is always valid: its years run on without a gap or an overlap, and its
+   holidays don't clash.
 
 ## Other rules
 - Last year's total is for the days that stand beside the period: its days' counterparts, and the
   days 52 weeks earlier that no day is paired with. So it moves with Easter, weekly reports add up
   to the year's, and week 1 of a 53-week year is in nobody's "last year" unless a holiday pairs it.
 - A holiday meets its namesake of about a year before, even if both fall in one trading year.
+- A holiday in week 53 is left out as `extra_week`, and last year's as `unmatched_holiday`. The
+  ordinary day that it displaced may still take the day that it gave up.
 - Holidays of one name have to be over 180 days apart, and a day has at most one. So each day of a
   longer holiday needs a name of its own, and a wrong date is removed before the right one is added.
 - Each trading year starts the day after the one before it ends. Only the first or the last can be
@@ -49,6 +57,8 @@ SPEC.md is silent on these. Each has the answer that the service gives today.
   day, the order is `not_yet_open`, `closure`, `refit`, `settling_in`.
 - Growth rounds halves away from zero. It's null if last year's sales aren't above zero, or if it's
   too large for 64 bits.
+- Growth lists each region that has one of the report's stores, and each department that those
+  stores submitted on one of its days, in either year. Both are in order of their codes.
 - A store is reported in the region that it's in now, for both years.
 - Stores, regions and departments can't be deleted. A store that's gone has a closure with no end.
 - Head office may submit sales for any store. The admin's account can't be removed or given a token.

@@ -1,6 +1,8 @@
 #!/usr/bin/env python3
 """Submits three years of a small chain's sales, from several callers at once, and compares the
-reports with a plain model of the rules in README.md."""
+reports with a plain model of the rules in README.md and NOTES.md, under one calendar after another.
+CALENDARS sets how many of those are random."""
+import os
 import random
 from collections import Counter
 from concurrent.futures import ThreadPoolExecutor
@@ -12,26 +14,6 @@ from server import call
 
 day = date.fromisoformat
 YEAR = timedelta(364)
-YEARS = [(2022, day("2022-01-30"), 52), (2023, day("2023-01-29"), 53), (2024, day("2024-02-04"), 52)]
-WEEKS = {
-    first + timedelta(offset): (year, offset // 7 + 1)
-    for year, first, weeks in YEARS
-    for offset in range(7 * weeks)
-}
-
-# Each holiday's dates in consecutive years.
-HOLIDAYS = {
-    "good-friday": ["2022-04-15", "2023-04-07", "2024-03-29"],
-    "easter": ["2022-04-17", "2023-04-09", "2024-03-31"],
-    "eid": ["2022-05-02", "2023-04-21", "2024-04-10"],
-    "christmas-eve": ["2022-12-24", "2023-12-24", "2024-12-24"],
-    "christmas": ["2022-12-25", "2023-12-25", "2024-12-25"],
-    "lunar-new-year": ["2022-02-01", "2023-01-22", "2024-02-10", "2025-01-29"],
-    "jubilee": ["2022-06-03"],
-    "coronation": ["2023-05-08"],
-}
-HOLIDAY_DAYS = {day(text) for dates in HOLIDAYS.values() for text in dates}
-
 DEPARTMENTS = ["food", "home", "toys"]
 STORES = {
     "bath": ("south", "2015-01-01", 0, [("closure", "2024-06-01", None)]),
@@ -48,27 +30,100 @@ STORES = {
 }
 
 
-def pair_days():
-    """Hands out last year's days: to holidays, then by weekday, and then in exchange."""
-    moves = [(day(now), day(before)) for dates in HOLIDAYS.values() for before, now in zip(dates, dates[1:])]
-    pairs = dict(moves)
-    ordinary = {each for each in WEEKS if each not in HOLIDAY_DAYS}
-    pairs.update({each: each - YEAR for each in ordinary if each - YEAR in ordinary})
-    for now, before in moves:
-        if now.weekday() == before.weekday() and {before + YEAR, now - YEAR} <= ordinary:
-            pairs[before + YEAR] = now - YEAR
-    pairs = {now: before for now, before in pairs.items() if WEEKS[now][1] != 53}
-    assert len(set(pairs.values())) == len(pairs)
-    return pairs
+class Calendar:
+    """Years of these lengths in weeks, numbered from 2022, and each holiday's dates."""
+
+    def __init__(self, first, lengths, holidays):
+        self.years = [(2022 + at, first + timedelta(weeks=sum(lengths[:at])), weeks) for at, weeks in enumerate(lengths)]
+        self.weeks = {
+            start + timedelta(offset): (year, offset // 7 + 1)
+            for year, start, weeks in self.years
+            for offset in range(7 * weeks)
+        }
+        self.holidays = {day(text): name for name, dates in holidays.items() for text in dates}
+        self.wanted = self.hand_out()
+        self.pairs = {
+            now: before for now, (before, _) in self.wanted.items() if before in self.weeks and not self.is_extra(now)
+        }
+        assert len(set(self.pairs.values())) == len(self.pairs)
+
+    def hand_out(self):
+        """Hands out last year's days: to holidays, then by weekday, and then in exchange. Days past
+        the calendar's end get their share."""
+        moves = [
+            (now, before)
+            for now, name in self.holidays.items()
+            for before, other in self.holidays.items()
+            if name == other and abs(now - YEAR - before) <= timedelta(90)
+        ]
+        wanted = {now: (before, "holiday") for now, before in moves}
+        wanted.update({each: (each - YEAR, "weekday") for each in self.weeks if self.are_ordinary(each, each - YEAR)})
+        for now, before in moves:
+            if now.weekday() == before.weekday() and self.are_ordinary(before + YEAR, now - YEAR):
+                wanted[before + YEAR] = (now - YEAR, "holiday_swap")
+        return wanted
+
+    def are_ordinary(self, *days):
+        return not any(each in self.holidays for each in days)
+
+    def is_extra(self, on):
+        return on in self.weeks and self.weeks[on][1] == 53
+
+    def slots(self, period):
+        used = set(self.pairs.values())
+        spare = [each - YEAR for each in period if not self.is_extra(each) and each - YEAR in self.weeks]
+        return [(each, self.pairs.get(each)) for each in period] + [(None, each) for each in spare if each not in used]
+
+    def why_unpaired(self, slot):
+        now, before = slot
+        if now and self.is_extra(now):
+            return "extra_week"
+        if now and (now in self.wanted or now - YEAR not in self.weeks):
+            return "no_last_year"
+        return "unmatched_holiday" if (now or before) in self.holidays else "displaced_by_holiday"
 
 
-PAIRS = pair_days()
+FIRST_DAY = day("2022-01-30")
+
+# Its week 53 begins on 2024-01-28, and its last day is 2025-02-01.
+RETAIL = Calendar(FIRST_DAY, [52, 53, 52], {
+    "good-friday": ["2022-04-15", "2023-04-07", "2024-03-29"],
+    "easter": ["2022-04-17", "2023-04-09", "2024-03-31"],
+    "eid": ["2022-05-02", "2023-04-21", "2024-04-10"],
+    "christmas-eve": ["2022-12-24", "2023-12-24", "2024-12-24"],
+    "christmas": ["2022-12-25", "2023-12-25", "2024-12-25"],
+    "lunar-new-year": ["2022-02-01", "2023-01-22", "2024-02-10", "2025-01-29"],
+    "jubilee": ["2022-06-03"],
+    "coronation": ["2023-05-08"],
+})
+
+AWKWARD = Calendar(FIRST_DAY, [52, 53, 52], {
+    "in-week-53": ["2023-01-20", "2024-01-29", "2025-01-15"],
+    "in-week-53-same-weekday": ["2023-01-17", "2024-01-30", "2025-01-21"],
+    "only-in-week-53": ["2024-02-03"],
+    "past-the-end": ["2024-01-10", "2025-02-02"],
+    "past-the-end-same-weekday": ["2024-01-11", "2025-02-06"],
+    "back-from-past-the-end": ["2024-02-09", "2025-01-24"],
+    "before-the-start": ["2022-01-29", "2023-02-06"],
+    "before-the-start-same-weekday": ["2022-01-26", "2023-02-08"],
+    "90-days-each-way": ["2022-06-01", "2023-08-29", "2024-05-29"],
+    "91-days-each-way": ["2022-06-02", "2023-08-31", "2024-05-30"],
+})
 
 
-def slots(period):
-    used = set(PAIRS.values())
-    spare = [each - YEAR for each in period if WEEKS[each][1] != 53 and each - YEAR in WEEKS]
-    return [(each, PAIRS.get(each)) for each in period] + [(None, each) for each in spare if each not in used]
+def random_calendar(seed):
+    """The holidays crowd around the turn of each year, and so around week 53 and both ends."""
+    rng = random.Random(seed)
+    first = FIRST_DAY + timedelta(rng.randint(-10, 10))
+    lengths = [rng.choice([52, 53]) for _ in range(rng.randint(2, 3))]
+    names = {}
+    for name in "abcdefgh":
+        weekday = rng.randrange(7)
+        for at in range(len(lengths) + 1):
+            on = first + timedelta(weeks=sum(lengths[:at]) + rng.randint(-2, 1), days=rng.choice([weekday, rng.randrange(7)]))
+            if rng.random() < 0.85:
+                names[str(on)] = name
+    return Calendar(first, lengths, {name: [on for on in names if names[on] == name] for name in names.values()})
 
 
 def faults(sales, store, on):
@@ -82,10 +137,10 @@ def faults(sales, store, on):
     return found
 
 
-def first_fault(sales, store, slot):
+def first_fault(calendar, sales, store, slot):
     """Returns the reason that a slot is left out for, and the day at fault, in NOTES.md's order."""
     if not all(slot):
-        return why_unpaired(slot), slot[0] or slot[1]
+        return calendar.why_unpaired(slot), slot[0] or slot[1]
     order = [(reason, on) for on in slot for reason in ["not_yet_open", "closure", "refit", "settling_in"]]
     order += [("not_submitted", on) for on in slot]
     return next((reason, on) for reason, on in order if reason in faults(sales, store, on))
@@ -101,9 +156,9 @@ def growth(sums):
     return (100 * (sums["this_year"] / sums["last_year"] - 1)).quantize(Decimal("0.01"), ROUND_HALF_UP)
 
 
-def figures(sales, period, stores, departments):
+def figures(calendar, sales, period, stores, departments):
     sums = {part: {"this_year": Decimal(0), "last_year": Decimal(0)} for part in ["comparable", "excluded", "total"]}
-    for slot in slots(period):
+    for slot in calendar.slots(period):
         for store in stores:
             part = "comparable" if is_compared(sales, store, slot) else "excluded"
             for side, on in zip(["this_year", "last_year"], slot):
@@ -113,12 +168,20 @@ def figures(sales, period, stores, departments):
     return {**sums, "growth_percent": growth(sums["comparable"]), "total_growth_percent": growth(sums["total"])}
 
 
-def set_up():
-    for year, first, weeks in YEARS:
+def replace_calendar(calendar):
+    saved = call("GET", "/calendar")
+    for row in saved["years"]:
+        call("DELETE", f"/calendar/years/{row['year']}")
+    for row in saved["holidays"]:
+        call("DELETE", f"/calendar/holidays/{row['day']}")
+    for year, first, weeks in calendar.years:
         call("PUT", f"/calendar/years/{year}", {"first_day": str(first), "weeks": weeks})
-    for name, dates in HOLIDAYS.items():
-        for text in dates:
-            call("PUT", f"/calendar/holidays/{text}", {"name": name})
+    for on, name in calendar.holidays.items():
+        call("PUT", f"/calendar/holidays/{on}", {"name": name})
+
+
+def set_up():
+    replace_calendar(RETAIL)
     for code in DEPARTMENTS:
         call("PUT", f"/departments/{code}", {"name": code})
     for code, (region, opened, settling, disruptions) in STORES.items():
@@ -133,7 +196,7 @@ def submit_sales():
     rng = random.Random(1)
     sales = {
         (store, on): {each: Decimal(rng.randint(-5_000, 500_000)) / 100 for each in rng.sample(DEPARTMENTS, rng.randint(1, 3))}
-        for on in WEEKS
+        for on in RETAIL.weeks
         for store in STORES
         if rng.random() > 0.03
     }
@@ -147,15 +210,17 @@ def submit_sales():
     return sales
 
 
-def check_growth(sales, query, period):
+def check_growth(calendar, sales, query, period):
     report = call("GET", f"/reports/growth?{query}")
     assert [row["region"] for row in report["regions"]] == ["north", "south"]
     groups = [(row, [code for code in STORES if STORES[code][0] == row["region"]]) for row in report["regions"]]
+    days = {on for slot in calendar.slots(period) for on in slot}
     for group, stores in [(report, STORES)] + groups:
-        assert group["sales"] == figures(sales, period, stores, DEPARTMENTS), query
-        assert [row["department"] for row in group["departments"]] == DEPARTMENTS, query
+        assert group["sales"] == figures(calendar, sales, period, stores, DEPARTMENTS), query
+        named = {each for store in stores for on in days for each in sales.get((store, on), {})}
+        assert [row["department"] for row in group["departments"]] == sorted(named), query
         for row in group["departments"]:
-            assert row["sales"] == figures(sales, period, stores, [row["department"]]), query
+            assert row["sales"] == figures(calendar, sales, period, stores, [row["department"]]), query
 
     submitted = sum(sum(sales.get((store, on), {}).values()) for store in STORES for on in period)
     assert report["sales"]["total"]["this_year"] == submitted, query
@@ -164,39 +229,54 @@ def check_growth(sales, query, period):
     return report
 
 
-def check_exclusions(sales, query, period, report):
+def check_exclusions(calendar, sales, query, period, report):
     items = list(server.pages(f"/reports/exclusions?{query}&limit=2"))
     assert [item["store"] for item in items] == list(STORES)
     for item in items:
         store = item["store"]
-        assert item["sales"] == figures(sales, period, [store], DEPARTMENTS), query
-        expected = [slot for slot in slots(period) if not is_compared(sales, store, slot)]
+        assert item["sales"] == figures(calendar, sales, period, [store], DEPARTMENTS), query
+        expected = [slot for slot in calendar.slots(period) if not is_compared(sales, store, slot)]
         assert len(item["left_out"]) == len(expected), query
         for slot, entry in zip(expected, item["left_out"]):
             for side, on in zip(["this_year", "last_year"], slot):
                 sold = {"sales": sum(sales[store, on].values())} if (store, on) in sales else {}
                 assert entry.get(side) == (on and {"day": str(on), **sold}), entry
-            assert (entry["reason"], day(entry["because_of"])) == first_fault(sales, store, slot), entry
+            assert (entry["reason"], day(entry["because_of"])) == first_fault(calendar, sales, store, slot), entry
 
     reasons = Counter(entry["reason"] for item in items for entry in item["left_out"])
     assert reasons == {row["reason"]: row["store_days"] for row in report["left_out"]}, query
-    assert report["compared_store_days"] + sum(reasons.values()) == len(STORES) * len(slots(period)), query
+    assert report["compared_store_days"] + sum(reasons.values()) == len(STORES) * len(calendar.slots(period)), query
 
 
-def why_unpaired(slot):
-    now, before = slot
-    if now and WEEKS[now][1] == 53:
-        return "extra_week"
-    if now and now - YEAR not in WEEKS:
-        return "no_last_year"
-    return "unmatched_holiday" if (now or before) in HOLIDAY_DAYS else "displaced_by_holiday"
+def check_pairs(calendar, query, period):
+    expected = []
+    for slot in calendar.slots(period):
+        pair = {"basis": calendar.wanted[slot[0]][1]} if all(slot) else {"reason": calendar.why_unpaired(slot)}
+        for side, on in zip(["this_year", "last_year"], slot):
+            if on:
+                year, week = calendar.weeks[on]
+                named = {"holiday": calendar.holidays[on]} if on in calendar.holidays else {}
+                pair[side] = {"day": str(on), "year": year, "week": week, **named}
+        expected.append(pair)
+    assert call("GET", f"/reports/pairs?{query}")["pairs"] == expected, query
+
+
+def check_calendar(title, calendar, sales, single_weeks):
+    """Checks each whole year, and those of its weeks."""
+    print(f"checking {title}", flush=True)
+    replace_calendar(calendar)
+    for year, _, weeks in calendar.years:
+        for first, last in [(1, weeks)] + [(week, week) for week in single_weeks if week <= weeks]:
+            query = f"year={year}&from_week={first}&to_week={last}"
+            period = [on for on, week in calendar.weeks.items() if (year, first) <= week <= (year, last)]
+            check_pairs(calendar, query, period)
+            check_exclusions(calendar, sales, query, period, check_growth(calendar, sales, query, period))
 
 
 with server.running():
     set_up()
     sales = submit_sales()
-    for year, _, weeks in YEARS:
-        for first, last in [(1, weeks)] + [(week, week) for week in range(1, weeks + 1)]:
-            query = f"year={year}&from_week={first}&to_week={last}"
-            period = [on for on, week in WEEKS.items() if (year, first) <= week <= (year, last)]
-            check_exclusions(sales, query, period, check_growth(sales, query, period))
+    check_calendar("the retail calendar", RETAIL, sales, range(1, 54))
+    check_calendar("the awkward calendar", AWKWARD, sales, range(1, 54))
+    for seed in range(int(os.environ.get("CALENDARS", 12))):
+        check_calendar(f"random calendar {seed}", random_calendar(seed), sales, [1, 2, 51, 52, 53])

@@ -1,5 +1,5 @@
 import ./calendar { Holiday }
-import ./samples { between, holiday, on, retail_calendar }
+import ./samples { between, holiday, on, retail_calendar, retail_years }
 
 test "the day that Christmas gives up is listed by itself" {
   calendar = retail_calendar([holiday("2024-12-25", "xmas"), holiday("2025-12-25", "xmas")])
@@ -55,4 +55,24 @@ test "a year's weeks have each day of last year once, wherever the holidays fall
   }
 
   expect days.sorted() == List.filled_by(364, at => on("2024-02-04") + at)
+}
+
+test "a holiday in week 53 is left out, and so is last year's" {
+  calendar = retail_calendar([holiday("2023-01-17", "fair"), holiday("2024-01-30", "fair")])
+  expect line_up(calendar, between("2024-01-30", "2024-01-30"))
+    == [:this_year_only(on("2024-01-30"), :extra_week)]
+  expect line_up(calendar, between("2024-01-16", "2024-01-16")) == [
+    :pair(on("2024-01-16"), on("2023-01-31"), :holiday_swap),
+    :last_year_only(on("2023-01-17"), :unmatched_holiday),
+  ]
+}
+
+test "a holiday past the calendar's end keeps last year's, so adding its year changes no report" {
+  holidays = [holiday("2024-01-10", "fair"), holiday("2025-02-03", "fair")]
+  (short, longer) = (Calendar(retail_years()[..3], holidays), retail_calendar(holidays))
+  year = between("2024-02-04", "2025-02-01")
+  expect line_up(short, year).all(slot => slot.last_year() != on("2024-01-10"))
+  expect line_up(longer, year) == line_up(short, year)
+  expect line_up(longer, between("2025-02-03", "2025-02-03"))[0]
+    == :pair(on("2025-02-03"), on("2024-01-10"), :holiday)
 }
