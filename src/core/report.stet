@@ -278,6 +278,8 @@ fn by_department(cells: [Cell]) -> List<DepartmentGrowth> {
   })
 
   prove rows.map(row => row.department) == names
+
+  // No group is empty, so each name is some cell's.
   prove every name in names {
     groups.get(name) is some(group)
       and group.size > 0

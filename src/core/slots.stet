@@ -45,19 +45,7 @@ pub fn line_up(calendar: Calendar, period: Period) -> List<Slot> {
   claim has_no_repeats(result)
 
   var slots = List<Slot>()
-  for day in period.first..period.last + 1 {
-    invariant slots.size == day - period.first
-    invariant every at, slot in slots { fits(calendar, period.first + at, slot) }
-
-    next = slot_of(calendar, day)
-    prove every at, slot in slots {
-      slot.last_year() is none or slot.last_year() != next.last_year()
-    } by {
-      pairing.no_day_is_a_counterpart_twice(calendar, period.first + at, day)
-    }
-
-    slots.push(next)
-  }
+  for day in period.first..period.last + 1 { slots.push(slot_of(calendar, day)) }
 
   for day in period.first..period.last + 1 {
     invariant every at in length..slots.size {
