@@ -9,7 +9,14 @@ pub type Slot =
   | this_year_only(Day, Reason)
   | last_year_only(Day, Reason)
 
+// The claims about totals rest on these two, so a day that they dropped would go unnoticed there.
 pub fn Slot.this_year(self) -> Day? {
+  claim if self is :pair(day, _, _) | :this_year_only(day, _) {
+    result == day
+  } else {
+    result is none
+  }
+
   match self {
     :pair(day, _, _) | :this_year_only(day, _) => day
     :last_year_only(_, _) => none
@@ -17,6 +24,12 @@ pub fn Slot.this_year(self) -> Day? {
 }
 
 pub fn Slot.last_year(self) -> Day? {
+  claim if self is :pair(_, day, _) | :last_year_only(day, _) {
+    result == day
+  } else {
+    result is none
+  }
+
   match self {
     :pair(_, day, _) | :last_year_only(day, _) => day
     :this_year_only(_, _) => none
