@@ -61,5 +61,7 @@ SPEC.md is silent on these. Each has the answer that the service gives today.
   stores submitted on one of its days, in either year. Both are in order of their codes.
 - A store is reported in the region that it's in now, for both years.
 - Stores, regions and departments can't be deleted. A store that's gone has a closure with no end.
+- Refits and closures are numbered across the chain, so the gaps in a store's ids show its manager
+  roughly how many others were recorded, though not where or for which days.
 - Head office may submit sales for any store. The admin's account can't be removed or given a token.
 - Each server runs four growth reports at a time. Others wait for two minutes, and then get 503.

@@ -90,23 +90,50 @@ in pages: pass a page's `next` as `after`, with any `limit`.
 On four cores, with 1,000 stores and 20 departments, a week's growth takes 0.6 s and a year's 17 s.
 
 ## What's proved, and what's tested
-These are proved of the rules in src/core, for every calculation that finishes. A sum that's too
-large for 64 bits fails its request.
-- No day is the counterpart of two days, whatever the holidays are.
+These are proved for every calculation that finishes. A sum that's too large for 64 bits fails its
+request.
+
+**The calendar**
+- Years and holidays make a calendar exactly when the years run on without a gap or an overlap, and
+  no holidays clash. Each of its days is in one week, counted in sevens from its year's first day.
+- A day is paired exactly as "How days are compared" says, unless it's in week 53 or that counterpart
+  is outside the calendar.
 - A holiday only meets the same holiday, and any other day an ordinary day on the same weekday.
-- A period's days each have one place in its report, and no day of last year has two.
+- No day is the counterpart of two days, whatever the holidays are.
+- Each day of a period has one place in its report. Outside week 53, so does the day 52 weeks
+  earlier, if it's in the calendar and is no day's counterpart. A day past the calendar's end can
+  have one too, which is in no report until that day's year is added (see NOTES.md).
+- No day counts as last year's twice, in one report or in two whose periods don't overlap, as long
+  as the calendar isn't changed between them.
+
+**A store**
 - A pair is compared exactly when the store qualifies on both of its days.
+- Each pair or day that's left out is listed once, with its sales and its reason. A pair's reason is
+  true of the day that it blames, and is the first that applies, in the order that NOTES.md gives.
+- Its departments add up to its whole day.
+
+**The figures**
 - Comparable and excluded sales add up to the total exactly, in both years.
-- The figures for the chain, a region or a department are the sums of its stores' figures. Their
-  growth is that of the sums, to the nearest hundredth of a percent.
+- Growth lists each of its stores' regions and departments once, and each department within a region.
+- The figures for each of those, and for the chain, are the sums of its stores' figures. Their growth
+  is that of the sums, to the nearest hundredth of a percent.
+- The regions add up to the chain, and the departments to their region or to the chain.
+- Each of a store's pairs or lone days counts once, as compared or under its reason, and the sums by
+  reason add up to the excluded sales.
 
-The rest is only tested:
-- Numbering the weeks, exchanging a displaced day, listing every unpaired day of last year, and
-  choosing each exclusion's reason.
-- Reading sales from the database, filing them under the right store, region and department, and
-  writing the replies. test/model.py compares three years of reports with a plain model.
-- Who may see and change what, and that a day counts once when it's sent twice or by several
-  callers at once.
+The proofs start from rows that have been read, and end before the reply's JSON is written. The rest
+is only tested:
+- Reading a request's period and filters, reading each store's rows from the database, handing each
+  store to the rules once, and writing the replies.
+- The order of a report's rows, which way a half is rounded, and whether a day near the calendar's
+  start gets `no_last_year` or a holiday's reason.
+- Who may see and change what. A test tries every route as another store's manager, and another
+  checks that a manager's reports and refusals stay the same while a second store's data changes.
+- That a day counts once when it's sent twice, or by several callers at once.
+- That a fifth growth report waits its turn, or gets 503 after two minutes.
 
-That the years run on without a gap, and that holidays don't clash, is checked at each change to the
-calendar.
+test/model.py compares all three reports with a plain model, under 14 calendars. They have holidays in
+week 53, before the first day and past the last.
+
+That the saved calendar is valid isn't proved, but checked at each change: by the route, which says
+what's wrong, and again by the database, whichever route or program wrote to it.
