@@ -555,6 +555,69 @@ test "a fifth growth report is answered if its turn comes in time" {
   }))
 }
 
+// Runs `meanwhile` a second after `request` has begun.
+fn overlap(request: concurrent fn(), meanwhile: concurrent fn()) {
+  _ = tasks.all(request, () => {
+    wait(1s)
+    meanwhile()
+  })
+}
+
+fn add_head_office(name: Str) -> TestClient {
+  body = json.object().text("name", name).text("role", "head_office").finish()
+  id = admin().post("/accounts", body).int_at("id")
+  with_token(name, admin().post("/accounts/{id}/token", "").text_at("token"))
+}
+
+test "someone who's removed while their request is arriving can't take a colleague's token" {
+  with_server(() => {
+    (leaver, colleague) = (add_head_office("ann"), add_head_office("bob"))
+    overlap(
+      () => {
+        expect leaver.with_slow_body(2s).post("/accounts/3/token", `{  }`).status() == 401
+      },
+      () => { expect admin().delete("/accounts/2").status() == 204 },
+    )
+
+    expect colleague.get("/accounts").status() == 200
+  })
+}
+
+test "a token that's replaced while its submission is arriving saves nothing" {
+  with_server(() => {
+    set_up_chain()
+    thief = add_manager("york").with_slow_body(2s)
+    overlap(
+      () => {
+        expect submit(thief, "york", "2027-02-28", ["food 1"]).status() == 401
+      },
+      () => { expect admin().post("/accounts/2/token", "").status() == 201 },
+    )
+
+    expect admin().get("/stores/york/sales/2027-02-28").status() == 404
+  })
+}
+
+test "a manager whose access ends while their report waits its turn doesn't get it" {
+  (method, path) = each(("DELETE", "/accounts/2"), ("POST", "/accounts/2/token"))
+  with_server(() => {
+    open_store("york")
+    manager = add_manager("york")
+    during_four_reports(() => {
+      _ = tasks.all(
+        () => {
+          expect manager.get("/reports/growth?{easter}").status() == 401
+        },
+        () => {
+          wait(10s)
+          expect admin().call(method, path, "").status() < 300
+          set_peer("sql", :ok)
+        },
+      )
+    })
+  })
+}
+
 // Returns all that a client is told when it asks about Leeds, and about totals that might have it.
 fn pry(client: TestClient) -> List<Text> {
   var paths: List<Text> = ["/stores", "/stores?limit=1", "/departments", "/reports/pairs?{easter}"]
