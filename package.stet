@@ -8,3 +8,10 @@ limits src/main.stet
   // One file says which rows a statement can reach. Plain SQL could reach any.
   only src/access may use server/tables
   nobody may use db.unchecked
+
+  // The library knows a caller from when their request arrived, and their access may have ended
+  // since. So each route takes one of src/access's callers, and works in the transaction that
+  // checks them. Only the growth report waits first, and it checks them again.
+  nobody may use http.SignedIn.admit, http.Staff.admit, http.MaybeStaff.admit, verbs.HasRole.admit
+  nobody may use verbs.Verbs.write
+  only src/reports may use verbs.Verbs.read

@@ -598,6 +598,68 @@ test "a token that's replaced while its submission is arriving saves nothing" {
   })
 }
 
+const open_refit: Str = `{"kind":"refit","first_day":"2026-05-01"}`
+
+// A method, a path and a body for each route. Any request can be held up by its body, so one that
+// needs none has spaces.
+fn every_route() -> List<(Text, Text, Text)> {
+  named = `{"name":"new"}`
+  var requests: List<(Text, Text, Text)> = [
+    ("POST", "/accounts", `{"name":"Eve","role":"head_office"}`),
+    ("POST", "/accounts/3/token", "    "),
+    ("DELETE", "/accounts/4", "    "),
+    ("PUT", "/regions/new", named),
+    ("PUT", "/departments/new", named),
+    ("PUT", "/stores/new", `{"name":"New","region":"north","opened_on":"2026-01-01"}`),
+    ("POST", "/stores/york/disruptions", open_refit),
+    ("PUT", "/stores/york/disruptions/2", open_refit),
+    ("DELETE", "/stores/bath/disruptions/1", "    "),
+    ("PUT", "/calendar/years/2024", `{"first_day":"2024-02-04","weeks":52}`),
+    ("DELETE", "/calendar/years/2027", "    "),
+    ("PUT", "/calendar/holidays/2026-06-01", named),
+    ("DELETE", "/calendar/holidays/2026-04-05", "    "),
+    ("PUT", "/stores/york/sales/2026-04-06", submission(["food 1"])),
+    ("DELETE", "/stores/leeds/sales/2026-04-05", "    "),
+  ]
+
+  for path in ["accounts", "regions", "departments", "calendar", "stores"] {
+    requests.push(("GET", "/{path}", "    "))
+  }
+
+  for below in ["", "/disruptions", "/sales/2026-04-05"] {
+    requests.push(("GET", "/stores/york{below}", "    "))
+  }
+
+  for report in ["pairs", "growth", "exclusions"] {
+    requests.push(("GET", "/reports/{report}?{easter}", "    "))
+  }
+
+  requests
+}
+
+test "a request that's still arriving is refused just when its caller's access has ended" {
+  ending = each(none, some(("DELETE", "/accounts/2")), some(("POST", "/accounts/2/token")))
+  with_server(() => {
+    set_up_easter()
+    expect admin().post("/stores/york/disruptions", open_refit).status() == 201
+    caller = add_head_office("ann").with_slow_body(2s)
+    for name in ["bob", "cy"] { _ = add_head_office(name) }
+    requests = every_route()
+    overlap(
+      () => {
+        _ = tasks.map_index(requests.size, at => {
+          (method, path, body) = requests[at]
+          status = caller.call(method, path, body).status()
+          expect if ending is none { status < 300 } else { status == 401 }
+        })
+      },
+      () => {
+        if ending is some((method, path)) { expect admin().call(method, path, "").status() < 300 }
+      },
+    )
+  })
+}
+
 test "a manager whose access ends while their report waits its turn doesn't get it" {
   (method, path) = each(("DELETE", "/accounts/2"), ("POST", "/accounts/2/token"))
   with_server(() => {
