@@ -33,6 +33,9 @@ SPEC.md is silent on these. Each has the answer that the service gives today.
    qualifies.
 8. The saved calendar is always valid: its years run on without a gap or an overlap, and its
    holidays don't clash.
+9. Once an account is removed or its token is replaced, that token reads and changes nothing more,
+   even in a request that was still arriving or waiting its turn. Only work that had already begun
+   in the database may finish.
 
 ## Other rules
 - Last year's total is for the days that stand beside the period: its days' counterparts, and the

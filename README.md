@@ -129,6 +129,7 @@ is only tested:
   start gets `no_last_year` or a holiday's reason.
 - Who may see and change what. A test tries every route as another store's manager, and another
   checks that a manager's reports and refusals stay the same while a second store's data changes.
+- That a removed account or a replaced token is refused, even in a request that's already been sent.
 - That a day counts once when it's sent twice, or by several callers at once.
 - That a fifth growth report waits its turn, or gets 503 after two minutes.
 

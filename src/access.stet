@@ -21,45 +21,91 @@ pub type Role = manager | head_office
 pub Role is Json
 pub Role is Row
 
-pub type HeadOffice = Staff<Text>
+// What a request signed in with. The admin's token is a setting, and every other is stored, as its
+// hash.
+pub type Credential = admin | token(account: Int, hash: [u8; 32])
 
-// A caller in either role, with the stores that they may reach.
-pub check User { reach: Reach }
-
-type Reach = every_store | only(Code)
-
-data Account is Row { id: Int, role: Role, store: Code? }
-
-pub User is verbs.Caller<Text> {
-  checks = ["account"]
-
-  fn admit(take by: SignedIn<Text>, _given: (), edit tx: Tx) -> User {
-    account =
-      tx.one<Account>("select * from {Accounts.readable(by.owner())}") else fail error.forbidden()
-    match account.role {
-      :head_office => User { reach: :every_store }
-      :manager => User { reach: :only(account.store else panic("a manager's row has a store")) }
-    }
-  }
-}
+pub type Router = http.Router<Credential>
 
 // A migration adds this account, which is head office.
 pub const admin_id = 1
 
-// The admin's token is a setting. Every other is stored, as its hash.
-pub fn sign_in(request: http.SignInRequest, admin_token: keys.Key) -> auth.SignIn<Text> {
+data Account is Row { id: Int, role: Role, store: Code? }
+
+pub fn sign_in(request: http.SignInRequest, admin_token: keys.Key) -> auth.SignIn<Credential> {
   proof = auth.verify_key("ADMIN_TOKEN", request.bearer(), admin_token) catch e {
     return auth.key_unavailable(e)
   }
 
   if proof is not none {
-    return auth.by_proof_lookup(proof, _ => :found("{admin_id}", Int(Role.head_office)))
+    return auth.by_proof_lookup_with_id(
+      proof,
+      _ => :found(Credential.admin, Int(Role.head_office)),
+      account_id,
+    )
   }
 
-  auth.by_hash(request.bearer(), hash => {
+  auth.by_hash_with_id(request.bearer(), hash => {
     owner = Accounts.whole().find_by_token<Account>("token_hash", hash) else return :unknown
-    :found("{owner.id}", Int(owner.role))
-  })
+    :found(Credential.token(owner.id, hash), Int(owner.role))
+  }, account_id)
+}
+
+fn account_id(credential: Credential) -> Text {
+  match credential {
+    :admin => "{admin_id}"
+    :token(account, _) => "{account}"
+  }
+}
+
+// A caller in either role, with the stores that they may reach.
+pub check User { by: SignedIn<Credential>, reach: Reach }
+
+type Reach = every_store | only(Code)
+
+pub User is verbs.Caller<Credential> {
+  checks = ["account"]
+
+  fn admit(take by: SignedIn<Credential>, _given: (), edit tx: Tx) -> User {
+    reach = current_reach(by, edit tx)
+    User { by, reach }
+  }
+}
+
+// For a handler that waits after it's admitted, and then begins a transaction of its own.
+pub fn User.readmit(self, edit tx: Tx) -> User {
+  User { by: @by, reach: current_reach(@by, edit tx) }
+}
+
+pub check HeadOffice { staff: Staff<Credential> }
+
+pub HeadOffice is verbs.Caller<Credential> {
+  checks = ["account"]
+
+  fn admit(take staff: Staff<Credential>, _given: (), edit tx: Tx) -> HeadOffice {
+    if current_reach(http.caller_of_staff(staff), edit tx) is not :every_store {
+      fail error.forbidden()
+    }
+
+    HeadOffice { staff }
+  }
+}
+
+// Fails if the account has been removed, or its token replaced, since `sign_in` ran. That was
+// before the request's body arrived, and before any wait for a connection.
+fn current_reach(by: SignedIn<Credential>, edit tx: Tx) -> Reach {
+  hash = match by.id {
+    :admin => return :every_store  // Its account can't be changed, nor its token without a restart.
+    :token(_, stored) => stored
+  }
+
+  account = tx.one<Account>(
+    "select * from {Accounts.readable(by.owner())} where token_hash = {hash}"
+  ) else fail error.new(401, "that token has ended")
+  match account.role {
+    :head_office => :every_store
+    :manager => :only(account.store else panic("a manager's row has a store"))
+  }
 }
 
 pub type Accounts {}
@@ -70,7 +116,7 @@ Accounts is tables.OfMember {
 }
 
 pub fn accounts(office: HeadOffice) -> sql.Writable<Accounts, sql.Everyone> {
-  Accounts.whole().for_staff(office)
+  Accounts.whole().for_staff(office.staff)
 }
 
 // ## Tables that everyone reads, and head office keeps
@@ -96,11 +142,11 @@ pub fn departments() -> sql.Rows<Heading> { Departments.readable() }
 pub fn regions() -> sql.Rows<Heading> { Regions.readable() }
 
 pub fn regions_to_edit(office: HeadOffice) -> sql.Writable<Regions, sql.Everyone> {
-  Regions.whole().for_staff(office)
+  Regions.whole().for_staff(office.staff)
 }
 
 pub fn departments_to_edit(office: HeadOffice) -> sql.Writable<Departments, sql.Everyone> {
-  Departments.whole().for_staff(office)
+  Departments.whole().for_staff(office.staff)
 }
 
 pub data YearRow is Json, Row { year: YearNumber, first_day: Date, weeks: WeekCount }
@@ -125,11 +171,11 @@ pub fn years() -> sql.Rows<YearRow> { Years.readable() }
 pub fn holidays() -> sql.Rows<HolidayRow> { Holidays.readable() }
 
 pub fn years_to_edit(office: HeadOffice) -> sql.Writable<Years, sql.Everyone> {
-  Years.whole().for_staff(office)
+  Years.whole().for_staff(office.staff)
 }
 
 pub fn holidays_to_edit(office: HeadOffice) -> sql.Writable<Holidays, sql.Everyone> {
-  Holidays.whole().for_staff(office)
+  Holidays.whole().for_staff(office.staff)
 }
 
 // ## Tables whose rows are about one store

@@ -10,9 +10,9 @@ import server/verbs { Verbs }
 import ./access { HeadOffice, Role }
 import ./fields { Code, Name, Paging }
 
-pub fn add_routes(edit router: http.Router<Text>) {
+pub fn add_routes(edit router: access.Router) {
   router.change("POST /accounts", add_account)
-  router.read("GET /accounts", list_accounts)
+  router.query("GET /accounts", list_accounts)
   router.change("DELETE /accounts/:id", remove_account)
 
   // A token is never stored, so a retry can't be sent the same one. It gets a new one.
@@ -40,8 +40,8 @@ fn add_account(office: HeadOffice, edit tx: Tx, new: NewAccount) -> Created<Adde
 
 data Account is Json, Row { id: Int, name: Name, role: Role, store: Code? }
 
-fn list_accounts(office: HeadOffice, paging: Paging) -> Page<Account> {
-  db.page<Account>(access.accounts(office), "id", paging.page())
+fn list_accounts(office: HeadOffice, edit tx: Tx, paging: Paging) -> Page<Account> {
+  tx.page<Account>(access.accounts(office), "id", paging.page())
 }
 
 fn remove_account(office: HeadOffice, edit tx: Tx, id: Int) {

@@ -2,13 +2,12 @@
 import error
 import json { Json }
 import server/db { Tx }
-import server/http { SignedIn }
 import server/verbs { Verbs }
-import ./access { HeadOffice, HolidayRow, YearRow }
+import ./access { HeadOffice, HolidayRow, User, YearRow }
 import ./core/calendar { Calendar, CalendarError, Holiday, TradingYear, WeekCount, YearNumber }
 import ./fields { Code, SavedDate }
 
-pub fn add_routes(edit router: http.Router<Text>) {
+pub fn add_routes(edit router: access.Router) {
   router.query("GET /calendar", show_calendar)
   router.change("PUT /calendar/years/:year", put_year)
   router.change("DELETE /calendar/years/:year", remove_year)
@@ -56,7 +55,7 @@ fn refusal(why: CalendarError) -> error.Error {
   }
 }
 
-fn show_calendar(_: SignedIn<Text>, edit tx: Tx) -> Saved { Saved.read(edit tx) }
+fn show_calendar(_: User, edit tx: Tx) -> Saved { Saved.read(edit tx) }
 
 data YearDetails is Json { first_day: SavedDate, weeks: WeekCount }
 

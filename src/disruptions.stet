@@ -12,7 +12,7 @@ import ./core/qualifying { DisruptionKind }
 import ./fields { Code, Paging, SavedDate }
 import ./stores
 
-pub fn add_routes(edit router: http.Router<Text>) {
+pub fn add_routes(edit router: access.Router) {
   router.change("POST /stores/:store/disruptions", add_disruption)
   router.query("GET /stores/:store/disruptions", list_disruptions)
   router.change("PUT /stores/:store/disruptions/:id", replace_disruption)

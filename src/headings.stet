@@ -1,16 +1,15 @@
 // The routes for the headings that sales are reported under.
 import json { Json }
 import server/db { Page, Tx }
-import server/http { SignedIn }
 import server/verbs { Verbs }
-import ./access { HeadOffice, Heading }
+import ./access { HeadOffice, Heading, User }
 import ./fields { Code, Name, Paging }
 
-pub fn add_routes(edit router: http.Router<Text>) {
+pub fn add_routes(edit router: access.Router) {
   router.change("PUT /departments/:department", put_department)
-  router.read("GET /departments", list_departments)
+  router.query("GET /departments", list_departments)
   router.change("PUT /regions/:region", put_region)
-  router.read("GET /regions", list_regions)
+  router.query("GET /regions", list_regions)
 }
 
 data Named is Json { name: Name }
@@ -22,8 +21,8 @@ fn put_department(office: HeadOffice, edit tx: Tx, department: Code, body: Named
     """)
 }
 
-fn list_departments(_: SignedIn<Text>, paging: Paging) -> Page<Heading> {
-  db.page<Heading>(access.departments(), "code", paging.page())
+fn list_departments(_: User, edit tx: Tx, paging: Paging) -> Page<Heading> {
+  tx.page<Heading>(access.departments(), "code", paging.page())
 }
 
 fn put_region(office: HeadOffice, edit tx: Tx, region: Code, body: Named) {
@@ -33,6 +32,6 @@ fn put_region(office: HeadOffice, edit tx: Tx, region: Code, body: Named) {
     """)
 }
 
-fn list_regions(_: SignedIn<Text>, paging: Paging) -> Page<Heading> {
-  db.page<Heading>(access.regions(), "code", paging.page())
+fn list_regions(_: User, edit tx: Tx, paging: Paging) -> Page<Heading> {
+  tx.page<Heading>(access.regions(), "code", paging.page())
 }

@@ -18,7 +18,7 @@ import ./reports
 import ./stores
 import ./submissions
 
-fn add_routes(edit router: http.Router<Text>) {
+fn add_routes(edit router: access.Router) {
   headings.add_routes(edit router)
   stores.add_routes(edit router)
   accounts.add_routes(edit router)

@@ -583,6 +583,17 @@ test "someone who's removed while their request is arriving can't take a colleag
   })
 }
 
+test "of two people who remove each other at once, one is left" {
+  with_server(() => {
+    people = [add_head_office("ann"), add_head_office("bob")]
+    statuses = simulate(only: [], () => {
+      tasks.map_index(2, at => people[at].delete("/accounts/{3 - at}").status())
+    })
+
+    expect statuses.sorted() == [204, 401]
+  })
+}
+
 test "a token that's replaced while its submission is arriving saves nothing" {
   with_server(() => {
     set_up_chain()

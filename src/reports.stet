@@ -5,7 +5,7 @@ import json { Json }
 import sql
 import time { Date }
 import server/db { Page, Tx }
-import server/http { SignedIn }
+import server/http
 import server/owned
 import server/slots as turns
 import server/verbs { Verbs }
@@ -24,7 +24,7 @@ import ./fields { Code }
 import ./periods { WantedPeriod }
 import ./stores { Store }
 
-pub fn add_routes(edit router: http.Router<Text>) {
+pub fn add_routes(edit router: access.Router) {
   router.query("GET /reports/pairs", show_pairs)
 
   // A large chain's year is millions of rows.
@@ -48,7 +48,7 @@ data Pair is Json {
 
 data Pairs is Json { pairs: List<Pair> }
 
-fn show_pairs(_: SignedIn<Text>, edit tx: Tx, wanted: WantedPeriod) -> Pairs {
+fn show_pairs(_: User, edit tx: Tx, wanted: WantedPeriod) -> Pairs {
   calendar = calendars.load(edit tx)
   lined_up = slots.line_up(calendar, wanted.within(calendar))
   Pairs { pairs: lined_up.map(slot => Pair.of(calendar, slot)) }
@@ -106,7 +106,7 @@ const max_growth_reports = 4
 
 fn show_growth(user: User, wanted: WantedPeriod, among: WantedStores) -> GrowthReport {
   turns.run_when_free("growth", () => max_growth_reports, 2m, () => {
-    db.snapshot(tx => growth_report(user, edit tx, wanted, among))
+    db.snapshot(tx => growth_report(user.readmit(edit tx), edit tx, wanted, among))
   }) else fail error.unavailable("too many reports are running", code: "busy")
 }
 

@@ -4,12 +4,11 @@ import json { Json }
 import sql { Row }
 import time { Date }
 import server/db { Page, Tx }
-import server/http
 import server/verbs { Verbs }
 import ./access { HeadOffice, Heading, User }
 import ./fields { Code, Name, Paging, SavedDate }
 
-pub fn add_routes(edit router: http.Router<Text>) {
+pub fn add_routes(edit router: access.Router) {
   router.change("PUT /stores/:store", put_store)
   router.query("GET /stores/:store", find)
   router.query("GET /stores", list_stores)

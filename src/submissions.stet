@@ -4,7 +4,6 @@ import json { Json }
 import sql { Row }
 import time { Date }
 import server/db { Tx }
-import server/http
 import server/verbs { Verbs }
 import ./access { User }
 import ./calendars
@@ -12,7 +11,7 @@ import ./core/sales { Money }
 import ./fields { Code, SavedDate }
 import ./stores
 
-pub fn add_routes(edit router: http.Router<Text>) {
+pub fn add_routes(edit router: access.Router) {
   router.change("PUT /stores/:store/sales/:day", submit)
   router.query("GET /stores/:store/sales/:day", show)
   router.change("DELETE /stores/:store/sales/:day", withdraw)
