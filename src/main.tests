@@ -699,7 +699,9 @@ fn pry(client: TestClient) -> List<Text> {
     for filter in [
       "", "&region=north", "&region=south", "&store=leeds", "&store=york", "&limit=1",
     ] {
-      paths.push("/reports/{report}?{easter}{filter}")
+      for period in [easter, "year=2026&from_week=10&to_week=10"] {
+        paths.push("/reports/{report}?{period}{filter}")
+      }
     }
   }
 
@@ -762,7 +764,7 @@ fn set_up_customer(name: Str) -> Customer {
 
   Customer {
     people: [manager],
-    staff: [admin()],
+    staff: [admin(), add_head_office("auditor")],
     staff_only: [
       "/accounts/*",
       "/calendar/years/*",
@@ -777,7 +779,8 @@ fn set_up_customer(name: Str) -> Customer {
   }
 }
 
-// This finds each route by itself, including any that's added later.
+// This finds each route by itself, including any that's added later. It doesn't get the reports'
+// filters to work, even if the set-up sends each one, so `pry` tries those.
 test "each route keeps the stores' managers apart" {
   set_time_limit(5m)
   access_test.run(with_server, set_up_customer, [
