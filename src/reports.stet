@@ -17,9 +17,9 @@ import ./core/days { Day, date_of }
 import ./core/pairing { Basis }
 import ./core/reason { Reason }
 import ./core/report { Growth, Summary }
-import ./core/sales { Money, Takings }
+import ./core/sales { Money, Takings, Year }
 import ./core/slots { Slot }
-import ./core/tally { Figures, Tally, Verdict }
+import ./core/tally { Figures, Part, Tally, Verdict, cents_judged }
 import ./fields { Code }
 import ./periods { WantedPeriod }
 import ./stores { Store }
@@ -175,6 +175,19 @@ fn StoreExclusions.of(store: Store, compared: Comparison) -> StoreExclusions {
   claim every at, entry in result.left_out {
     entry.shows(excluded[at], compared.ledger.whole_store)
   }
+
+  // The figures are this store's own, and so add up as the growth report's do.
+  claim result.store == store.code and result.region == store.region
+  claim every part: Part {
+    every year: Year {
+      result.sales.cents(part, year)
+        == cents_judged(compared.verdicts, compared.ledger.whole_store, part, year)
+    }
+  }
+
+  claim result.sales.comparable.plus(result.sales.excluded) == result.sales.total
+  claim result.sales.growth_percent == result.sales.comparable.growth()
+  claim result.sales.total_growth_percent == result.sales.total.growth()
 
   takings = compared.ledger.whole_store
   left_out = compared.verdicts.filter_map(verdict => {

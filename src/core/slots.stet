@@ -97,8 +97,10 @@ spec fn belongs(calendar: Calendar, period: Period, slot: Slot) -> Bool {
     :pair(day, last_year, _) =>
       period.first <= day <= period.last and meets(calendar, day, last_year)
     :this_year_only(day, _) => period.first <= day <= period.last
-    :last_year_only(day, _) =>
-      period.first <= day + 364 <= period.last and is_unpaired(calendar, day)
+    :last_year_only(day, reason) => period.first <= day + 364 <= period.last
+      and is_unpaired(calendar, day)
+      and reason
+        == (if calendar.holidays.has(day) { :unmatched_holiday } else { :displaced_by_holiday })
   }
 }
 
