@@ -7,6 +7,11 @@ SPEC.md is silent on these. Each has the answer that the service gives today.
   52 weeks. Head office can give a store `settling_days` to leave out its opening rush as well.
 - **What happens around a 53-week year?** Week 53 is left out. The year after it still looks back
   364 days, so its week 1 meets the long year's week 2 (a "restated" calendar).
+- **Should last year's total be the whole of last trading year?** Today it's only the days that stand
+  beside the period. So after a 53-week year, that year's week 1 is missing from `total.last_year`,
+  and isn't listed as left out. The same goes for a holiday that has moved into the next trading
+  year. True growth isn't affected, but `total_growth_percent` is. A whole year's report could list
+  those days under a new reason, and its weeks would then no longer add up to it.
 - **What about the ordinary day whose counterpart a holiday took?** It takes the day that the
   holiday gave up, if that's an ordinary day on the same weekday, as it is when Easter moves.
   Otherwise it's left out, as one day beside Christmas is.
@@ -17,7 +22,20 @@ SPEC.md is silent on these. Each has the answer that the service gives today.
 - **Does a refit of one department spoil the whole store's day?** Yes. The spec compares a store's
   day, so a refit or a closure is always the whole store's.
 - **Can a manager correct an old day?** Yes, at any time. No period is ever locked, so a report
-  shows what's known now, and can differ from the same report last week.
+  shows what's known now, and can differ from the same report last week. A manager can also raise
+  their growth by withdrawing a bad day, which is then listed as `not_submitted`.
+- **Should a report refuse a parameter that it doesn't know?** Today it's ignored, and so is an empty
+  one. So `regoin=north`, `department=toys` and `store=` all give the whole chain's figures, and
+  `week=5` the whole year's. Refusing them would also refuse a client's harmless extras.
+- **Should removing someone at head office end the accounts and tokens that they issued?** Today
+  those go on working, as they do when `ADMIN_TOKEN` is changed. So check `GET /accounts`, and replace
+  any token that they saw. Ending them all would shut out every manager whom they had set up.
+- **May a manager tell how many refits and closures the chain has?** They're numbered across the
+  chain, so the gaps in a store's ids show roughly how many others were recorded, though not where or
+  for which days. Random ids would hide that.
+- **How large is the chain?** One growth report has 256 MiB, which is enough for 1,000 stores that
+  each sell in 700 departments. With 1,300 it gets 507, even for one day, and has to be asked for by
+  region. A larger chain needs more `memory` on that route.
 
 ## Rules that must always hold
 1. A store's day is compared only when both it and its counterpart qualify: the store was open and
@@ -64,7 +82,7 @@ SPEC.md is silent on these. Each has the answer that the service gives today.
   stores submitted on one of its days, in either year. Both are in order of their codes.
 - A store is reported in the region that it's in now, for both years.
 - Stores, regions and departments can't be deleted. A store that's gone has a closure with no end.
-- Refits and closures are numbered across the chain, so the gaps in a store's ids show its manager
-  roughly how many others were recorded, though not where or for which days.
 - Head office may submit sales for any store. The admin's account can't be removed or given a token.
 - Each server runs four growth reports at a time. Others wait for two minutes, and then get 503.
+- Nothing else limits what one account may ask for. One that asks for hundreds of pages of exclusions
+  at once holds up its own submissions, which may get 503, and other accounts' by a few seconds.

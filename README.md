@@ -111,6 +111,7 @@ request.
 - Each pair or day that's left out is listed once, with its sales and its reason. A pair's reason is
   true of the day that it blames, and is the first that applies, in the order that NOTES.md gives.
 - Its departments add up to its whole day.
+- Its figures in the exclusions report are the sums of its own compared and excluded days.
 
 **The figures**
 - Comparable and excluded sales add up to the total exactly, in both years.
@@ -121,10 +122,11 @@ request.
 - Each of a store's pairs or lone days counts once, as compared or under its reason, and the sums by
   reason add up to the excluded sales.
 
-The proofs start from rows that have been read, and end before the reply's JSON is written. The rest
-is only tested:
-- Reading a request's period and filters, reading each store's rows from the database, handing each
-  store to the rules once, and writing the replies.
+The proofs cover the rules, and not the code that feeds them or writes their answers. The rest is only
+tested:
+- Reading a request's period and filters, reading the calendar and each store's opening, refits,
+  closures and sales from the database, handing each store to the rules once, and writing the
+  replies, including the rows of `/reports/pairs`.
 - The order of a report's rows, which way a half is rounded, and whether a day near the calendar's
   start gets `no_last_year` or a holiday's reason.
 - Who may see and change what. A test tries every route as another store's manager, and another

@@ -57,8 +57,8 @@ fn replace_token(office: HeadOffice, edit tx: Tx, id: Int) -> http.Response {
   http.json_with_token(201, "token", token)
 }
 
-// Whoever runs the server always has a way in, and changing ADMIN_TOKEN shuts out everyone else who
-// has been the admin.
+// Whoever runs the server always has a way in, and changing ADMIN_TOKEN takes this account from
+// everyone else who has had it. Any accounts that they added are left.
 fn refuse_for_admin(id: Int) {
   if id == access.admin_id {
     fail error.conflict("the admin's account can't be changed", code: "is_admin")
