@@ -1,41 +1,7 @@
 # Notes
 
 ## Open questions
-SPEC.md is silent on these. Each has the answer that the service gives today.
-
-- **How long is a store new?** Until its counterpart days fall on or after its opening, which takes
-  52 weeks. Head office can give a store `settling_days` to leave out its opening rush as well.
-- **What happens around a 53-week year?** Week 53 is left out. The year after it still looks back
-  364 days, so its week 1 meets the long year's week 2 (a "restated" calendar).
-- **Should last year's total be the whole of last trading year?** Today it's only the days that stand
-  beside the period. So after a 53-week year, that year's week 1 is missing from `total.last_year`,
-  and isn't listed as left out. The same goes for a holiday that has moved into the next trading
-  year. True growth isn't affected, but `total_growth_percent` is. A whole year's report could list
-  those days under a new reason, and its weeks would then no longer add up to it.
-- **What about the ordinary day whose counterpart a holiday took?** It takes the day that the
-  holiday gave up, if that's an ordinary day on the same weekday, as it is when Easter moves.
-  Otherwise it's left out, as one day beside Christmas is.
-- **Does a holiday that's recorded past the calendar's last day count yet?** Yes. It keeps last
-  year's holiday for itself, so that day is in no report's "last year" until the next year is added.
-  So is a day that's given in exchange to one past the end. Listing them as unmatched meanwhile would
-  give a false reason, and would change old reports when the year is added.
-- **Does a refit of one department spoil the whole store's day?** Yes. The spec compares a store's
-  day, so a refit or a closure is always the whole store's.
-- **Can a manager correct an old day?** Yes, at any time. No period is ever locked, so a report
-  shows what's known now, and can differ from the same report last week. A manager can also raise
-  their growth by withdrawing a bad day, which is then listed as `not_submitted`.
-- **Should a report refuse a parameter that it doesn't know?** Today it's ignored, and so is an empty
-  one. So `regoin=north`, `department=toys` and `store=` all give the whole chain's figures, and
-  `week=5` the whole year's. Refusing them would also refuse a client's harmless extras.
-- **Should removing someone at head office end the accounts and tokens that they issued?** Today
-  those go on working, as they do when `ADMIN_TOKEN` is changed. So check `GET /accounts`, and replace
-  any token that they saw. Ending them all would shut out every manager whom they had set up.
-- **May a manager tell how many refits and closures the chain has?** They're numbered across the
-  chain, so the gaps in a store's ids show roughly how many others were recorded, though not where or
-  for which days. Random ids would hide that.
-- **How large is the chain?** One growth report has 256 MiB, which is enough for 1,000 stores that
-  each sell in 700 departments. With 1,300 it gets 507, even for one day, and has to be asked for by
-  region. A larger chain needs more `memory` on that route.
+None.
 
 ## Rules that must always hold
 1. A store's day is compared only when both it and its counterpart qualify: the store was open and
@@ -47,18 +13,40 @@ SPEC.md is silent on these. Each has the answer that the service gives today.
    left out is listed with its reason.
 5. Growth comes from summed sales, never from averaged percentages.
 6. A day's sales count once, however often they're sent.
-7. A manager sees and changes only their own store's sales, and only head office changes what
-   qualifies.
+7. A manager sees and changes only their own store's sales, and learns nothing of another's from any
+   sum or refusal. Only head office changes what qualifies.
 8. The saved calendar is always valid: its years run on without a gap or an overlap, and its
    holidays don't clash.
 9. Once an account is removed or its token is replaced, that token reads and changes nothing more,
    even in a request that was still arriving or waiting its turn. Only work that had already begun
    in the database may finish.
+10. In a report that has `last_trading_year`, `total.last_year` plus the omitted sales, less the
+    borrowed sales, is exactly `last_trading_year.sales`. That equals `total.this_year` in the
+    earlier year's own report for the same stores.
 
 ## Other rules
+- A store is new until its counterpart days fall on or after its opening, which takes 52 weeks. Head
+  office can give it `settling_days` to leave out its opening rush as well.
+- Week 53 is left out. The year after it still looks back 364 days, so its week 1 meets the long
+  year's week 2 (a "restated" calendar).
+- An ordinary day whose counterpart a holiday took gets the day that the holiday gave up, if that's
+  an ordinary day on the same weekday, as it is when Easter moves. Otherwise it's left out, as one
+  day beside Christmas is.
+- A holiday that's recorded past the calendar's last day already keeps last year's holiday for
+  itself, so that day is in no report's `total.last_year` until the next year is added. The same goes
+  for a day that's given in exchange to one past the end.
 - Last year's total is for the days that stand beside the period: its days' counterparts, and the
   days 52 weeks earlier that no day is paired with. So it moves with Easter, weekly reports add up
   to the year's, and week 1 of a 53-week year is in nobody's "last year" unless a holiday pairs it.
+- Growth has `last_trading_year` just when its period is one whole trading year, however that was
+  asked for, and the calendar has the year before. The first 52 weeks of a 53-week year aren't one.
+- Its `omitted` has each day of the earlier year that the report doesn't count as last year's, and
+  `borrowed` each day of any other year that it does, in date order and even with no sales.
+- An omitted day is `paired_in_another_year` if it's the counterpart of a day outside the period,
+  even one in its own year or past the calendar's end. Otherwise it's `restated_week`.
+- A report gives 400, naming the parameter, for one that it doesn't take, or that has an empty value
+  or none, even `after`. That comes after 401, and before 404 or any wait for a turn. A stray `&`
+  isn't a parameter.
 - A holiday meets its namesake of about a year before, even if both fall in one trading year.
 - A holiday in week 53 is left out as `extra_week`, and last year's as `unmatched_holiday`. The
   ordinary day that it displaced may still take the day that it gave up.
@@ -68,6 +56,11 @@ SPEC.md is silent on these. Each has the answer that the service gives today.
   removed, and its sales are kept.
 - Sales are refused for a day that's outside the calendar, or hasn't yet begun in any time zone.
 - Sales from before an opening, or during a refit or a closure, are accepted, and left out.
+- A refit or a closure is always the whole store's, even if only one department is refitted.
+- Refits and closures are numbered across the chain, so the gaps in a store's ids show its manager
+  roughly how many others were recorded, though not where or for which days.
+- An old day can be corrected or withdrawn at any time. No period is ever locked, so a report shows
+  what's known now. A withdrawn day is listed as `not_submitted`.
 - A submission has at least one line. A department that it omits sold nothing, and a day that's
   submitted as zero is compared like any other, unless head office records a closure.
 - Amounts are in one currency, with two places, and under ten billion either side of zero.
@@ -83,6 +76,9 @@ SPEC.md is silent on these. Each has the answer that the service gives today.
 - A store is reported in the region that it's in now, for both years.
 - Stores, regions and departments can't be deleted. A store that's gone has a closure with no end.
 - Head office may submit sales for any store. The admin's account can't be removed or given a token.
+- Accounts and tokens outlive whoever issued them, and a change of `ADMIN_TOKEN`.
+- The service is sized for up to 1,000 stores with 700 departments each. A larger chain isn't
+  refused, but a growth report that needs over 256 MiB gets 507.
 - Each server runs four growth reports at a time. Others wait for two minutes, and then get 503.
 - Nothing else limits what one account may ask for. One that asks for hundreds of pages of exclusions
   at once holds up its own submissions, which may get 503, and other accounts' by a few seconds.
