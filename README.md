@@ -87,6 +87,9 @@ A report takes `year`, with any `from_week` and `to_week`, or else `from` and `t
 to 53 weeks. The last two reports can be narrowed by `region` or `store`. Lists and exclusions come
 in pages: pass a page's `next` as `after`, with any `limit`.
 
+A report gives 400 for any other parameter, or one with an empty value or none, and names it in the
+reply's `field`. So leave `after` out for the first page of exclusions.
+
 On four cores, with 1,000 stores and 20 departments, a week's growth takes 0.6 s and a year's 17 s.
 
 ## What's proved, and what's tested

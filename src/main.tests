@@ -492,6 +492,63 @@ test "each store's exclusions are listed with their reasons, a page at a time" {
   })
 }
 
+fn expect_refusal(path: Str, parameter: Str) {
+  reply = admin().get(path)
+  expect reply.status() == 400 and reply.text_at("field") == parameter
+  expect anonymous().get(path).status() == 401
+  expect with_token("eve", "a token that nobody was given").get(path).status() == 401
+}
+
+test "a report refuses a parameter that it doesn't take" {
+  with_server(() => {
+    set_up_chain()
+    for report in ["pairs", "growth", "exclusions"] {
+      for wrong in [
+        "regoin=north", "department=food", "week=5", "Store=york", "store%5B%5D=york", "all",
+      ] {
+        name = wrong.cut('=').0.replace("%5B%5D", "[]")
+        expect_refusal("/reports/{report}?year=2026&{wrong}", name)
+        expect_refusal("/reports/{report}?{wrong}", name)
+      }
+    }
+
+    expect_refusal("/reports/pairs?year=2026&store=leeds", "store")
+    expect_refusal("/reports/pairs?year=2026&region=north", "region")
+    next = admin().get("/reports/exclusions?{easter}&limit=1").text_at("next")
+    for report in ["pairs", "growth"] {
+      expect_refusal("/reports/{report}?year=2026&limit=1", "limit")
+      expect_refusal("/reports/{report}?year=2026&after={next}", "after")
+    }
+
+    expect_refusal("/reports/growth?year=2026&region=west&week=5", "week")
+  })
+}
+
+test "a report refuses a parameter that has no value" {
+  with_server(() => {
+    set_up_chain()
+    for report in ["pairs", "growth", "exclusions"] {
+      for blank in ["", "=", "=+"] {
+        expect_refusal("/reports/{report}?year{blank}&{easter}", "year")
+        for name in ["from_week", "to_week", "from", "to", "region", "store", "after", "limit"] {
+          expect_refusal("/reports/{report}?year=2026&{name}{blank}", name)
+        }
+      }
+
+      expect_refusal("/reports/{report}?year=2026&store=york&store=", "store")
+    }
+  })
+}
+
+test "an escaped name or a stray & is no mistake, and other routes still skip what they don't take" {
+  with_server(() => {
+    set_up_easter()
+    expect admin().get("/reports/growth?&{easter}&&%73tore=%79ork&").body
+      == admin().get("/reports/growth?{easter}&store=york").body
+    expect admin().get("/stores?regoin=north&after=").body == admin().get("/stores").body
+  })
+}
+
 test "a correction changes the next report" {
   with_server(() => {
     set_up_easter()
@@ -538,6 +595,12 @@ test "a fifth growth report gets 503 after two minutes, and a submission doesn't
 
     // Signing in takes a few seconds too.
     expect 2m <= Clock.now() - asked_at < 2m + 10s
+  }))
+}
+
+test "a growth report that's asked for wrongly is refused without waiting its turn" {
+  with_server(() => during_four_reports(() => {
+    expect_refusal("/reports/growth?{easter}&week=5", "week")
   }))
 }
 
@@ -753,11 +816,14 @@ fn set_up_customer(name: Str) -> Customer {
     expect submit(manager, store, day, ["food 10"]).status() == 204
   }
 
-  for report in ["pairs", "growth", "exclusions"] {
-    for query in [
-      easter,
-      "year=2026&from_week=10&to_week=10&store={store}&region={store}-region&limit=1",
-    ] {
+  filters = "&store={store}&region={store}-region"
+  narrowed: List<(Text, Text)> = [
+    ("pairs", ""),
+    ("growth", filters),
+    ("exclusions", "{filters}&limit=1"),
+  ]
+  for (report, others) in narrowed {
+    for query in [easter, "year=2026&from_week=10&to_week=10{others}"] {
       expect manager.get("/reports/{report}?{query}").status() == 200
     }
   }

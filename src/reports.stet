@@ -4,6 +4,7 @@ import format
 import json { Json }
 import sql
 import time { Date }
+import url
 import server/db { Page, Tx }
 import server/http
 import server/owned
@@ -34,6 +35,22 @@ pub fn add_routes(edit router: access.Router) {
   })
 }
 
+// The library skips a parameter that's unknown or empty, so `regoin=north` would get the whole
+// chain's figures. Every report takes the period's parameters, and `others` names the rest.
+fn check_parameters(request: http.Request, others: [Str]) {
+  (_, query) = request.target().cut('?')
+  for parameter in url.parse_query(query else return) {
+    name = parameter.name
+    if not (periods.parameters.has(name) or others.has(name)) {
+      fail error.with_field(error.bad_request("isn't a parameter of this report"), name)
+    }
+
+    if parameter.value.is_blank() {
+      fail error.with_field(error.bad_request("needs a value"), name)
+    }
+  }
+}
+
 // ## Pairs of days
 
 data CalendarDay is Json { day: Date, year: Int, week: Int, holiday: Text? }
@@ -48,7 +65,8 @@ data Pair is Json {
 
 data Pairs is Json { pairs: List<Pair> }
 
-fn show_pairs(_: User, edit tx: Tx, wanted: WantedPeriod) -> Pairs {
+fn show_pairs(_: User, edit tx: Tx, request: http.Request, wanted: WantedPeriod) -> Pairs {
+  check_parameters(request, [])
   calendar = calendars.load(edit tx)
   lined_up = slots.line_up(calendar, wanted.within(calendar))
   Pairs { pairs: lined_up.map(slot => Pair.of(calendar, slot)) }
@@ -104,7 +122,13 @@ data GrowthReport is Json { from: Date, to: Date, growth: format.Flat<Growth> }
 // connections for submissions.
 const max_growth_reports = 4
 
-fn show_growth(user: User, wanted: WantedPeriod, among: WantedStores) -> GrowthReport {
+fn show_growth(
+  user: User,
+  request: http.Request,
+  wanted: WantedPeriod,
+  among: WantedStores,
+) -> GrowthReport {
+  check_parameters(request, ["region", "store"])
   turns.run_when_free("growth", () => max_growth_reports, 2m, () => {
     db.snapshot(tx => growth_report(user.readmit(edit tx), edit tx, wanted, among))
   }) else fail error.unavailable("too many reports are running", code: "busy")
@@ -152,10 +176,12 @@ data StoreExclusions is Json { store: Code, region: Code, sales: Figures, left_o
 fn list_exclusions(
   user: User,
   edit tx: Tx,
+  request: http.Request,
   wanted: WantedPeriod,
   among: WantedStores,
   paging: owned.Wanted<50>,
 ) -> Page<StoreExclusions> {
+  check_parameters(request, ["region", "store", "after", "limit"])
   calendar = calendars.load(edit tx)
   lined_up = slots.line_up(calendar, wanted.within(calendar))
   rows = among.rows(user, edit tx)

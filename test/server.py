@@ -28,11 +28,11 @@ def call(method, path, body=None):
 
 def pages(path):
     """Yields the items of all of a list's pages. The path has to have a query."""
-    after = ""
-    while after is not None:
-        page = call("GET", f"{path}&after={after}")
+    page = call("GET", path)
+    yield from page["items"]
+    while page.get("next") is not None:
+        page = call("GET", f"{path}&after={page['next']}")
         yield from page["items"]
-        after = page.get("next")
 
 
 @contextlib.contextmanager
