@@ -105,6 +105,8 @@ fn Calendar.add_holiday(edit self, holiday: Holiday) {
 
 fn TradingYear.last_day(self) -> Day { @first_day + 7 * @weeks - 1 }
 
+pub fn TradingYear.days(self) -> List<Day> { List.filled_by(7 * @weeks, at => @first_day + at) }
+
 fn TradingYear.follows(self, previous: TradingYear) -> Bool {
   @number == previous.number + 1 and @first_day == previous.last_day() + 1
 }
@@ -150,6 +152,14 @@ pub fn Calendar.weeks(self, year_number: Int, first_week: Int, last_week: Int?) 
   last = last_week else year.weeks
   if not (1 <= first_week <= last <= year.weeks) { return none }
   Period { first: year.first_day + 7 * (first_week - 1), last: year.first_day + 7 * last - 1 }
+}
+
+// Returns none unless the period is exactly one whole year, and the calendar has the one before.
+pub fn Calendar.year_before(self, period: Period) -> TradingYear? {
+  at = try @years.find_where(
+    year => year.first_day == period.first and year.last_day() == period.last
+  )
+  if at == 0 { none } else { @years[at - 1] }
 }
 
 pub fn Calendar.is_holiday(self, day: Day) -> Bool { @holidays.has(day) }

@@ -39,3 +39,17 @@ test "a day has one holiday, and holidays of one name are over 180 days apart" {
   expect Calendar([], [holiday("2024-06-29", "fair"), first]) fails :holidays_clash
   expect Calendar([], [first, holiday("2024-06-30", "fair")]).holidays.size == 2
 }
+
+test "only a whole year has a year before it" {
+  calendar = retail_calendar()
+  expect calendar.year_before(between("2023-01-29", "2024-02-03"))?.number == 2022
+  expect calendar.year_before(between("2024-02-04", "2025-02-01"))?.number == 2023
+  for (first, last) in [
+    ("2022-01-30", "2023-01-28"),  // The calendar's first year.
+    ("2023-01-29", "2024-01-27"),  // 52 weeks of 53.
+    ("2024-02-05", "2025-02-01"),
+    ("2024-02-04", "2025-02-08"),
+  ] {
+    expect calendar.year_before(between(first, last)) is none
+  }
+}

@@ -1,6 +1,6 @@
 // Which day of last year each day is compared with. This is the same for every store.
 import json { Json }
-import ./calendar { Calendar }
+import ./calendar { Calendar, max_holiday_move }
 import ./days { Day }
 import ./reason { Reason }
 
@@ -114,6 +114,16 @@ fn by_holidays_and_weekdays(calendar: Calendar, day: Day) -> Counterpart {
   }
 
   :found(given_up, :holiday_swap)
+}
+
+// Whether any day is compared with `last_year`, even one past the calendar's end.
+pub fn is_a_counterpart(calendar: Calendar, last_year: Day) -> Bool {
+  usual = last_year + year_of_weeks
+  for nearby in usual - max_holiday_move..=usual + max_holiday_move {
+    if counterpart(calendar, nearby) is :found(taken, _) and taken == last_year { return true }
+  }
+
+  false
 }
 
 pub proof fn no_day_is_a_counterpart_twice(calendar: Calendar, one: Day, another: Day) {

@@ -40,7 +40,7 @@ pub fn Sales.in_slot(slot: Slot, takings: Takings) -> Sales {
   }
 }
 
-fn sold_on(takings: Takings, day: Day?) -> Money { takings.get(day else return 0) else 0 }
+pub fn sold_on(takings: Takings, day: Day?) -> Money { takings.get(day else return 0) else 0 }
 
 // Returns none if last year's sales weren't above zero, or if the answer is too large to hold.
 pub fn Sales.growth(self) -> Percent? {

@@ -1,5 +1,5 @@
 // Sets a period beside last year, so that each day of both has exactly one place in a report.
-import ./calendar { Calendar, max_holiday_move }
+import ./calendar { Calendar }
 import ./days { Day, Period }
 import ./pairing { Basis, counterpart, meets, year_of_weeks }
 import ./reason { Reason }
@@ -144,9 +144,7 @@ fn left_over(calendar: Calendar, day: Day) -> Slot? {
 
   // For week 53, that day is in week 1 of the same year.
   if pairing.is_in_extra_week(calendar, day) or not calendar.covers(usual) { return none }
-  for nearby in day - max_holiday_move..=day + max_holiday_move {
-    if counterpart(calendar, nearby) is :found(taken, _) and taken == usual { return none }
-  }
+  if pairing.is_a_counterpart(calendar, usual) { return none }
 
   reason: Reason = if calendar.is_holiday(usual) {
     :unmatched_holiday
