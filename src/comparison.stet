@@ -1,12 +1,12 @@
-// Reads what's saved about one store, and has the rules judge it.
+// Reads what's saved about a report's stores, and has the rules judge each one.
 import sql { Row }
 import time { Date }
 import server/db { Tx }
 import ./access { User }
-import ./core/days
+import ./core/days { Day }
 import ./core/qualifying { Disruption, DisruptionKind, History }
 import ./core/report { Ledger }
-import ./core/sales { Money }
+import ./core/sales { Money, Takings }
 import ./core/slots { Slot }
 import ./core/tally { Verdict }
 import ./stores { Store }
@@ -38,6 +38,21 @@ fn read_ledger(user: User, edit tx: Tx, store: Store, slots: [Slot]) -> Ledger {
   var ledger = Ledger()
   for row in rows { ledger.add(row.day.day_number(), row.department, row.amount) }
   ledger
+}
+
+data DayRow is Row { day: Date, amount: Money }
+
+// Returns what the stores sold together on each of these days.
+pub fn read_takings(user: User, edit tx: Tx, among: [Store], wanted: [Day]) -> Takings {
+  codes = among.map(store => store.code)
+  dates = wanted.map(day => days.date_of(day))
+  rows = tx.all<DayRow>("""
+    select day, sum(amount) as amount from {access.sales(user)}
+    where store = any({codes}) and day = any({dates}::date[])
+    group by day
+    """)
+
+  Map.of(rows, row => (row.day.day_number(), row.amount))
 }
 
 data DisruptionRow is Row { kind: DisruptionKind, first_day: Date, last_day: Date? }

@@ -492,6 +492,123 @@ test "each store's exclusions are listed with their reasons, a page at a time" {
   })
 }
 
+fn sell(store: Str, day: Str, amount: Int) {
+  record("/stores/{store}/sales/{day}", submission(["food {amount}"]))
+}
+
+fn set_up_long_year() {
+  record("/calendar/years/2023", `{"first_day":"2023-01-29","weeks":53}`)
+  record("/calendar/years/2024", `{"first_day":"2024-02-04","weeks":52}`)
+  record("/departments/food", `{"name":"Food"}`)
+  open_store("leeds", "north", "2015-03-01")
+  open_store("bath", "south", "2015-03-01")
+  sell("leeds", "2023-01-30", 777)
+  sell("leeds", "2023-02-06", 1000)
+  sell("leeds", "2024-02-05", 1100)
+  sell("bath", "2023-01-30", 50)
+}
+
+test "a year's report accounts for the first week of a long year before it" {
+  with_server(() => {
+    set_up_long_year()
+    reply = admin().get("/reports/growth?year=2024")
+    expect reply.json_at("sales.total") == `{"this_year":1100.00,"last_year":1000.00}`
+    expect reply.json_at("sales.growth_percent") == "10.00"
+    expect reply.json_at("last_trading_year")
+      == `{"year":2023,"sales":1827.00,"omitted":[`
+        + `{"day":"2023-01-29","sales":0.00,"reason":"restated_week"},`
+        + `{"day":"2023-01-30","sales":827.00,"reason":"restated_week"},`
+        + `{"day":"2023-01-31","sales":0.00,"reason":"restated_week"},`
+        + `{"day":"2023-02-01","sales":0.00,"reason":"restated_week"},`
+        + `{"day":"2023-02-02","sales":0.00,"reason":"restated_week"},`
+        + `{"day":"2023-02-03","sales":0.00,"reason":"restated_week"},`
+        + `{"day":"2023-02-04","sales":0.00,"reason":"restated_week"}],"borrowed":[]}`
+    expect admin().get("/reports/growth?year=2023").json_at("sales.total.this_year") == "1827.00"
+  })
+}
+
+test "last trading year covers just the report's stores" {
+  with_server(() => {
+    set_up_long_year()
+    (path, manager) = ("/reports/growth?year=2024", add_manager("bath"))
+    for (reply, whole_year, omitted) in [
+      (admin().get("{path}&region=north"), "1777.00", "777.00"),
+      (admin().get("{path}&store=bath"), "50.00", "50.00"),
+      (manager.get(path), "50.00", "50.00"),
+      (manager.get("{path}&region=north"), "0.00", "0.00"),
+    ] {
+      expect reply.json_at("last_trading_year.sales") == whole_year
+      expect reply.json_at("last_trading_year.omitted.1.sales") == omitted
+    }
+
+    expect admin().get("{path}&region=west").status() == 404
+    expect admin()
+        .get("/reports/exclusions?year=2024&region=north&limit=1")
+        .text_at("items.0.store")
+      == "leeds"
+  })
+}
+
+test "last trading year is given for a whole year, however that's asked for" {
+  with_server(() => {
+    set_up_long_year()
+    expected = admin().get("/reports/growth?year=2024").body
+    for query in ["from=2024-02-04&to=2025-02-01", "year=2024&from_week=1&to_week=52"] {
+      expect admin().get("/reports/growth?{query}").body == expected
+    }
+
+    for query in ["year=2024&to_week=51", "year=2023", "from=2024-02-03&to=2025-01-31"] {
+      reply = admin().get("/reports/growth?{query}")
+      expect reply.status() == 200 and not reply.contains("last_trading_year")
+    }
+  })
+}
+
+test "an omitted day's sales change nothing else, even in a department of their own" {
+  with_server(() => {
+    set_up_long_year()
+    before = admin().get("/reports/growth?year=2024")
+    record("/departments/toys", `{"name":"Toys"}`)
+    record("/stores/bath/sales/2023-01-31", submission(["toys -27.50"]))
+    after = admin().get("/reports/growth?year=2024")
+    expect after.json_at("last_trading_year.sales") == "1799.50"
+    for field in ["sales", "regions", "departments", "compared_store_days", "left_out"] {
+      expect after.json_at(field) == before.json_at(field)
+    }
+  })
+}
+
+test "a holiday that moves into another trading year is omitted by one report and borrowed by the next" {
+  with_server(() => {
+    record("/calendar/years/2022", `{"first_day":"2022-04-03","weeks":52}`)
+    record("/calendar/years/2023", `{"first_day":"2023-04-02","weeks":52}`)
+    record("/calendar/years/2024", `{"first_day":"2024-03-31","weeks":52}`)
+    for day in ["2023-03-26", "2024-04-07"] { record_holiday(day, "fair") }
+    record("/departments/food", `{"name":"Food"}`)
+    open_store("leeds", "north", "2015-03-01")
+    sell("leeds", "2023-03-26", 500)
+    sell("leeds", "2023-04-09", 200)
+    sell("leeds", "2024-03-24", 210)
+
+    earlier = admin().get("/reports/growth?year=2023")
+    expect earlier.json_at("sales.total.last_year") == "200.00"
+    expect earlier.json_at("last_trading_year")
+      == `{"year":2022,"sales":500.00,`
+        + `"omitted":[{"day":"2023-03-26","sales":500.00,"reason":"paired_in_another_year"}],`
+        + `"borrowed":[{"day":"2023-04-09","sales":200.00}]}`
+
+    later = admin().get("/reports/growth?year=2024")
+    expect later.json_at("sales.total.last_year") == "710.00"
+    expect later.json_at("last_trading_year")
+      == `{"year":2023,"sales":410.00,`
+        + `"omitted":[{"day":"2023-04-09","sales":200.00,"reason":"paired_in_another_year"}],`
+        + `"borrowed":[{"day":"2023-03-26","sales":500.00}]}`
+
+    expect admin().delete("/calendar/years/2024").status() == 204
+    expect admin().get("/reports/growth?year=2023").body == earlier.body
+  })
+}
+
 fn expect_refusal(path: Str, parameter: Str) {
   reply = admin().get(path)
   expect reply.status() == 400 and reply.text_at("field") == parameter
@@ -762,7 +879,7 @@ fn pry(client: TestClient) -> List<Text> {
     for filter in [
       "", "&region=north", "&region=south", "&store=leeds", "&store=york", "&limit=1",
     ] {
-      for period in [easter, "year=2026&from_week=10&to_week=10"] {
+      for period in [easter, "year=2026&from_week=10&to_week=10", "year=2026"] {
         paths.push("/reports/{report}?{period}{filter}")
       }
     }
@@ -778,17 +895,22 @@ fn told(reply: Reply) -> Text { "{reply.status()} {reply.body}" }
 test "no reply to a manager, not even a refusal, depends on what happens at another store" {
   with_server(() => {
     set_up_easter()
+
+    // So 2026's report omits 2026-01-25, and borrows 2026-02-08.
+    for day in ["2026-01-25", "2027-02-07"] { record_holiday(day, "fair") }
     (leeds, york) = (add_manager("leeds"), add_manager("york"))
     path = "/stores/leeds/sales/2026-04-05"
     first_told = pry(york)
     no_such_store = told(york.get("/stores/nowhere"))
-    for change in 0..5 {
+    for change in 0..7 {
       before = pry(leeds)
       _ = match change {
         0 => leeds.put(path, submission(["food -1"]))
         1 => leeds.put(path, submission(["toys 9999999999"]))
         2 => leeds.delete(path)
-        3 => admin().post("/stores/leeds/disruptions", `{"kind":"refit","first_day":"2026-04-01"}`)
+        3 => submit(leeds, "leeds", "2026-01-25", ["food 3"])
+        4 => submit(leeds, "leeds", "2026-02-08", ["food 4"])
+        5 => admin().post("/stores/leeds/disruptions", `{"kind":"refit","first_day":"2026-04-01"}`)
         else =>
           admin().put("/stores/leeds", `{"name":"L","region":"south","opened_on":"2026-01-01"}`)
       }

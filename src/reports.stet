@@ -17,8 +17,9 @@ import ./core/calendar { Calendar }
 import ./core/days { Day, date_of }
 import ./core/pairing { Basis }
 import ./core/reason { Reason }
+import ./core/reconciliation { LastTradingYear }
 import ./core/report { Growth, Summary }
-import ./core/sales { Money, Takings, Year }
+import ./core/sales { Money, Takings, Year, add_takings }
 import ./core/slots { Slot }
 import ./core/tally { Figures, Part, Tally, Verdict, cents_judged }
 import ./fields { Code }
@@ -116,7 +117,12 @@ fn WantedStores.rows(self, user: User, edit tx: Tx) -> sql.Rows<Stores> {
   rows
 }
 
-data GrowthReport is Json { from: Date, to: Date, growth: format.Flat<Growth> }
+data GrowthReport is Json {
+  from: Date,
+  to: Date,
+  growth: format.Flat<Growth>,
+  last_trading_year: LastTradingYear?,
+}
 
 // A report holds a database connection while it runs, so these take turns, and leave most of the
 // connections for submissions.
@@ -144,17 +150,28 @@ fn growth_report(
   period = wanted.within(calendar)
   lined_up = slots.line_up(calendar, period)
   rows = among.rows(user, edit tx)
+  chosen = tx.all<Store>("select * from {rows}")
 
-  var summary = Summary()
-  for store in tx.all<Store>("select * from {rows}") {
+  var summary = Summary(), takings: Takings = Map()
+  for store in chosen {
     compared = comparison.compare(user, edit tx, store, lined_up)
     summary.add_store(store.region, compared.verdicts, compared.ledger)
+    add_takings(edit takings, compared.ledger.whole_store)
+  }
+
+  var last_trading_year: LastTradingYear? = none
+  if calendar.year_before(period) is some(year) {
+    // These days are kept out of the ledgers, or a department that sold only then would get a row.
+    omitted = reconciliation.omitted_days(year, lined_up)
+    add_takings(edit takings, comparison.read_takings(user, edit tx, chosen, omitted))
+    last_trading_year = LastTradingYear.of(calendar, year, lined_up, takings)
   }
 
   GrowthReport {
     from: date_of(period.first),
     to: date_of(period.last),
     growth: format.Flat(summary.growth()),
+    last_trading_year,
   }
 }
 

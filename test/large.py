@@ -64,6 +64,13 @@ with server.running():
     assert week["sales"]["growth_percent"] == year["sales"]["growth_percent"] == Decimal("2.50")
     assert year["sales"]["comparable"]["this_year"] == STORES * 20 * 364 * 1025
 
+    # A holiday that moves into 2026 has the report read a day that it doesn't count.
+    for day in ["2025-01-26", "2026-02-08"]:
+        call("PUT", f"/calendar/holidays/{day}", {"name": "fair"})
+    books = timed("with an omitted day", lambda: call("GET", "/reports/growth?year=2025"))["last_trading_year"]
+    assert books["sales"] == STORES * 20 * 364 * 1000
+    assert [row["sales"] for row in books["omitted"] + books["borrowed"]] == [STORES * 20 * 1000, STORES * 20 * 1025]
+
     # The calendar's first year has every day left out.
     items = timed("a year's exclusions", lambda: list(server.pages("/reports/exclusions?year=2024")))
     assert sum(len(item["left_out"]) for item in items) == STORES * 364

@@ -69,6 +69,9 @@ class Calendar:
     def is_extra(self, on):
         return on in self.weeks and self.weeks[on][1] == 53
 
+    def days_of(self, year):
+        return [on for on, week in self.weeks.items() if week[0] == year]
+
     def slots(self, period):
         used = set(self.pairs.values())
         spare = [each - YEAR for each in period if not self.is_extra(each) and each - YEAR in self.weeks]
@@ -168,6 +171,31 @@ def figures(calendar, sales, period, stores, departments):
     return {**sums, "growth_percent": growth(sums["comparable"]), "total_growth_percent": growth(sums["total"])}
 
 
+def last_trading_year(calendar, sales, period, stores):
+    """Returns none unless the period is a whole year, and the calendar has the one before."""
+    year, _ = calendar.weeks[period[0]]
+    books = calendar.days_of(year - 1)
+    if period != calendar.days_of(year) or not books:
+        return None
+
+    def entry(on):
+        return {"day": str(on), "sales": sum(sum(sales.get((store, on), {}).values()) for store in stores)}
+
+    def why_omitted(on):
+        if any(before == on and now not in period for now, before in calendar.pairs.items()):
+            return "paired_in_another_year"
+        assert len(books) == 53 * 7 and on in books[:7], on
+        return "restated_week"
+
+    counted = {before for _, before in calendar.slots(period) if before}
+    return {
+        "year": year - 1,
+        "sales": sum(entry(on)["sales"] for on in books),
+        "omitted": [{**entry(on), "reason": why_omitted(on)} for on in books if on not in counted],
+        "borrowed": [entry(on) for on in sorted(counted - set(books))],
+    }
+
+
 def replace_calendar(calendar):
     saved = call("GET", "/calendar")
     for row in saved["years"]:
@@ -226,7 +254,19 @@ def check_growth(calendar, sales, query, period):
     assert report["sales"]["total"]["this_year"] == submitted, query
     for side in ["this_year", "last_year"]:
         assert sum(row["sales"][side] for row in report["left_out"]) == report["sales"]["excluded"][side], query
+    assert report.get("last_trading_year") == last_trading_year(calendar, sales, period, STORES), query
     return report
+
+
+def check_books(calendar, sales, year):
+    """Ties a year's report to that of the year before, as finance would."""
+    for among, stores in [("", STORES), ("&region=south", ["bath", "rye", "wells"]), ("&store=hull", ["hull"])]:
+        earlier, report = (call("GET", f"/reports/growth?year={each}{among}") for each in [year - 1, year])
+        books = report["last_trading_year"]
+        assert books == last_trading_year(calendar, sales, calendar.days_of(year), stores), (year, among)
+        omitted, borrowed = (sum(row["sales"] for row in books[name]) for name in ["omitted", "borrowed"])
+        tied = report["sales"]["total"]["last_year"] + omitted - borrowed
+        assert tied == books["sales"] == earlier["sales"]["total"]["this_year"], (year, among)
 
 
 def check_exclusions(calendar, sales, query, period, report):
@@ -271,6 +311,8 @@ def check_calendar(title, calendar, sales, single_weeks):
             period = [on for on, week in calendar.weeks.items() if (year, first) <= week <= (year, last)]
             check_pairs(calendar, query, period)
             check_exclusions(calendar, sales, query, period, check_growth(calendar, sales, query, period))
+    for year, _, _ in calendar.years[1:]:
+        check_books(calendar, sales, year)
 
 
 with server.running():

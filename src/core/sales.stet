@@ -42,6 +42,10 @@ pub fn Sales.in_slot(slot: Slot, takings: Takings) -> Sales {
 
 pub fn sold_on(takings: Takings, day: Day?) -> Money { takings.get(day else return 0) else 0 }
 
+pub fn add_takings(edit sums: Takings, more: Takings) {
+  for day, amount in more { sums.get_or_insert(day, 0) += amount }
+}
+
 // Returns none if last year's sales weren't above zero, or if the answer is too large to hold.
 pub fn Sales.growth(self) -> Percent? {
   spec base = @last_year.units
