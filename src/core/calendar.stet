@@ -35,9 +35,13 @@ pub type Calendar {
     }
   }
 
-spec fn TradingYear.day_after(self) -> Int { @first_day + 7 * @weeks }
+pub spec fn TradingYear.day_after(self) -> Int { @first_day + 7 * @weeks }
 
-spec fn TradingYear.has(self, day: Int) -> Bool { @first_day <= day < @day_after() }
+pub spec fn TradingYear.has(self, day: Int) -> Bool { @first_day <= day < @day_after() }
+
+pub spec fn TradingYear.spans(self, period: Period) -> Bool {
+  period.first == @first_day and period.last + 1 == @day_after()
+}
 
 pub spec fn Calendar.has_day(self, day: Int) -> Bool { @years.any(year => year.has(day)) }
 
@@ -105,7 +109,14 @@ fn Calendar.add_holiday(edit self, holiday: Holiday) {
 
 fn TradingYear.last_day(self) -> Day { @first_day + 7 * @weeks - 1 }
 
-pub fn TradingYear.days(self) -> List<Day> { List.filled_by(7 * @weeks, at => @first_day + at) }
+pub fn TradingYear.days(self) -> List<Day> {
+  claim result == range_list(@first_day, @day_after())
+  claim every day: Day { result.has(day) == @has(day) } by {
+    prove if @has(day) { result[day - @first_day] == day }
+  }
+
+  List.filled_by(7 * @weeks, at => @first_day + at)
+}
 
 fn TradingYear.follows(self, previous: TradingYear) -> Bool {
   @number == previous.number + 1 and @first_day == previous.last_day() + 1
@@ -156,6 +167,10 @@ pub fn Calendar.weeks(self, year_number: Int, first_week: Int, last_week: Int?) 
 
 // Returns none unless the period is exactly one whole year, and the calendar has the one before.
 pub fn Calendar.year_before(self, period: Period) -> TradingYear? {
+  claim (result is not none)
+    == @years.any(year => year.spans(period) and year.number > @years[0].number)
+  claim if result is some(earlier) { @years.has(earlier) and earlier.day_after() == period.first }
+
   at = try @years.find_where(
     year => year.first_day == period.first and year.last_day() == period.last
   )

@@ -118,6 +118,8 @@ fn by_holidays_and_weekdays(calendar: Calendar, day: Day) -> Counterpart {
 
 // Whether any day is compared with `last_year`, even one past the calendar's end.
 pub fn is_a_counterpart(calendar: Calendar, last_year: Day) -> Bool {
+  claim result == any day: Day { meets(calendar, day, last_year) }
+
   usual = last_year + year_of_weeks
   for nearby in usual - max_holiday_move..=usual + max_holiday_move {
     if counterpart(calendar, nearby) is :found(taken, _) and taken == last_year { return true }

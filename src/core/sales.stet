@@ -30,6 +30,10 @@ pub spec fn day_in(slot: Slot, year: Year) -> Day? {
   if year == :this_year { slot.this_year() } else { slot.last_year() }
 }
 
+pub spec fn cents_in_slots(slots: [Slot], takings: Takings, year: Year) -> Int {
+  slots.sum(slot => cents_on(takings, day_in(slot, year)))
+}
+
 pub fn Sales.in_slot(slot: Slot, takings: Takings) -> Sales {
   claim result.this_year.units == cents_on(takings, slot.this_year())
   claim result.last_year.units == cents_on(takings, slot.last_year())
@@ -43,6 +47,10 @@ pub fn Sales.in_slot(slot: Slot, takings: Takings) -> Sales {
 pub fn sold_on(takings: Takings, day: Day?) -> Money { takings.get(day else return 0) else 0 }
 
 pub fn add_takings(edit sums: Takings, more: Takings) {
+  claim every day: Day {
+    cents_on(sums, day) == cents_on(old sums, day) + cents_on(more, day)
+  }
+
   for day, amount in more { sums.get_or_insert(day, 0) += amount }
 }
 

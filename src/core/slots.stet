@@ -45,6 +45,12 @@ pub fn line_up(calendar: Calendar, period: Period) -> List<Slot> {
   // Each day of the period has one slot, which is a pair just when the day has a counterpart.
   claim result.size >= length
   claim every at in 0..length { fits(calendar, period.first + at, result[at]) }
+  claim every at in 0..length {
+    every day: Day {
+      (result[at].last_year() == day) == meets(calendar, period.first + at, day)
+    }
+  }
+
   claim every at in length..result.size { result[at] is :last_year_only(_, _) }
 
   // The rest are all of last year's unpaired days, and no others.
@@ -104,7 +110,7 @@ spec fn belongs(calendar: Calendar, period: Period, slot: Slot) -> Bool {
   }
 }
 
-spec fn has_no_repeats(slots: [Slot]) -> Bool {
+pub spec fn has_no_repeats(slots: [Slot]) -> Bool {
   every at, slot in slots {
     every earlier in 0..at {
       slot.last_year() is none or slot.last_year() != slots[earlier].last_year()
