@@ -6,7 +6,7 @@ import ./access { User }
 import ./core/days { Day }
 import ./core/qualifying { Disruption, DisruptionKind, History }
 import ./core/report { Ledger }
-import ./core/sales { Money, Takings }
+import ./core/sales { Money, Takings, sold_on }
 import ./core/slots { Slot }
 import ./core/tally { Verdict }
 import ./stores { Store }
@@ -14,6 +14,8 @@ import ./stores { Store }
 pub data Comparison { ledger: Ledger, verdicts: List<Verdict> }
 
 pub fn compare(user: User, edit tx: Tx, store: Store, slots: [Slot]) -> Comparison {
+  claim if succeeds { result.verdicts.map(verdict => verdict.slot) == slots }
+
   ledger = read_ledger(user, edit tx, store, slots)
   history = History {
     opened_on: store.opened_on.day_number(),
@@ -44,6 +46,10 @@ data DayRow is Row { day: Date, amount: Money }
 
 // Returns what the stores sold together on each of these days.
 pub fn read_takings(user: User, edit tx: Tx, among: [Store], wanted: [Day]) -> Takings {
+  claim if succeeds {
+    every day, _ in result { wanted.has(day) }
+  }
+
   codes = among.map(store => store.code)
   dates = wanted.map(day => days.date_of(day))
   rows = tx.all<DayRow>("""
@@ -52,7 +58,8 @@ pub fn read_takings(user: User, edit tx: Tx, among: [Store], wanted: [Day]) -> T
     group by day
     """)
 
-  Map.of(rows, row => (row.day.day_number(), row.amount))
+  found: Takings = Map.of(rows, row => (row.day.day_number(), row.amount))
+  Map.of(wanted, day => (day, sold_on(found, day)))
 }
 
 data DisruptionRow is Row { kind: DisruptionKind, first_day: Date, last_day: Date? }

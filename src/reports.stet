@@ -19,7 +19,7 @@ import ./core/pairing { Basis }
 import ./core/reason { Reason }
 import ./core/reconciliation { LastTradingYear }
 import ./core/report { Growth, Summary }
-import ./core/sales { Money, Takings, Year, add_takings }
+import ./core/sales { Money, Takings, Year, add_takings, cents_in_slots, takings_add_up }
 import ./core/slots { Slot }
 import ./core/tally { Figures, Part, Tally, Verdict, cents_judged }
 import ./fields { Code }
@@ -146,6 +146,11 @@ fn growth_report(
   wanted: WantedPeriod,
   among: WantedStores,
 ) -> GrowthReport {
+  // Last year's total, plus what's omitted, less what's borrowed, is last trading year's sales.
+  claim if succeeds and result.last_trading_year is some(books) {
+    result.growth.value.sales.total.last_year.units == books.cents_counted()
+  }
+
   calendar = calendars.load(edit tx)
   period = wanted.within(calendar)
   lined_up = slots.line_up(calendar, period)
@@ -154,16 +159,24 @@ fn growth_report(
 
   var summary = Summary(), takings: Takings = Map()
   for store in chosen {
+    invariant summary.total_cents(:last_year) == cents_in_slots(lined_up, takings, :last_year)
+
     compared = comparison.compare(user, edit tx, store, lined_up)
     summary.add_store(store.region, compared.verdicts, compared.ledger)
+    spec before = takings
     add_takings(edit takings, compared.ledger.whole_store)
+    proof takings_add_up(lined_up, before, compared.ledger.whole_store, takings, :last_year)
   }
 
   var last_trading_year: LastTradingYear? = none
   if calendar.year_before(period) is some(year) {
     // These days are kept out of the ledgers, or a department that sold only then would get a row.
     omitted = reconciliation.omitted_days(year, lined_up)
-    add_takings(edit takings, comparison.read_takings(user, edit tx, chosen, omitted))
+    uncounted = comparison.read_takings(user, edit tx, chosen, omitted)
+    prove cents_in_slots(lined_up, uncounted, :last_year) == 0
+    spec before = takings
+    add_takings(edit takings, uncounted)
+    proof takings_add_up(lined_up, before, uncounted, takings, :last_year)
     last_trading_year = LastTradingYear.of(calendar, year, lined_up, takings)
   }
 

@@ -4,7 +4,7 @@ part report_lemmas
 import json { Json }
 import ./days { Day }
 import ./reason { Reason }
-import ./sales { Money, Sales, Takings, Year, cents_on, day_in }
+import ./sales { Money, Sales, Takings, Year, cents_in_slots, cents_on, day_in }
 import ./tally { Figures, Part, Tally, Verdict, cents_judged }
 
 // One store's sales. A day is in `whole_store` just when it was submitted.
@@ -81,6 +81,10 @@ spec fn cents_of(cells: [Cell], part: Part, year: Year) -> Int {
   cells.sum(cell => cell.tally.cents(part, year))
 }
 
+pub spec fn Summary.total_cents(self, year: Year) -> Int {
+  cents_of(@cells, :comparable, year) + cents_of(@cells, :excluded, year)
+}
+
 spec fn left_out_for(rows: Map<Reason, LeftOut>, reason: Reason) -> LeftOut {
   rows.get(reason) else LeftOut { reason }
 }
@@ -98,6 +102,13 @@ pub fn Summary.add_store(edit self, region: Str, verdicts: [Verdict], ledger: Le
   }
 
   claim @cells == old @cells + cells_of(region, verdicts, ledger)
+  claim every year: Year {
+    @total_cents(year)
+      == (old self).total_cents(year)
+        + cents_in_slots(verdicts.map(verdict => verdict.slot), ledger.whole_store, year)
+  } by {
+    parts_add_up(verdicts, ledger.whole_store, year)
+  }
 
   // Each slot counts once, as compared or under its own reason.
   claim @compared_store_days
@@ -181,6 +192,7 @@ fn cells_of(region: Str, verdicts: [Verdict], ledger: Ledger) -> List<Cell> {
 
 pub fn Summary.growth(self) -> Growth {
   claim sums_up(result.sales, @cells)
+  claim every year: Year { result.sales.total.cents(year) == @total_cents(year) }
   claim shows_departments(result.departments, @cells)
 
   // Each region is listed once, with its own stores' figures and departments.

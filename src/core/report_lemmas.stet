@@ -14,6 +14,12 @@ proof fn departments_add_up(ledger: Ledger, verdicts: [Verdict], part: Part, yea
   )
 }
 
+proof fn parts_add_up(verdicts: [Verdict], takings: Takings, year: Year) {
+  claim cents_judged(verdicts, takings, :comparable, year)
+      + cents_judged(verdicts, takings, :excluded, year)
+    == cents_in_slots(verdicts.map(verdict => verdict.slot), takings, year)
+}
+
 // If each row sums up the cells of one name, and each name has one row, no sales go astray.
 proof fn groups_add_up(names: [Text], rows: [Figures], cells: [Cell], name_of: fn(Cell) -> Text) {
   require rows.size == names.size, are_distinct(names)

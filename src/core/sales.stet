@@ -54,6 +54,21 @@ pub fn add_takings(edit sums: Takings, more: Takings) {
   for day, amount in more { sums.get_or_insert(day, 0) += amount }
 }
 
+pub proof fn takings_add_up(
+  slots: [Slot],
+  one: Takings,
+  another: Takings,
+  both: Takings,
+  year: Year,
+) {
+  require every day: Day {
+    cents_on(both, day) == cents_on(one, day) + cents_on(another, day)
+  }
+
+  claim cents_in_slots(slots, both, year)
+    == cents_in_slots(slots, one, year) + cents_in_slots(slots, another, year)
+}
+
 // Returns none if last year's sales weren't above zero, or if the answer is too large to hold.
 pub fn Sales.growth(self) -> Percent? {
   spec base = @last_year.units
