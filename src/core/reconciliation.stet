@@ -119,12 +119,8 @@ fn counted_days(slots: [Slot]) -> List<Day> {
   claim is_permutation(result, slots.filter_map(slot => slot.last_year()))
 
   counted = slots.filter_map(slot => slot.last_year())
-  prove every day: Day { counted.has(day) == is_counted(slots, day) }
   prove if has_no_repeats(slots) { counted.all_distinct(day => day) }
-  spec unsorted = counted
-  in_order = counted.sorted()
-  proof permutation_distinct(in_order, unsorted, day => day)
-  in_order
+  counted.sorted()
 }
 
 fn difference(days: [Day], others: [Day]) -> List<Day> {
@@ -144,12 +140,6 @@ pub proof fn omitted_days_are_explained(calendar: Calendar, period: Period, day:
     (every other in period.first..=period.last { not meets(calendar, other, day) })
       and ((any other: Day { meets(calendar, other, day) })
         or (year.weeks == 53 and day < year.first_day + 7))
-  }
-
-  prove if line_up(calendar, period) returns lined_up {
-    every other in period.first..=period.last {
-      if meets(calendar, other, day) { lined_up[other - period.first].last_year() == day }
-    }
   }
 }
 

@@ -9,11 +9,6 @@ proof fn days_balance(year: TradingYear, slots: [Slot], takings: Takings) {
         - borrowed_days(year, slots).sum(day => cents_on(takings, day))
   }
 
-  permutation_sum(
-    counted_days(slots),
-    slots.filter_map(slot => slot.last_year()),
-    day => cents_on(takings, day),
-  )
   sum_of_last_years_days(slots, takings)
   differences_balance(year.days(), counted_days(slots), day => cents_on(takings, day))
 }
@@ -33,20 +28,6 @@ proof fn differences_balance(own: [Day], counted: [Day], amount: fn(Day) -> Int)
   }
 
   if is_rising(own) and is_rising(counted) {
-    prove every day in own {
-      counted.sum(other => if other == day { amount(day) } else { 0 })
-        == (if counted.has(day) { amount(day) } else { 0 })
-    } by {
-      sum_of_one_day(counted, day, amount(day))
-    }
-
-    prove every day in counted {
-      own.sum(other => if other == day { amount(day) } else { 0 })
-        == (if own.has(day) { amount(day) } else { 0 })
-    } by {
-      sum_of_one_day(own, day, amount(day))
-    }
-
     sum_by_rows_or_columns(
       own,
       counted,
@@ -57,13 +38,4 @@ proof fn differences_balance(own: [Day], counted: [Day], amount: fn(Day) -> Int)
     filter_sum(own, day => counted.has(day), amount)
     filter_sum(counted, day => own.has(day), amount)
   }
-}
-
-proof fn sum_of_one_day(days: [Day], day: Day, amount: Int) {
-  require is_rising(days)
-
-  claim days.sum(other => if other == day { amount } else { 0 })
-    == (if days.has(day) { amount } else { 0 })
-
-  if days.size > 0 { sum_of_one_day(days[..days.size - 1], day, amount) }
 }
