@@ -1,7 +1,9 @@
 # Notes
 
 ## Open questions
-None.
+- **Will anyone need a whole year for 1,000 stores that sell in all 700 departments every day?** That
+  chain fits in memory, but its year is 35 times the sales lines that take 24 s, so it would pass
+  the route's five minutes. Today it has to be asked for by region or by store.
 
 ## Rules that must always hold
 1. A store's day is compared only when both it and its counterpart qualify: the store was open and

@@ -57,6 +57,23 @@ A store's pair of days is compared only if both qualify. Otherwise both are left
 | `unmatched_holiday` | It's a holiday that has no match in the other year |
 | `displaced_by_holiday` | It's an ordinary day that a holiday left without a partner |
 
+## Tying a year to the books
+The days that a year is compared with aren't always those of the trading year before it. So growth
+for exactly one whole trading year also has `last_trading_year`, if the calendar has that year. It
+covers just the report's stores:
+
+    {"year": 2022, "sales": 500.00,
+     "omitted": [{"day": "2023-03-26", "sales": 500.00, "reason": "paired_in_another_year"}],
+     "borrowed": [{"day": "2023-04-09", "sales": 200.00}]}
+
+- `sales` is everything submitted for that year, and is `total.this_year` in that year's own report.
+- `omitted` has its days that this report doesn't count as last year's. A day is
+  `paired_in_another_year` if it's the counterpart of a day outside the period, and otherwise
+  `restated_week`, for week 1 of a 53-week year.
+- `borrowed` has the days of any other year that this report counts as last year's.
+
+`total.last_year`, plus the omitted sales, less the borrowed sales, is exactly `sales`.
+
 ## Routes
 Every route but `/healthz` takes a bearer token. `ADMIN_TOKEN` is head office's first. A manager
 belongs to one store, and sees only that store, even in reports. Stores, regions, departments and
@@ -90,7 +107,20 @@ in pages: pass a page's `next` as `after`, with any `limit`.
 A report gives 400 for any other parameter, or one with an empty value or none, and names it in the
 reply's `field`. So leave `after` out for the first page of exclusions.
 
-On four cores, with 1,000 stores and 20 departments, a week's growth takes 0.6 s and a year's 17 s.
+## How large a chain can be
+The limit is 1,000 stores with 700 departments each. Nothing refuses a larger chain, but a growth
+report that needs over 256 MiB gets 507, as it does with 1,300 departments each.
+
+On four cores, with 1,000 stores and 20 departments, a week's growth takes 0.6 s and a year's 24 s.
+That grows with the number of sales lines, and a report is stopped after five minutes, or one of CPU
+time. So if hundreds of departments sell every day, ask for a year by region or by store.
+
+## When someone leaves head office
+The accounts and tokens that they issued go on working, and `GET /accounts` doesn't show who issued
+them.
+1. Remove their account. If they knew `ADMIN_TOKEN`, change it and restart every server.
+2. Replace each token that they issued or saw, by `POST /accounts/:id/token`, head office's first.
+3. Check `GET /accounts`, and remove any account that nobody can vouch for.
 
 ## What's proved, and what's tested
 These are proved for every calculation that finishes. A sum that's too large for 64 bits fails its
@@ -105,7 +135,7 @@ request.
 - No day is the counterpart of two days, whatever the holidays are.
 - Each day of a period has one place in its report. Outside week 53, so does the day 52 weeks
   earlier, if it's in the calendar and is no day's counterpart. A day past the calendar's end can
-  have one too, which is in no report until that day's year is added (see NOTES.md).
+  have one too, which is in no report's total until that day's year is added (see NOTES.md).
 - No day counts as last year's twice, in one report or in two whose periods don't overlap, as long
   as the calendar isn't changed between them.
 
@@ -125,13 +155,22 @@ request.
 - Each of a store's pairs or lone days counts once, as compared or under its reason, and the sums by
   reason add up to the excluded sales.
 
+**Last trading year**
+- The year before is found exactly when the period is one whole year, and isn't the calendar's first.
+- The growth report's `total.last_year`, plus the omitted sales, less the borrowed sales, is exactly
+  `last_trading_year.sales`.
+- `sales` is the sum over that year's days, which are the ones that its own report counts as this
+  year's. That both reports read the same sales for those days is only tested.
+- `omitted` and `borrowed` have just the days that they should, each once and in date order, with the
+  sales that were read for it. Each omitted day's reason is true of it.
+
 The proofs cover the rules, and not the code that feeds them or writes their answers. The rest is only
 tested:
-- Reading a request's period and filters, reading the calendar and each store's opening, refits,
-  closures and sales from the database, handing each store to the rules once, and writing the
-  replies, including the rows of `/reports/pairs`.
-- The order of a report's rows, which way a half is rounded, and whether a day near the calendar's
-  start gets `no_last_year` or a holiday's reason.
+- Reading a request's period and filters, refusing its other parameters, reading the calendar and
+  each store's opening, refits, closures and sales from the database, handing each store to the rules
+  once, and writing the replies, including the rows of `/reports/pairs`.
+- The order of a report's other rows, which way a half is rounded, and whether a day near the
+  calendar's start gets `no_last_year` or a holiday's reason.
 - Who may see and change what. A test tries every route as another store's manager, and another
   checks that a manager's reports and refusals stay the same while a second store's data changes.
 - That a removed account or a replaced token is refused, even in a request that's already been sent.
