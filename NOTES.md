@@ -1,9 +1,7 @@
 # Notes
 
 ## Open questions
-- **Will anyone need a whole year for 1,000 stores that sell in all 700 departments every day?** That
-  chain fits in memory, but its year is 35 times the sales lines that take 24 s, so it would pass
-  the route's five minutes. Today it has to be asked for by region or by store.
+None.
 
 ## Rules that must always hold
 1. A store's day is compared only when both it and its counterpart qualify: the store was open and
@@ -25,6 +23,12 @@
 10. In a report that has `last_trading_year`, `total.last_year` plus the omitted sales, less the
     borrowed sales, is exactly `last_trading_year.sales`. That equals `total.this_year` in the
     earlier year's own report for the same stores.
+11. A report for a close never changes, whatever is done afterwards. Nor is a close or a correction
+    ever changed or removed.
+12. A closed day's sales never change without exactly one correction that shows it. A submission
+    that races a close is either in that close, or treated as coming after it.
+13. A close's comparable, excluded and total sales, plus the restatement's differences, are exactly
+    today's, for the chain and each region, in both years.
 
 ## Other rules
 - A store is new until its counterpart days fall on or after its opening, which takes 52 weeks. Head
@@ -60,9 +64,25 @@
 - Sales from before an opening, or during a refit or a closure, are accepted, and left out.
 - A refit or a closure is always the whole store's, even if only one department is refitted.
 - Refits and closures are numbered across the chain, so the gaps in a store's ids show its manager
-  roughly how many others were recorded, though not where or for which days.
-- An old day can be corrected or withdrawn at any time. No period is ever locked, so a report shows
-  what's known now. A withdrawn day is listed as `not_submitted`.
+  roughly how many others were recorded, though not where or for which days. So are corrections,
+  whose numbers only show in a page's `next`.
+- An open day can be changed or withdrawn at any time. A withdrawn day is listed as `not_submitted`.
+- A week can be closed once its last day has ended at UTC+14, even if stores further west are still
+  trading. The refusals come in the order 400, `not_ended`, `already_closed`.
+- Every day up to the latest close's `last_day` is closed, whatever becomes of the calendar. That
+  includes the days of a year or a store that's added later, so their first sales are corrections.
+- A closed day gets an open day's refusals first. So withdrawing one that has no sales gets 404, and
+  sending one that's outside the calendar gets `outside_calendar`, even with the lines that it has.
+- A `reason` is only looked at when head office changes a closed day. It's kept as it was sent, and
+  is blank if it's all white space, in Unicode's sense. One that isn't text, or has a NUL, gets 400.
+- `GET /corrections` gives 404 for a `store` that's unknown or another manager's. Like the other
+  lists, it skips a parameter that's unknown or empty.
+- With `close`, a period is looked up in that close's calendar. So one that it lacked gets 400
+  `outside_calendar`, and not `not_closed`. An unknown close's 404 comes before either.
+- Who may see a close's reports goes by today's accounts. A manager whose store was added since gets
+  a report with no stores.
+- A restatement looks its period up in both calendars, the close's first. So if a year has been
+  moved, the same weeks are different days then and now.
 - A submission has at least one line. A department that it omits sold nothing, and a day that's
   submitted as zero is compared like any other, unless head office records a closure.
 - Amounts are in one currency, with two places, and under ten billion either side of zero.
@@ -75,12 +95,14 @@
   too large for 64 bits.
 - Growth lists each region that has one of the report's stores, and each department that those
   stores submitted on one of its days, in either year. Both are in order of their codes.
-- A store is reported in the region that it's in now, for both years.
+- A store is reported in the region that it's in now, or was in at the `close`, for both years.
 - Stores, regions and departments can't be deleted. A store that's gone has a closure with no end.
 - Head office may submit sales for any store. The admin's account can't be removed or given a token.
 - Accounts and tokens outlive whoever issued them, and a change of `ADMIN_TOKEN`.
 - The service is sized for up to 1,000 stores with 700 departments each. A larger chain isn't
-  refused, but a growth report that needs over 256 MiB gets 507.
-- Each server runs four growth reports at a time. Others wait for two minutes, and then get 503.
+  refused, but a growth report that needs over 256 MiB gets 507. A chain that sells in all of those
+  departments every day asks for a whole year by region or by store.
+- Each server runs four growth reports or restatements at a time, since either reads the whole chain.
+  Others wait for two minutes, and then get 503.
 - Nothing else limits what one account may ask for. One that asks for hundreds of pages of exclusions
   at once holds up its own submissions, which may get 503, and other accounts' by a few seconds.
