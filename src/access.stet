@@ -178,6 +178,21 @@ pub fn holidays_to_edit(office: HeadOffice) -> sql.Writable<Holidays, sql.Everyo
   Holidays.whole().for_staff(office.staff)
 }
 
+pub data Close is Json, Row { number: Int, year: Int, week: Int, last_day: Date, closed_at: Moment }
+
+pub type Closes {}
+
+Closes is tables.Unowned {
+  name = "close"
+  Public = Close
+}
+
+pub fn closes() -> sql.Rows<Close> { Closes.readable() }
+
+pub fn closes_to_add(office: HeadOffice) -> sql.Writable<Closes, sql.Everyone> {
+  Closes.whole().for_staff(office.staff)
+}
+
 // ## Tables whose rows are about one store
 
 pub type Stores {}

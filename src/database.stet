@@ -117,5 +117,20 @@ pub Migrations is db.Schema {
           where later.name = holiday.name and later.day - holiday.day between 1 and 180)
         """,
     ).ignorable(),
+
+    // An older build would let a closed day's sales change with no trace, so it must not start.
+    db.step(
+      "create_close",
+      """
+        create table close (
+          number integer primary key check (number >= 1),
+          year integer not null,
+          week integer not null,
+          last_day date not null,
+          closed_at timestamptz not null)
+        """,
+    ).block_rollback(),
+    db_rules.on_update("close_is_final", "close", "false"),
+    db_rules.on_delete("close_is_kept", "close", "false"),
   ]
 }

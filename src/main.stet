@@ -11,6 +11,7 @@ import server/http
 import ./access { Role }
 import ./accounts
 import ./calendars
+import ./closes
 import ./database
 import ./disruptions
 import ./headings
@@ -25,6 +26,7 @@ fn add_routes(edit router: access.Router) {
   disruptions.add_routes(edit router)
   calendars.add_routes(edit router)
   submissions.add_routes(edit router)
+  closes.add_routes(edit router)
   reports.add_routes(edit router)
   router.health("/healthz", () => true)
 }

@@ -4,9 +4,12 @@ import json
 import keys { FakeKeys }
 import sql
 import tasks
+import time
 import server/access_test { Customer }
 import server/db { Schema }
-import server/scenarios { Reply, TestClient, anonymous, as_user, kill, set_peer, start, wait }
+import server/scenarios {
+  Reply, TestClient, anonymous, as_user, kill, move_clock, set_peer, start, wait,
+}
 import server/test_db
 
 with scenarios
@@ -679,6 +682,91 @@ test "a correction changes the next report" {
   })
 }
 
+fn set_up_books() {
+  record("/calendar/years/2024", `{"first_day":"2024-02-04","weeks":52}`)
+  record("/calendar/years/2025", `{"first_day":"2025-02-02","weeks":52}`)
+  record("/departments/food", `{"name":"Food"}`)
+  open_store("leeds", "north", "2015-03-01")
+  open_store("bath", "south", "2015-03-01")
+  sell("leeds", "2024-03-31", 2000)
+  sell("leeds", "2024-04-21", 1000)
+  sell("leeds", "2025-04-20", 1100)
+  sell("bath", "2024-04-21", 500)
+  sell("bath", "2025-04-20", 450)
+}
+
+fn close_week(year: Int, week: Int, client: TestClient = admin()) -> Reply {
+  client.post("/closes", json.object().put("year", year).put("week", week).finish())
+}
+
+fn is_conflict(reply: Reply, code: Str) -> Bool {
+  reply.status() == 409 and reply.text_at("code") == code
+}
+
+test "head office closes a week, and may close it again but not an earlier one" {
+  with_server(() => {
+    set_up_books()
+    manager = add_manager("leeds")
+    expect manager.get("/closes").int_at("items.size") == 0
+    first = close_week(2025, 12)
+    expect first.status() == 201 and first.is_time_near("closed_at", 0s)
+    expect first.body.starts_with(`{"number":1,"year":2025,"week":12,"last_day":"2025-04-26",`)
+
+    expect is_conflict(close_week(2025, 11), "already_closed")
+    for (year, week) in [(2025, 53), (2025, 0), (2026, 1), (2025, Int.max_value())] {
+      expect close_week(year, week).status() == 400
+    }
+
+    expect close_week(2025, 13, manager).status() == 403
+    second = close_week(2025, 12)
+    expect second.int_at("number") == 2
+
+    page = manager.get("/closes?limit=1")
+    expect page.json_at("items") == "[{first.body}]"
+    expect manager.get("/closes?after={page.text_at("next")}").json_at("items") == "[{second.body}]"
+  })
+}
+
+test "a week can be closed once it has ended in the furthest time zone" {
+  with_server(() => {
+    record("/calendar/years/2026", `{"first_day":"2026-02-01","weeks":52}`)
+    move_clock((time.parse("2026-02-07T09:59:00Z") else panic("it's a time")) - Clock.now())
+    expect is_conflict(close_week(2026, 1), "not_ended")
+    wait(2m)
+    expect close_week(2026, 1).text_at("last_day") == "2026-02-07"
+  })
+}
+
+test "closes that are sent at once are numbered without gaps, and never go back" {
+  with_server(() => {
+    record_years()
+    replies = simulate(only: [], () => tasks.map_index(3, at => close_week(2025, 12 + at % 2)))
+    expect replies.all(reply => reply.status() == 201 or is_conflict(reply, "already_closed"))
+    saved =
+      replies.filter(reply => reply.status() == 201).sorted_by(reply => reply.int_at("number"))
+    expect saved.size >= 1 and saved.size == admin().get("/closes").int_at("items.size")
+    expect saved.map(reply => reply.int_at("number")) == List.filled_by(saved.size, at => at + 1)
+    expect saved.map(reply => reply.int_at("week")).is_sorted()
+  })
+}
+
+fn breaks_a_rule(statement: sql.Statement) -> Bool {
+  with db.Pool = db.new_pool(), db.Db = test_db.of_scene() {
+    _ = db.execute(statement) catch e { return "{e}".contains("broke the rule") }
+  }
+
+  false
+}
+
+test "the database refuses to change or remove a close" {
+  with_server(() => {
+    record_years()
+    expect close_week(2025, 12).status() == 201
+    expect breaks_a_rule("update close set last_day = last_day - 7")
+    expect breaks_a_rule("delete from close")
+  })
+}
+
 // Runs `scene` while four growth reports are under way. They'd take minutes over the stores, since
 // the database is slow until `scene` ends.
 fn during_four_reports(scene: concurrent fn()) {
@@ -811,9 +899,10 @@ fn every_route() -> List<(Text, Text, Text)> {
     ("DELETE", "/calendar/holidays/2026-04-05", "    "),
     ("PUT", "/stores/york/sales/2026-04-06", submission(["food 1"])),
     ("DELETE", "/stores/leeds/sales/2026-04-05", "    "),
+    ("POST", "/closes", `{"year":2025,"week":12}`),
   ]
 
-  for path in ["accounts", "regions", "departments", "calendar", "stores"] {
+  for path in ["accounts", "regions", "departments", "calendar", "stores", "closes"] {
     requests.push(("GET", "/{path}", "    "))
   }
 
@@ -938,6 +1027,7 @@ fn set_up_customer(name: Str) -> Customer {
     expect submit(manager, store, day, ["food 10"]).status() == 204
   }
 
+  expect close_week(2025, 1).status() == 201
   filters = "&store={store}&region={store}-region"
   narrowed: List<(Text, Text)> = [
     ("pairs", ""),
@@ -955,6 +1045,7 @@ fn set_up_customer(name: Str) -> Customer {
     staff: [admin(), add_head_office("auditor")],
     staff_only: [
       "/accounts/*",
+      "POST /closes",
       "/calendar/years/*",
       "/calendar/holidays/*",
       "/regions/:region",
@@ -973,6 +1064,7 @@ test "each route keeps the stores' managers apart" {
   set_time_limit(5m)
   access_test.run(with_server, set_up_customer, [
     :shared("/calendar"),
+    :shared("GET /closes"),
     :shared("/departments"),
     :shared("/regions"),
     :shared("/reports/pairs"),

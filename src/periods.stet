@@ -1,5 +1,6 @@
-// The days that a report is asked to cover.
+// The days that a report is asked to cover, and which days have begun.
 import error
+import time { Date }
 import server/http
 import ./core/calendar { Calendar }
 import ./core/days { Day, Period }
@@ -39,6 +40,12 @@ fn between(calendar: Calendar, first: Day, last: Day) -> Period {
   Period { first, last }
 }
 
-fn outside_calendar() -> error.Error {
+pub fn outside_calendar() -> error.Error {
   error.bad_request("the trading calendar has no such period", code: "outside_calendar")
 }
+
+// A day begins in the furthest time zone this long before it does in UTC.
+const furthest_zone_ahead = 14h
+
+// Returns the latest day that has begun anywhere.
+pub fn furthest_date(now: Moment) -> Date { time.date(now + furthest_zone_ahead) }

@@ -9,6 +9,7 @@ import ./access { User }
 import ./calendars
 import ./core/sales { Money }
 import ./fields { Code, SavedDate }
+import ./periods
 import ./stores
 
 pub fn add_routes(edit router: access.Router) {
@@ -24,14 +25,11 @@ data Line is Json, Row { department: Code, amount: Amount }
 data Submission is Json { lines: List<Line> }
 data Sale is Row { store: Code, day: Date, line: Line }
 
-// A day begins in the furthest time zone this long before it does in UTC.
-const furthest_zone_ahead = 14h
-
 // Replaces all that the store has sent for the day, so sending it again is harmless.
 fn submit(user: User, edit tx: Tx, store: Code, day: SavedDate, body: Submission) {
   _ = stores.find(user, edit tx, store)
   check_lines(edit tx, body.lines)
-  if day > time.date(Clock.now() + furthest_zone_ahead) {
+  if day > periods.furthest_date(Clock.now()) {
     fail error.conflict("that day hasn't begun", code: "in_the_future")
   }
 

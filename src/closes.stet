@@ -1,0 +1,48 @@
+// The routes by which head office closes the books.
+import error
+import json { Json }
+import server/db { Page, Tx }
+import server/http { Created }
+import server/row
+import server/verbs { Verbs }
+import ./access { Close, HeadOffice, User }
+import ./calendars
+import ./core/closing { CloseRefusal }
+import ./core/days { date_of }
+import ./fields { Paging }
+import ./periods
+
+pub fn add_routes(edit router: access.Router) {
+  router.change("POST /closes", add_close)
+  router.query("GET /closes", list_closes)
+}
+
+data WantedWeek is Json { year: Int, week: Int }
+
+fn add_close(office: HeadOffice, edit tx: Tx, wanted: WantedWeek) -> Created<Close> {
+  latest = tx.one<Close>("select * from {access.closes()} order by number desc limit 1")
+  week = calendars.load(edit tx).weeks(wanted.year, wanted.week, wanted.week)
+    else fail periods.outside_calendar()
+  now = Clock.now()
+  today = periods.furthest_date(now).day_number()
+  if closing.refusal(week.last, today, latest?.last_day.day_number()) is some(why) {
+    fail refusal(why)
+  }
+
+  Created(row.required(tx.execute_one<Close>("""
+    insert into {access.closes_to_add(office)} (number, year, week, last_day, closed_at)
+    values ({(latest?.number else 0) + 1}, {wanted.year}, {wanted.week}, {date_of(week.last)}, {now})
+    returning *
+    """)))
+}
+
+fn refusal(why: CloseRefusal) -> error.Error {
+  match why {
+    :not_ended => error.conflict("that week hasn't ended", code: "not_ended")
+    :already_closed => error.conflict("a later day is already closed", code: "already_closed")
+  }
+}
+
+fn list_closes(_: User, edit tx: Tx, paging: Paging) -> Page<Close> {
+  tx.page<Close>(access.closes(), "number", paging.page())
+}
