@@ -9,9 +9,11 @@ import time { Date }
 import server/auth
 import server/db { Tx }
 import server/http { SignedIn, Staff }
+import server/row
 import server/tables
 import server/verbs
 import ./core/calendar { WeekCount, YearNumber }
+import ./core/days { Day }
 import ./fields { Code, Name }
 
 // ## Callers
@@ -75,6 +77,10 @@ pub User is verbs.Caller<Credential> {
 // For a handler that waits after it's admitted, and then begins a transaction of its own.
 pub fn User.readmit(self, edit tx: Tx) -> User {
   User { by: @by, reach: current_reach(@by, edit tx) }
+}
+
+pub fn User.name(self, edit tx: Tx) -> Name {
+  row.required(tx.one<Name>("select name from {Accounts.readable(@by.owner())}"))
 }
 
 pub check HeadOffice { staff: Staff<Credential> }
@@ -193,6 +199,35 @@ pub fn closes_to_add(office: HeadOffice) -> sql.Writable<Closes, sql.Everyone> {
   Closes.whole().for_staff(office.staff)
 }
 
+// ## The row that submissions and closes lock
+
+// How far the books are closed. Before the first close, that's number 0, with no day.
+pub data Books is Row { latest_close: Int, closed_to: Date? }
+Books is tables.Shared { name = "books" }
+
+pub fn Books.last_closed_day(self) -> Day? { @closed_to?.day_number() }
+
+// Keeps the books as they are until this transaction ends. A close waits for it, and if one has
+// been saved since it began, it's run again. Being serializable isn't enough: that would let it
+// count as before a close, and yet be saved after the close's first report.
+//
+// The advisory lock is a queue. The row's lock has none, so a close could wait for as long as
+// submissions kept overlapping.
+pub fn hold_books(edit tx: Tx) -> Books {
+  tx.execute("select pg_advisory_xact_lock_shared({books_lock})")
+  row.required(tx.one<Books>("select * from {Books.rows()} for share"))
+}
+
+pub fn hold_books_alone(_: HeadOffice, edit tx: Tx) -> Books {
+  tx.execute("select pg_advisory_xact_lock({books_lock})")
+  row.required(tx.one<Books>("select * from {Books.rows()} for update"))
+}
+
+// Any number would do that nothing else locks.
+const books_lock = 0x626f6f6b73
+
+pub fn books_to_edit(_: HeadOffice) -> sql.Writable<Books, sql.Everyone> { Books.rows() }
+
 // ## Tables whose rows are about one store
 
 pub type Stores {}
@@ -230,4 +265,19 @@ pub fn sales(user: User) -> sql.Writable<Sales, sql.Everyone> {
     :every_store => Sales.rows()
     :only(store) => Sales.rows().restrict_to("store = {store}")
   }
+}
+
+pub type Corrections {}
+Corrections is tables.Shared { name = "correction" }
+
+pub fn corrections(user: User) -> sql.Rows<Corrections> {
+  match user.reach {
+    :every_store => Corrections.rows().read_only()
+    :only(store) => Corrections.rows().where("store = {store}").read_only()
+  }
+}
+
+// Returns none for a manager, who may not change a closed day.
+pub fn corrections_to_add(user: User) -> sql.Writable<Corrections, sql.Everyone>? {
+  if user.reach is :every_store { Corrections.rows() } else { none }
 }

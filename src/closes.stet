@@ -8,7 +8,7 @@ import server/verbs { Verbs }
 import ./access { Close, HeadOffice, User }
 import ./calendars
 import ./core/closing { CloseRefusal }
-import ./core/days { date_of }
+import ./core/days { Day, date_of }
 import ./fields { Paging }
 import ./periods
 
@@ -20,18 +20,20 @@ pub fn add_routes(edit router: access.Router) {
 data WantedWeek is Json { year: Int, week: Int }
 
 fn add_close(office: HeadOffice, edit tx: Tx, wanted: WantedWeek) -> Created<Close> {
-  latest = tx.one<Close>("select * from {access.closes()} order by number desc limit 1")
+  books = access.hold_books_alone(office, edit tx)
   week = calendars.load(edit tx).weeks(wanted.year, wanted.week, wanted.week)
     else fail periods.outside_calendar()
   now = Clock.now()
   today = periods.furthest_date(now).day_number()
-  if closing.refusal(week.last, today, latest?.last_day.day_number()) is some(why) {
-    fail refusal(why)
-  }
+  if closing.refusal(week.last, today, books.last_closed_day()) is some(why) { fail refusal(why) }
 
+  (number, last_day) = (books.latest_close + 1, date_of(week.last))
+  tx.must_change(
+    "update {access.books_to_edit(office)} set latest_close = {number}, closed_to = {last_day}"
+  )
   Created(row.required(tx.execute_one<Close>("""
     insert into {access.closes_to_add(office)} (number, year, week, last_day, closed_at)
-    values ({(latest?.number else 0) + 1}, {wanted.year}, {wanted.week}, {date_of(week.last)}, {now})
+    values ({number}, {wanted.year}, {wanted.week}, {last_day}, {now})
     returning *
     """)))
 }

@@ -132,5 +132,36 @@ pub Migrations is db.Schema {
     ).block_rollback(),
     db_rules.on_update("close_is_final", "close", "false"),
     db_rules.on_delete("close_is_kept", "close", "false"),
+
+    // Its one row repeats the latest close, so that a submission and a close have a row to lock.
+    db.step(
+      "create_books",
+      """
+        create table books (
+          is_only_row boolean primary key default true check (is_only_row),
+          latest_close integer not null,
+          closed_to date);
+        insert into books (latest_close, closed_to)
+          select coalesce(max(number), 0), max(last_day) from close
+        """,
+    ),
+    db.step(
+      "create_correction",
+      """
+        create table correction (
+          id bigserial primary key,
+          after_close integer not null references close,
+          store text collate "C" not null references store,
+          day date not null,
+          before jsonb not null,
+          after jsonb not null check (after <> before),
+          reason text not null,
+          by text not null,
+          at timestamptz not null);
+        create index correction_by_store on correction (store, id)
+        """,
+    ),
+    db_rules.on_update("correction_is_final", "correction", "false"),
+    db_rules.on_delete("correction_is_kept", "correction", "false"),
   ]
 }

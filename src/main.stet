@@ -12,6 +12,7 @@ import ./access { Role }
 import ./accounts
 import ./calendars
 import ./closes
+import ./corrections
 import ./database
 import ./disruptions
 import ./headings
@@ -27,6 +28,7 @@ fn add_routes(edit router: access.Router) {
   calendars.add_routes(edit router)
   submissions.add_routes(edit router)
   closes.add_routes(edit router)
+  corrections.add_routes(edit router)
   reports.add_routes(edit router)
   router.health("/healthz", () => true)
 }

@@ -758,12 +758,195 @@ fn breaks_a_rule(statement: sql.Statement) -> Bool {
   false
 }
 
-test "the database refuses to change or remove a close" {
+test "the database refuses to change or remove a close or a correction" {
   with_server(() => {
-    record_years()
-    expect close_week(2025, 12).status() == 201
+    set_up_closed_books()
     expect breaks_a_rule("update close set last_day = last_day - 7")
     expect breaks_a_rule("delete from close")
+    expect correct(admin(), "leeds", "2025-04-20", 1200).status() == 204
+    expect breaks_a_rule("update correction set reason = 'none'")
+    expect breaks_a_rule("delete from correction")
+  })
+}
+
+fn set_up_closed_books() {
+  set_up_books()
+  expect close_week(2025, 12).status() == 201
+}
+
+// The reason is any JSON.
+fn with_reason(body: Str, reason: Str) -> Text { "\{\"reason\":{reason},{body[1..]}" }
+
+fn correct(
+  client: TestClient,
+  store: Str,
+  day: Str,
+  amount: Int,
+  reason: Str = "till 3 was missed",
+) -> Reply {
+  client.put(
+    "/stores/{store}/sales/{day}",
+    with_reason(submission(["food {amount}"]), json.quote(reason)),
+  )
+}
+
+fn count_corrections() -> Int { admin().get("/corrections").int_at("items.size") }
+
+test "a manager can't change a closed day, but may send it again" {
+  with_server(() => {
+    set_up_closed_books()
+    (leeds, bath) = (add_manager("leeds"), add_manager("bath"))
+    for (manager, is_own) in [(leeds, true), (bath, false)] {
+      for reply in [
+        submit(manager, "leeds", "2024-04-21", ["food 1"]),
+        correct(manager, "leeds", "2024-04-21", 1),
+        correct(manager, "leeds", "2024-04-21", 1, ""),
+        manager.delete("/stores/leeds/sales/2025-04-20"),
+        manager.delete("/stores/leeds/sales/2025-04-20?reason=wrong"),
+        submit(manager, "leeds", "2025-04-26", ["food 5"]),
+      ] {
+        expect if is_own { is_conflict(reply, "day_closed") } else { reply.status() == 404 }
+      }
+    }
+
+    expect submit(leeds, "leeds", "2025-04-20", ["food 1100"]).status() == 204
+    expect submit(bath, "leeds", "2025-04-20", ["food 1100"]).status() == 404
+    expect submit(leeds, "leeds", "2025-04-27", ["food 70"]).status() == 204
+    expect leeds.get("/stores/leeds/sales/2024-04-21").body == submission(["food 1000.00"])
+    expect count_corrections() == 0
+  })
+}
+
+test "a closed day gets an open day's refusals first" {
+  with_server(() => {
+    set_up_closed_books()
+    for client in [add_manager("leeds"), admin()] {
+      expect submit(client, "leeds", "2025-04-20", ["hats 1"]).text_at("field")
+        == "lines[0].department"
+      expect is_conflict(submit(client, "leeds", "2024-02-03", ["food 1"]), "outside_calendar")
+      expect client.delete("/stores/leeds/sales/2025-04-21").status() == 404
+    }
+  })
+}
+
+test "head office corrects a closed day once, however often it's sent" {
+  with_server(() => {
+    set_up_closed_books()
+    (leeds, bath) = (add_manager("leeds"), add_manager("bath"))
+    for _ in 0..2 {
+      expect correct(admin(), "leeds", "2025-04-20", 1200).status() == 204
+    }
+
+    listed = admin().get("/corrections")
+    expect listed.is_time_near("items.0.at", 0s)
+    expect listed.body
+      == `{"items":[{"store":"leeds","day":"2025-04-20",`
+        + `"before":[{"department":"food","amount":1100.00}],`
+        + `"after":[{"department":"food","amount":1200.00}],`
+        + `"reason":"till 3 was missed","by":"admin","at":`
+        + listed.json_at("items.0.at")
+        + "}]}"
+    expect leeds.get("/corrections").body == listed.body
+    expect bath.get("/corrections").int_at("items.size") == 0
+    expect leeds.get("/stores/leeds/sales/2025-04-20").body == submission(["food 1200.00"])
+  })
+}
+
+test "a bad reason is refused just when a closed day would change" {
+  with_server(() => {
+    set_up_closed_books()
+    (closed, open) = ("/stores/leeds/sales/2025-04-20", "/stores/leeds/sales/2025-04-27")
+    (changed, long) = (submission(["food 1200"]), "é".repeat(201))
+    var refused = [admin().put(closed, changed), admin().delete(closed)].map(reply => reply)
+    for reason in [`""`, `" \t\n"`, `"\u00a0\u3000"`, `"a\u0000"`, json.quote(long), "null", "7"] {
+      refused.push(admin().put(closed, with_reason(changed, reason)))
+      record(closed, with_reason(submission(["food 1100"]), reason))
+      record(open, with_reason(changed, reason))
+    }
+
+    for reason in ["", "+", "%C2%A0", "a%00", "%FF", long.percent_encode(), "a&reason=b"] {
+      refused.push(admin().delete("{closed}?reason={reason}"))
+      record(open, changed)
+      expect admin().delete("{open}?reason={reason}").status() == 204
+    }
+
+    for reply in refused {
+      expect reply.status() == 400 and reply.text_at("field") == "reason"
+    }
+
+    expect count_corrections() == 0 and admin().get(closed).body == submission(["food 1100.00"])
+    expect correct(admin(), "leeds", "2025-04-20", 1200, "é".repeat(200)).status() == 204
+    expect admin().get("/corrections").text_at("items.0.reason") == "é".repeat(200)
+  })
+}
+
+test "the lines that a closed day already has may come in any order" {
+  with_server(() => {
+    set_up_chain()
+    record("/departments/food-2", `{"name":"Deli"}`)
+    expect submit(admin(), "york", "2025-04-20", ["food 1", "toys 0", "food-2 3"]).status() == 204
+    expect close_week(2025, 12).status() == 201
+    manager = add_manager("york")
+    for client in [manager, admin()] {
+      expect submit(client, "york", "2025-04-20", ["toys -0", "food-2 3.0", "food 1"]).status()
+        == 204
+    }
+
+    // The day's total would be the same, but not its lines.
+    for lines in [["food 1", "food-2 3"], ["food 3", "food-2 1"]] {
+      expect is_conflict(submit(manager, "york", "2025-04-20", lines), "day_closed")
+    }
+
+    expect count_corrections() == 0
+  })
+}
+
+test "corrections are listed oldest first, by store, and with the name of an account that's gone" {
+  with_server(() => {
+    set_up_closed_books()
+    ann = add_head_office("ann")
+    expect correct(ann, "leeds", "2025-04-26", 5).status() == 204
+    expect correct(ann, "bath", "2025-04-20", 460).status() == 204
+    expect ann.delete("/stores/leeds/sales/2024-04-21?reason=sent+twice").status() == 204
+    expect admin().delete("/accounts/2").status() == 204
+    expect admin().get("/corrections").text_at("items.1.store") == "bath"
+
+    first = admin().get("/corrections?store=leeds&limit=1")
+    expect first.json_at("items.0.before") == "[]" and first.text_at("items.0.by") == "ann"
+    second = admin().get("/corrections?store=leeds&after={first.text_at("next")}")
+    expect second.int_at("items.size") == 1 and second.json_at("items.0.after") == "[]"
+    expect second.text_at("items.0.reason") == "sent twice"
+    expect admin().get("/corrections?store=hull").status() == 404
+    expect add_manager("bath").get("/corrections?store=leeds").status() == 404
+  })
+}
+
+test "corrections of one day that are sent at once each start from the one before" {
+  with_server(() => {
+    set_up_closed_books()
+    simulate(only: [], () => {
+      _ = tasks.map_index(3, at => {
+        expect correct(admin(), "leeds", "2025-04-26", at % 2).status() == 204
+      })
+    })
+
+    listed = admin().get("/corrections")
+    var lines: Text = "[]"
+    for at in 0..listed.int_at("items.size") {
+      expect listed.json_at("items.{at}.before") == lines
+      lines = listed.json_at("items.{at}.after")
+    }
+
+    expect admin().get("/stores/leeds/sales/2025-04-26").json_at("lines") == lines
+  })
+}
+
+test "a correction whose reply is lost is still made once" {
+  with_server(() => {
+    set_up_closed_books()
+    _ = simulate(only: [:lost_reply], () => correct(admin(), "leeds", "2025-04-20", 1200))
+    expect correct(admin(), "leeds", "2025-04-20", 1200).status() == 204
+    expect count_corrections() == 1
   })
 }
 
@@ -902,7 +1085,9 @@ fn every_route() -> List<(Text, Text, Text)> {
     ("POST", "/closes", `{"year":2025,"week":12}`),
   ]
 
-  for path in ["accounts", "regions", "departments", "calendar", "stores", "closes"] {
+  for path in [
+    "accounts", "regions", "departments", "calendar", "stores", "closes", "corrections",
+  ] {
     requests.push(("GET", "/{path}", "    "))
   }
 
@@ -1028,6 +1213,8 @@ fn set_up_customer(name: Str) -> Customer {
   }
 
   expect close_week(2025, 1).status() == 201
+  expect correct(admin(), store, "2025-02-03", 5, "{name} was late").status() == 204
+  expect manager.get("/corrections?store={store}").int_at("items.size") == 1
   filters = "&store={store}&region={store}-region"
   narrowed: List<(Text, Text)> = [
     ("pairs", ""),

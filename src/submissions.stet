@@ -4,11 +4,13 @@ import json { Json }
 import sql { Row }
 import time { Date }
 import server/db { Tx }
+import server/http
 import server/verbs { Verbs }
 import ./access { User }
 import ./calendars
-import ./core/sales { Money }
-import ./fields { Code, SavedDate }
+import ./core/closing
+import ./corrections { Change }
+import ./fields { Code, Line, SavedDate }
 import ./periods
 import ./stores
 
@@ -18,11 +20,8 @@ pub fn add_routes(edit router: access.Router) {
   router.change("DELETE /stores/:store/sales/:day", withdraw)
 }
 
-// Net of refunds, so it may be negative.
-type Amount = Money where -10_000_000_000 < it < 10_000_000_000
-
-data Line is Json, Row { department: Code, amount: Amount }
-data Submission is Json { lines: List<Line> }
+// A reason is ignored unless it's needed, so until then it may be any JSON.
+data Submission is Json { lines: List<Line>, reason: json.RawJson? = none }
 data Sale is Row { store: Code, day: Date, line: Line }
 
 // Replaces all that the store has sent for the day, so sending it again is harmless.
@@ -38,9 +37,29 @@ fn submit(user: User, edit tx: Tx, store: Code, day: SavedDate, body: Submission
     fail error.conflict("that day isn't in the trading calendar", code: "outside_calendar")
   }
 
+  reason = json.try_decode<Text>(body.reason?.text() else "null")
+  replace_day(user, edit tx, store, day, body.lines, reason)
+}
+
+// Every change to sales is made here.
+fn replace_day(user: User, edit tx: Tx, store: Code, day: Date, lines: [Line], reason: Text?) {
+  books = access.hold_books(edit tx)
+  if closing.is_closed(day.day_number(), books.last_closed_day()) {
+    before = read_lines(user, edit tx, store, day)
+    after = lines.sorted_by(line => line.department[..])
+    if before == after { return }
+    corrections.record(
+      user,
+      edit tx,
+      books.latest_close,
+      Change { store, day, before, after },
+      reason,
+    )
+  }
+
   rows = access.sales(user)
   tx.execute("delete from {rows} where store = {store} and day = {day}")
-  _ = tx.insert_all(rows, body.lines.map(line => Sale { store, day, line }))
+  _ = tx.insert_all(rows, lines.map(line => Sale { store, day, line }))
 }
 
 fn check_lines(edit tx: Tx, lines: [Line]) {
@@ -65,17 +84,26 @@ fn check_lines(edit tx: Tx, lines: [Line]) {
   }
 }
 
-fn show(user: User, edit tx: Tx, store: Code, day: SavedDate) -> Submission {
-  lines = tx.all<Line>("""
+fn read_lines(user: User, edit tx: Tx, store: Code, day: Date) -> List<Line> {
+  tx.all<Line>("""
     select department, amount from {access.sales(user)} where store = {store} and day = {day}
     order by department
     """)
+}
 
+fn show(user: User, edit tx: Tx, store: Code, day: SavedDate) -> Submission {
+  lines = read_lines(user, edit tx, store, day)
   if lines.is_empty() { fail error.not_found() }
   Submission { lines }
 }
 
+data Withdrawal is http.Query { reason: Text? }
+
 // The day goes back to not having been submitted, which isn't the same as selling nothing.
-fn withdraw(user: User, edit tx: Tx, store: Code, day: SavedDate) {
-  tx.must_change("delete from {access.sales(user)} where store = {store} and day = {day}")
+fn withdraw(user: User, edit tx: Tx, store: Code, day: SavedDate, query: http.Later<Withdrawal>) {
+  if read_lines(user, edit tx, store, day).is_empty() { fail error.not_found() }
+
+  // A reason that can't be read is no reason, which only matters if the day is closed.
+  withdrawal = query.read() catch _ { Withdrawal { reason: none } }
+  replace_day(user, edit tx, store, day, [], withdrawal.reason)
 }
