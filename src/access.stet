@@ -281,3 +281,66 @@ pub fn corrections(user: User) -> sql.Rows<Corrections> {
 pub fn corrections_to_add(user: User) -> sql.Writable<Corrections, sql.Everyone>? {
   if user.reach is :every_store { Corrections.rows() } else { none }
 }
+
+// ## What head office had recorded at each close
+
+pub type ClosedYears {}
+ClosedYears is tables.Shared { name = "closed_year" }
+
+pub fn closed_years(close: Close) -> sql.Rows<ClosedYears> {
+  ClosedYears.rows().where("close = {close.number}").read_only()
+}
+
+pub type ClosedHolidays {}
+ClosedHolidays is tables.Shared { name = "closed_holiday" }
+
+pub fn closed_holidays(close: Close) -> sql.Rows<ClosedHolidays> {
+  ClosedHolidays.rows().where("close = {close.number}").read_only()
+}
+
+pub type ClosedRegions {}
+ClosedRegions is tables.Shared { name = "closed_region" }
+
+pub fn closed_regions(close: Close) -> sql.Rows<ClosedRegions> {
+  ClosedRegions.rows().where("close = {close.number}").read_only()
+}
+
+pub type ClosedStores {}
+ClosedStores is tables.Shared { name = "closed_store" }
+
+pub fn closed_stores(user: User, close: Close) -> sql.Rows<ClosedStores> {
+  rows = ClosedStores.rows().where("close = {close.number}").read_only()
+  match user.reach {
+    :every_store => rows
+    :only(store) => rows.where("code = {store}")
+  }
+}
+
+pub type ClosedDisruptions {}
+ClosedDisruptions is tables.Shared { name = "closed_disruption" }
+
+pub fn closed_disruptions(user: User, close: Close) -> sql.Rows<ClosedDisruptions> {
+  rows = ClosedDisruptions.rows().where("close = {close.number}").read_only()
+  match user.reach {
+    :every_store => rows
+    :only(store) => rows.where("store = {store}")
+  }
+}
+
+pub data ClosedRecords {
+  years: sql.Writable<ClosedYears, sql.Everyone>,
+  holidays: sql.Writable<ClosedHolidays, sql.Everyone>,
+  regions: sql.Writable<ClosedRegions, sql.Everyone>,
+  stores: sql.Writable<ClosedStores, sql.Everyone>,
+  disruptions: sql.Writable<ClosedDisruptions, sql.Everyone>,
+}
+
+pub fn closed_records_to_add(_: HeadOffice) -> ClosedRecords {
+  ClosedRecords {
+    years: ClosedYears.rows(),
+    holidays: ClosedHolidays.rows(),
+    regions: ClosedRegions.rows(),
+    stores: ClosedStores.rows(),
+    disruptions: ClosedDisruptions.rows(),
+  }
+}

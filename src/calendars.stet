@@ -6,6 +6,7 @@ import server/verbs { Verbs }
 import ./access { HeadOffice, HolidayRow, User, YearRow }
 import ./core/calendar { Calendar, CalendarError, Holiday, TradingYear, WeekCount, YearNumber }
 import ./fields { Code, SavedDate }
+import ./history { AsOf }
 
 pub fn add_routes(edit router: access.Router) {
   router.query("GET /calendar", show_calendar)
@@ -17,10 +18,10 @@ pub fn add_routes(edit router: access.Router) {
 
 data Saved is Json { years: List<YearRow>, holidays: List<HolidayRow> }
 
-fn Saved.read(edit tx: Tx) -> Saved {
+fn Saved.read(edit tx: Tx, as_of: AsOf) -> Saved {
   Saved {
-    years: tx.all<YearRow>("select * from {access.years()} order by year"),
-    holidays: tx.all<HolidayRow>("select * from {access.holidays()} order by day"),
+    years: tx.all<YearRow>("select * from {as_of.years()} order by year"),
+    holidays: tx.all<HolidayRow>("select * from {as_of.holidays()} order by day"),
   }
 }
 
@@ -32,15 +33,15 @@ fn Saved.calendar(self) -> Calendar {
   Calendar(years, @holidays.map(row => Holiday { day: row.day.day_number(), name: row.name }))
 }
 
-pub fn load(edit tx: Tx) -> Calendar {
-  saved = Saved.read(edit tx)
+pub fn load(edit tx: Tx, as_of: AsOf) -> Calendar {
+  saved = Saved.read(edit tx, as_of)
   saved.calendar() catch _ { panic("the database only keeps a valid calendar") }
 }
 
 // Each change ends with this, which rolls it back and says why if the rows no longer make a
 // calendar. Without it the database's own rules would refuse the change, but with a 500.
 fn check_change(edit tx: Tx) {
-  saved = Saved.read(edit tx)
+  saved = Saved.read(edit tx, :now)
   _ = saved.calendar() catch e { fail refusal(e) }
 }
 
@@ -55,7 +56,7 @@ fn refusal(why: CalendarError) -> error.Error {
   }
 }
 
-fn show_calendar(_: User, edit tx: Tx) -> Saved { Saved.read(edit tx) }
+fn show_calendar(_: User, edit tx: Tx) -> Saved { Saved.read(edit tx, :now) }
 
 data YearDetails is Json { first_day: SavedDate, weeks: WeekCount }
 

@@ -10,6 +10,7 @@ import ./calendars
 import ./core/closing { CloseRefusal }
 import ./core/days { Day, date_of }
 import ./fields { Paging }
+import ./history
 import ./periods
 
 pub fn add_routes(edit router: access.Router) {
@@ -21,7 +22,7 @@ data WantedWeek is Json { year: Int, week: Int }
 
 fn add_close(office: HeadOffice, edit tx: Tx, wanted: WantedWeek) -> Created<Close> {
   books = access.hold_books_alone(office, edit tx)
-  week = calendars.load(edit tx).weeks(wanted.year, wanted.week, wanted.week)
+  week = calendars.load(edit tx, :now).weeks(wanted.year, wanted.week, wanted.week)
     else fail periods.outside_calendar()
   now = Clock.now()
   today = periods.furthest_date(now).day_number()
@@ -31,11 +32,14 @@ fn add_close(office: HeadOffice, edit tx: Tx, wanted: WantedWeek) -> Created<Clo
   tx.must_change(
     "update {access.books_to_edit(office)} set latest_close = {number}, closed_to = {last_day}"
   )
-  Created(row.required(tx.execute_one<Close>("""
+  close = row.required(tx.execute_one<Close>("""
     insert into {access.closes_to_add(office)} (number, year, week, last_day, closed_at)
     values ({number}, {wanted.year}, {wanted.week}, {last_day}, {now})
     returning *
-    """)))
+    """))
+
+  history.keep_records(office, edit tx, number)
+  Created(close)
 }
 
 fn refusal(why: CloseRefusal) -> error.Error {
@@ -43,6 +47,10 @@ fn refusal(why: CloseRefusal) -> error.Error {
     :not_ended => error.conflict("that week hasn't ended", code: "not_ended")
     :already_closed => error.conflict("a later day is already closed", code: "already_closed")
   }
+}
+
+pub fn find(edit tx: Tx, number: Int) -> Close {
+  error.found(tx.one<Close>("select * from {access.closes()} where number = {number}"))
 }
 
 fn list_closes(_: User, edit tx: Tx, paging: Paging) -> Page<Close> {

@@ -9,33 +9,29 @@ import ./core/report { Ledger }
 import ./core/sales { Money, Takings, sold_on }
 import ./core/slots { Slot }
 import ./core/tally { Verdict }
+import ./history { AsOf, DisruptionRow, SaleRow }
 import ./stores { Store }
 
 pub data Comparison { ledger: Ledger, verdicts: List<Verdict> }
 
-pub fn compare(user: User, edit tx: Tx, store: Store, slots: [Slot]) -> Comparison {
+pub fn compare(user: User, edit tx: Tx, as_of: AsOf, store: Store, slots: [Slot]) -> Comparison {
   claim if succeeds { result.verdicts.map(verdict => verdict.slot) == slots }
 
-  ledger = read_ledger(user, edit tx, store, slots)
-  history = History {
+  ledger = read_ledger(user, edit tx, as_of, store, slots)
+  recorded = History {
     opened_on: store.opened_on.day_number(),
     settling_days: store.settling_days,
-    disruptions: read_disruptions(user, edit tx, store),
+    disruptions: read_disruptions(user, edit tx, as_of, store),
     submitted: Set.of(ledger.whole_store.keys()),
   }
 
-  Comparison { ledger, verdicts: tally.judge(history, slots) }
+  Comparison { ledger, verdicts: tally.judge(recorded, slots) }
 }
 
-data SaleRow is Row { day: Date, department: Text, amount: Money }
-
-fn read_ledger(user: User, edit tx: Tx, store: Store, slots: [Slot]) -> Ledger {
+fn read_ledger(user: User, edit tx: Tx, as_of: AsOf, store: Store, slots: [Slot]) -> Ledger {
   wanted = slots.filter_map(slot => slot.last_year()) + slots.filter_map(slot => slot.this_year())
   dates = wanted.map(day => days.date_of(day))
-  rows = tx.all<SaleRow>("""
-    select day, department, amount from {access.sales(user)}
-    where store = {store.code} and day = any({dates}::date[])
-    """)
+  rows = tx.all<SaleRow>("select * from {as_of.sales(user, [store.code], dates)}")
 
   var ledger = Ledger()
   for row in rows { ledger.add(row.day.day_number(), row.department, row.amount) }
@@ -45,28 +41,29 @@ fn read_ledger(user: User, edit tx: Tx, store: Store, slots: [Slot]) -> Ledger {
 data DayRow is Row { day: Date, amount: Money }
 
 // Returns what the stores sold together on each of these days.
-pub fn read_takings(user: User, edit tx: Tx, among: [Store], wanted: [Day]) -> Takings {
+pub fn read_takings(
+  user: User,
+  edit tx: Tx,
+  as_of: AsOf,
+  among: [Store],
+  wanted: [Day],
+) -> Takings {
   claim if succeeds {
     every day, _ in result { wanted.has(day) }
   }
 
   codes = among.map(store => store.code)
   dates = wanted.map(day => days.date_of(day))
-  rows = tx.all<DayRow>("""
-    select day, sum(amount) as amount from {access.sales(user)}
-    where store = any({codes}) and day = any({dates}::date[])
-    group by day
-    """)
+  rows = tx.all<DayRow>(
+    "select day, sum(amount) as amount from {as_of.sales(user, codes, dates)} group by day"
+  )
 
   found: Takings = Map.of(rows, row => (row.day.day_number(), row.amount))
   Map.of(wanted, day => (day, sold_on(found, day)))
 }
 
-data DisruptionRow is Row { kind: DisruptionKind, first_day: Date, last_day: Date? }
-
-fn read_disruptions(user: User, edit tx: Tx, store: Store) -> List<Disruption> {
-  rows =
-    tx.all<DisruptionRow>("select * from {access.disruptions(user)} where store = {store.code}")
+fn read_disruptions(user: User, edit tx: Tx, as_of: AsOf, store: Store) -> List<Disruption> {
+  rows = tx.all<DisruptionRow>("select * from {as_of.disruptions(user, store.code)}")
   rows.map(row => Disruption {
     kind: row.kind,
     first_day: row.first_day.day_number(),

@@ -163,5 +163,44 @@ pub Migrations is db.Schema {
     ),
     db_rules.on_update("correction_is_final", "correction", "false"),
     db_rules.on_delete("correction_is_kept", "correction", "false"),
+
+    // Each close copies the rows that reports read, apart from the sales.
+    db.step(
+      "create_closed_records",
+      """
+        create table closed_year (
+          close integer not null references close,
+          year integer not null,
+          first_day date not null,
+          weeks integer not null,
+          primary key (close, year));
+        create table closed_holiday (
+          close integer not null references close,
+          day date not null,
+          name text not null,
+          primary key (close, day));
+        create table closed_region (
+          close integer not null references close,
+          code text collate "C" not null,
+          name text not null,
+          primary key (close, code));
+        create table closed_store (
+          close integer not null references close,
+          code text collate "C" not null,
+          name text not null,
+          region text collate "C" not null,
+          opened_on date not null,
+          settling_days integer not null,
+          primary key (close, code));
+        create table closed_disruption (
+          close integer not null references close,
+          id bigint not null,
+          store text collate "C" not null,
+          kind text not null,
+          first_day date not null,
+          last_day date,
+          primary key (close, store, id))
+        """,
+    ),
   ]
 }

@@ -650,7 +650,9 @@ test "a report refuses a parameter that has no value" {
     for report in ["pairs", "growth", "exclusions"] {
       for blank in ["", "=", "=+"] {
         expect_refusal("/reports/{report}?year{blank}&{easter}", "year")
-        for name in ["from_week", "to_week", "from", "to", "region", "store", "after", "limit"] {
+        for name in [
+          "from_week", "to_week", "from", "to", "region", "store", "after", "limit", "close",
+        ] {
           expect_refusal("/reports/{report}?year=2026&{name}{blank}", name)
         }
       }
@@ -762,7 +764,13 @@ test "the database refuses to change or remove a close or a correction" {
   with_server(() => {
     set_up_closed_books()
     expect breaks_a_rule("update close set last_day = last_day - 7")
-    expect breaks_a_rule("delete from close")
+
+    // Without its copies, no foreign key stands in the way.
+    expect breaks_a_rule("""
+      with years as (delete from closed_year), regions as (delete from closed_region),
+        stores as (delete from closed_store)
+      delete from close
+      """)
     expect correct(admin(), "leeds", "2025-04-20", 1200).status() == 204
     expect breaks_a_rule("update correction set reason = 'none'")
     expect breaks_a_rule("delete from correction")
@@ -947,6 +955,181 @@ test "a correction whose reply is lost is still made once" {
     _ = simulate(only: [:lost_reply], () => correct(admin(), "leeds", "2025-04-20", 1200))
     expect correct(admin(), "leeds", "2025-04-20", 1200).status() == 204
     expect count_corrections() == 1
+  })
+}
+
+const the_week: Str = "year=2025&from_week=12&to_week=12"
+
+fn growth_of_the_week(others: Str = "") -> Text {
+  admin().get("/reports/growth?{the_week}{others}").json_at("sales.growth_percent")
+}
+
+// Returns what each report says of the week, with some filters that work and some that don't.
+fn reports_of_the_week(client: TestClient, close: Str = "") -> List<Text> {
+  var paths: List<Text> = ["pairs?", "exclusions?limit=1&"]
+  for report in ["growth", "exclusions"] {
+    for filter in ["", "region=south", "region=east", "store=bath", "store=york"] {
+      paths.push("{report}?{filter}&")
+    }
+  }
+
+  paths.map(path => told(client.get("/reports/{path}{the_week}{close}")))
+}
+
+fn restate_the_week() {
+  expect correct(admin(), "leeds", "2025-04-20", 1200).status() == 204
+  refit = `{"kind":"refit","first_day":"2025-04-20","last_day":"2025-04-20"}`
+  expect admin().post("/stores/bath/disruptions", refit).status() == 201
+  open_store("bath", "north", "2015-03-01")
+  open_store("york", "north", "2015-03-01")
+}
+
+test "a close's reports stay as they were after a correction, a refit, a move and an opening" {
+  with_server(() => {
+    set_up_books()
+    manager = add_manager("bath")
+    (published, own) = (reports_of_the_week(admin()), reports_of_the_week(manager))
+    expect close_week(2025, 12).status() == 201
+    expect growth_of_the_week() == "3.33" and reports_of_the_week(admin(), "&close=1") == published
+    expect admin().get("/reports/growth?{the_week}&close=1").json_at("sales.comparable")
+      == `{"this_year":1550.00,"last_year":1500.00}`
+
+    expect correct(admin(), "leeds", "2025-04-20", 1200).status() == 204
+    expect growth_of_the_week() == "10.00" and growth_of_the_week("&close=1") == "3.33"
+
+    restate_the_week()
+    record("/regions/east", `{"name":"East"}`)
+    expect growth_of_the_week() == "20.00"
+    expect reports_of_the_week(admin(), "&close=1") == published
+    expect reports_of_the_week(manager, "&close=1") == own
+    expect growth_of_the_week("&close=1&region=south") == "-10.00"
+    expect admin().get("/reports/growth?{the_week}&close=1&store=york").status() == 404
+    expect add_manager("york").get("/reports/growth?{the_week}&close=1").json_at("regions") == "[]"
+  })
+}
+
+test "each close keeps its own calendar, refits and sales" {
+  with_server(() => {
+    set_up_closed_books()
+    restate_the_week()
+    expect close_week(2025, 12).int_at("number") == 2
+    for day in ["2024-03-31", "2025-04-20"] { record_holiday(day, "easter") }
+    expect growth_of_the_week() == "-40.00"
+
+    expect admin().delete("/stores/bath/disruptions/1").status() == 204
+    for amount in [1, 2] {
+      expect correct(admin(), "leeds", "2025-04-20", amount).status() == 204
+    }
+
+    for (close, growth) in [(1, "3.33"), (2, "20.00")] {
+      expect growth_of_the_week("&close={close}") == growth
+      pairs = admin().get("/reports/pairs?{the_week}&close={close}")
+      expect pairs.text_at("pairs.0.last_year.day") == "2024-04-21"
+    }
+  })
+}
+
+test "a closed year's report outlasts a withdrawal, the year before it and a restart" {
+  with_server(() => {
+    set_up_closed_books()
+    restate_the_week()
+    expect close_week(2025, 12).int_at("number") == 2
+    for day in ["2024-03-31", "2025-04-20"] { record_holiday(day, "easter") }
+    expect close_week(2025, 52).int_at("number") == 3
+    expect admin().delete("/stores/leeds/sales/2024-04-21?reason=sent+twice").status() == 204
+    listed = admin().get("/corrections")
+    expect listed.json_at("items.1.before") == `[{"department":"food","amount":1000.00}]`
+    expect listed.json_at("items.1.after") == "[]"
+
+    path = "/reports/growth?year=2025"
+    expect admin().get(path).json_at("last_trading_year.sales") == "2500.00"
+    closed = admin().get("{path}&close=3")
+    expect closed.json_at("last_trading_year.sales") == "3500.00"
+    expect admin().delete("/calendar/years/2024").status() == 204
+    kill()
+    start([])
+    expect admin().get("{path}&close=3").body == closed.body
+
+    record("/calendar/years/2026", `{"first_day":"2026-02-01","weeks":52}`)
+    expect close_week(2026, 1).int_at("number") == 4
+  })
+}
+
+test "a close keeps the sales of a day that its report omits" {
+  with_server(() => {
+    set_up_long_year()
+    published = admin().get("/reports/growth?year=2024").body
+    expect close_week(2024, 52).status() == 201
+    for (store, day) in [("leeds", "2023-01-30"), ("bath", "2023-01-31"), ("bath", "2023-01-31")] {
+      expect correct(admin(), store, day, count_corrections()).status() == 204
+    }
+
+    expect admin().get("/reports/growth?year=2024").json_at("last_trading_year.sales") == "1052.00"
+    expect admin().get("/reports/growth?year=2024&close=1").body == published
+  })
+}
+
+test "a report needs a known close, which has to cover its period" {
+  with_server(() => {
+    set_up_closed_books()
+    record("/calendar/years/2026", `{"first_day":"2026-02-01","weeks":52}`)
+    for report in ["pairs", "growth", "exclusions"] {
+      path = "/reports/{report}"
+      for period in ["year=2025", "from=2025-04-26&to=2025-04-27"] {
+        expect is_conflict(admin().get("{path}?{period}&close=1"), "not_closed")
+      }
+
+      expect admin().get("{path}?year=2026&close=1").text_at("code") == "outside_calendar"
+      for close in [9, 0, Int.max_value()] {
+        expect admin().get("{path}?{the_week}&close={close}").status() == 404
+      }
+
+      for close in ["", "one"] { expect_refusal("{path}?{the_week}&close={close}", "close") }
+    }
+  })
+}
+
+test "a submission that races a close is in it, or else is treated as coming after it" {
+  is_manager = each(true, false)
+  with_server(() => {
+    set_up_books()
+    client = if is_manager { add_manager("leeds") } else { admin() }
+    (sent, published) = simulate(
+      only: [],
+      () => tasks.all(
+        () => correct(client, "leeds", "2025-04-20", 1200),
+        () => {
+          expect close_week(2025, 12).status() == 201
+          growth_of_the_week("&close=1")
+        },
+      ),
+    )
+
+    expect growth_of_the_week("&close=1") == published
+    if published == "10.00" {
+      expect sent.status() == 204 and count_corrections() == 0
+    } else if is_manager {
+      expect is_conflict(sent, "day_closed") and growth_of_the_week() == "3.33"
+    } else {
+      expect sent.status() == 204 and count_corrections() == 1 and growth_of_the_week() == "10.00"
+    }
+  })
+}
+
+test "a database from before there were closes starts with nothing closed" {
+  saved: [Sql] = [
+    "insert into trading_year values (2024, '2024-02-04', 52), (2025, '2025-02-02', 52)",
+    "insert into region values ('north', 'North')",
+    "insert into department values ('food', 'Food')",
+    "insert into store values ('leeds', 'Leeds', 'north', '2015-03-01', 0)",
+    "insert into sale values ('leeds', '2024-04-21', 'food', 1000)",
+  ]
+
+  test_db.run(main, database.Migrations.steps[..13], inserts: saved, () => {
+    expect submit(add_manager("leeds"), "leeds", "2025-04-20", ["food 1100"]).status() == 204
+    expect close_week(2025, 12).int_at("number") == 1
+    expect correct(admin(), "leeds", "2024-04-21", 1).status() == 204
+    expect growth_of_the_week("&close=1") == "10.00"
   })
 }
 

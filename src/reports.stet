@@ -10,11 +10,12 @@ import server/http
 import server/owned
 import server/slots as turns
 import server/verbs { Verbs }
-import ./access { Heading, Stores, User }
+import ./access { Heading, User }
 import ./calendars
+import ./closes
 import ./comparison { Comparison }
 import ./core/calendar { Calendar }
-import ./core/days { Day, date_of }
+import ./core/days { Day, Period, date_of }
 import ./core/pairing { Basis }
 import ./core/reason { Reason }
 import ./core/reconciliation { LastTradingYear }
@@ -23,6 +24,7 @@ import ./core/sales { Money, Takings, Year, add_takings, cents_in_slots, takings
 import ./core/slots { Slot }
 import ./core/tally { Figures, Part, Tally, Verdict, cents_judged }
 import ./fields { Code }
+import ./history { AsOf }
 import ./periods { WantedPeriod }
 import ./stores { Store }
 
@@ -37,12 +39,13 @@ pub fn add_routes(edit router: access.Router) {
 }
 
 // The library skips a parameter that's unknown or empty, so `regoin=north` would get the whole
-// chain's figures. Every report takes the period's parameters, and `others` names the rest.
+// chain's figures. Every report takes the period's parameters and `close`, and `others` names the
+// rest.
 fn check_parameters(request: http.Request, others: [Str]) {
   (_, query) = request.target().cut('?')
   for parameter in url.parse_query(query else return) {
     name = parameter.name
-    if not (periods.parameters.has(name) or others.has(name)) {
+    if not (periods.parameters.has(name) or name == "close" or others.has(name)) {
       fail error.with_field(error.bad_request("isn't a parameter of this report"), name)
     }
 
@@ -50,6 +53,22 @@ fn check_parameters(request: http.Request, others: [Str]) {
       fail error.with_field(error.bad_request("needs a value"), name)
     }
   }
+}
+
+data WantedClose is http.Query { close: Int? }
+
+// What a report covers, by the calendar of the moment that it's for.
+data Scope { as_of: AsOf, calendar: Calendar, period: Period }
+
+fn Scope.read(edit tx: Tx, wanted: WantedPeriod, number: Int?) -> Scope {
+  as_of: AsOf = if number is some(known) { :close(closes.find(edit tx, known)) } else { :now }
+  calendar = calendars.load(edit tx, as_of)
+  period = wanted.within(calendar)
+  if as_of is :close(close) and period.last > close.last_day.day_number() {
+    fail error.conflict("that period ends after the close's last day", code: "not_closed")
+  }
+
+  Scope { as_of, calendar, period }
 }
 
 // ## Pairs of days
@@ -66,10 +85,16 @@ data Pair is Json {
 
 data Pairs is Json { pairs: List<Pair> }
 
-fn show_pairs(_: User, edit tx: Tx, request: http.Request, wanted: WantedPeriod) -> Pairs {
+fn show_pairs(
+  _: User,
+  edit tx: Tx,
+  request: http.Request,
+  wanted: WantedPeriod,
+  at: WantedClose,
+) -> Pairs {
   check_parameters(request, [])
-  calendar = calendars.load(edit tx)
-  lined_up = slots.line_up(calendar, wanted.within(calendar))
+  Scope { as_of: _, calendar, period } = Scope.read(edit tx, wanted, at.close)
+  lined_up = slots.line_up(calendar, period)
   Pairs { pairs: lined_up.map(slot => Pair.of(calendar, slot)) }
 }
 
@@ -102,15 +127,15 @@ fn CalendarDay.of(calendar: Calendar, day: Day) -> CalendarDay {
 data WantedStores is http.Query { region: Code?, store: Code? }
 
 // A misspelled code gets 404, since an empty report would look like an answer.
-fn WantedStores.rows(self, user: User, edit tx: Tx) -> sql.Rows<Stores> {
-  var rows = access.stores(user)
+fn WantedStores.rows(self, user: User, edit tx: Tx, as_of: AsOf) -> sql.Rows<Store> {
+  var rows = as_of.stores(user)
   if @region is some(region) {
-    _ = error.found(tx.one<Heading>("select * from {access.regions()} where code = {region}"))
+    _ = error.found(tx.one<Heading>("select * from {as_of.regions()} where code = {region}"))
     rows = rows.where("region = {region}")
   }
 
   if @store is some(store) {
-    _ = stores.find(user, edit tx, store)
+    _ = error.found(tx.find<Store>(as_of.stores(user), store))
     rows = rows.where("code = {store}")
   }
 
@@ -132,11 +157,12 @@ fn show_growth(
   user: User,
   request: http.Request,
   wanted: WantedPeriod,
+  at: WantedClose,
   among: WantedStores,
 ) -> GrowthReport {
   check_parameters(request, ["region", "store"])
   turns.run_when_free("growth", () => max_growth_reports, 2m, () => {
-    db.snapshot(tx => growth_report(user.readmit(edit tx), edit tx, wanted, among))
+    db.snapshot(tx => growth_report(user.readmit(edit tx), edit tx, wanted, at, among))
   }) else fail error.unavailable("too many reports are running", code: "busy")
 }
 
@@ -144,6 +170,7 @@ fn growth_report(
   user: User,
   edit tx: Tx,
   wanted: WantedPeriod,
+  at: WantedClose,
   among: WantedStores,
 ) -> GrowthReport {
   // Last year's total, plus what's omitted, less what's borrowed, is last trading year's sales.
@@ -151,17 +178,16 @@ fn growth_report(
     result.growth.value.sales.total.last_year.units == books.cents_counted()
   }
 
-  calendar = calendars.load(edit tx)
-  period = wanted.within(calendar)
+  Scope { as_of, calendar, period } = Scope.read(edit tx, wanted, at.close)
   lined_up = slots.line_up(calendar, period)
-  rows = among.rows(user, edit tx)
+  rows = among.rows(user, edit tx, as_of)
   chosen = tx.all<Store>("select * from {rows}")
 
   var summary = Summary(), takings: Takings = Map()
   for store in chosen {
     invariant summary.total_cents(:last_year) == cents_in_slots(lined_up, takings, :last_year)
 
-    compared = comparison.compare(user, edit tx, store, lined_up)
+    compared = comparison.compare(user, edit tx, as_of, store, lined_up)
     summary.add_store(store.region, compared.verdicts, compared.ledger)
     spec before = takings
     add_takings(edit takings, compared.ledger.whole_store)
@@ -172,7 +198,7 @@ fn growth_report(
   if calendar.year_before(period) is some(year) {
     // These days are kept out of the ledgers, or a department that sold only then would get a row.
     omitted = reconciliation.omitted_days(year, lined_up)
-    uncounted = comparison.read_takings(user, edit tx, chosen, omitted)
+    uncounted = comparison.read_takings(user, edit tx, as_of, chosen, omitted)
     prove cents_in_slots(lined_up, uncounted, :last_year) == 0
     spec before = takings
     add_takings(edit takings, uncounted)
@@ -208,16 +234,17 @@ fn list_exclusions(
   edit tx: Tx,
   request: http.Request,
   wanted: WantedPeriod,
+  at: WantedClose,
   among: WantedStores,
   paging: owned.Wanted<50>,
 ) -> Page<StoreExclusions> {
   check_parameters(request, ["region", "store", "after", "limit"])
-  calendar = calendars.load(edit tx)
-  lined_up = slots.line_up(calendar, wanted.within(calendar))
-  rows = among.rows(user, edit tx)
+  Scope { as_of, calendar, period } = Scope.read(edit tx, wanted, at.close)
+  lined_up = slots.line_up(calendar, period)
+  rows = among.rows(user, edit tx, as_of)
   page = tx.page<Store>(rows, "code", paging.page())
   items = page.items.map(store => {
-    StoreExclusions.of(store, comparison.compare(user, edit tx, store, lined_up))
+    StoreExclusions.of(store, comparison.compare(user, edit tx, as_of, store, lined_up))
   })
 
   Page { items, next: page.next }

@@ -33,7 +33,7 @@ fn submit(user: User, edit tx: Tx, store: Code, day: SavedDate, body: Submission
   }
 
   // Sales that are in no trading week would be in no report.
-  if not calendars.load(edit tx).covers(day.day_number()) {
+  if not calendars.load(edit tx, :now).covers(day.day_number()) {
     fail error.conflict("that day isn't in the trading calendar", code: "outside_calendar")
   }
 
