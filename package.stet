@@ -11,7 +11,7 @@ limits src/main.stet
 
   // The library knows a caller from when their request arrived, and their access may have ended
   // since. So each route takes one of src/access's callers, and works in the transaction that
-  // checks them. Only the growth report waits first, and it checks them again.
+  // checks them. Only growth and restatements wait first, and they check them again.
   nobody may use http.SignedIn.admit, http.Staff.admit, http.MaybeStaff.admit, verbs.HasRole.admit
   nobody may use verbs.Verbs.write
   only src/reports may use verbs.Verbs.read

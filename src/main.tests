@@ -1133,6 +1133,103 @@ test "a database from before there were closes starts with nothing closed" {
   })
 }
 
+const restatement: Str = "/reports/restatement?year=2025&from_week=12&to_week=12&close=1"
+
+fn stores_in(page: Reply) -> List<Text> {
+  List.filled_by(page.int_at("items.size"), at => page.text_at("items.{at}.store"))
+}
+
+test "a restatement lists just the stores whose region or figures have changed" {
+  with_server(() => {
+    set_up_closed_books()
+    expect admin().get(restatement).body == `{"items":[]}`
+    restate_the_week()
+    reply = admin().get(restatement)
+    expect stores_in(reply) == ["bath", "leeds"]
+    for (side, region, growth) in [
+      ("0.closed", "south", "-10.00"),
+      ("0.now", "north", "null"),
+      ("1.closed", "north", "10.00"),
+      ("1.now", "north", "20.00"),
+    ] {
+      expect reply.text_at("items.{side}.region") == region
+      expect reply.json_at("items.{side}.sales.growth_percent") == growth
+    }
+
+    for (side, close) in [("closed", "&close=1"), ("now", "")] {
+      exclusions = admin().get("/reports/exclusions?{the_week}{close}")
+      for at in 0..2 {
+        expect reply.json_at("items.{at}.{side}.sales") == exclusions.json_at("items.{at}.sales")
+      }
+    }
+
+    expect add_manager("bath").get(restatement).json_at("items") == "[{reply.json_at("items.0")}]"
+    expect correct(admin(), "leeds", "2025-04-20", 1100).status() == 204
+    expect stores_in(admin().get(restatement)) == ["bath"]
+  })
+}
+
+test "a store that was added since a close sold nothing then, in its present region" {
+  with_server(() => {
+    set_up_closed_books()
+    open_store("york", "east")
+    expect correct(admin(), "york", "2025-04-21", 30).status() == 204
+    reply = add_manager("york").get(restatement)
+    nothing = `{"this_year":0.00,"last_year":0.00}`
+    expect reply.json_at("items.0.closed")
+      == "\{\"region\":\"east\",\"sales\":\{\"comparable\":{nothing},\"excluded\":{nothing},"
+        + "\"total\":{nothing},\"growth_percent\":null,\"total_growth_percent\":null}}"
+    expect reply.json_at("items.0.now.sales.excluded.this_year") == "30.00"
+  })
+}
+
+test "a restatement's pages are full, however many unchanged stores lie between" {
+  with_server(() => {
+    set_up_books()
+    for number in 0..110 {
+      record("/stores/hull-{number}", `{"name":"Hull","region":"north","opened_on":"2020-01-01"}`)
+    }
+
+    expect close_week(2025, 12).status() == 201
+    restate_the_week()
+    first = admin().get("{restatement}&limit=1")
+    second = admin().get("{restatement}&limit=1&after={first.text_at("next")}")
+    expect stores_in(first) == ["bath"] and stores_in(second) == ["leeds"]
+    expect not second.contains(`"next"`)
+    expect admin().get("{restatement}&limit=2").body == admin().get(restatement).body
+  })
+}
+
+test "a restatement refuses what exclusions would, then or now" {
+  with_server(() => {
+    set_up_closed_books()
+    expect_refusal("/reports/restatement?{the_week}", "close")
+    expect_refusal("/reports/restatement?{the_week}&close=", "close")
+    expect_refusal("{restatement}&region=north", "region")
+    expect_refusal("{restatement}&store=leeds", "store")
+    expect_refusal("{restatement}&after=", "after")
+
+    expect admin().delete("/calendar/years/2024").status() == 204
+    record("/calendar/years/2026", `{"first_day":"2026-02-01","weeks":52}`)
+    for (query, status) in [
+      ("close=1", 400),
+      ("{the_week}&close=9", 404),
+      ("year=2025&close=1", 409),
+      ("year=2026&close=1", 400),
+      ("{the_week}&close=1&after=nonsense", 400),
+      ("{the_week}&close=1&limit=0", 400),
+    ] {
+      reply = admin().get("/reports/restatement?{query}")
+      expect reply.status() == status
+      expect reply.body == admin().get("/reports/exclusions?{query}").body
+    }
+
+    expect admin().get("/reports/exclusions?year=2024&close=1").status() == 200
+    expect admin().get("/reports/restatement?year=2024&close=1").text_at("code")
+      == "outside_calendar"
+  })
+}
+
 // Runs `scene` while four growth reports are under way. They'd take minutes over the stores, since
 // the database is slow until `scene` ends.
 fn during_four_reports(scene: concurrent fn()) {
@@ -1172,6 +1269,7 @@ test "a fifth growth report gets 503 after two minutes, and a submission doesn't
 test "a growth report that's asked for wrongly is refused without waiting its turn" {
   with_server(() => during_four_reports(() => {
     expect_refusal("/reports/growth?{easter}&week=5", "week")
+    expect_refusal("/reports/restatement?{easter}", "close")
   }))
 }
 
@@ -1282,6 +1380,7 @@ fn every_route() -> List<(Text, Text, Text)> {
     requests.push(("GET", "/reports/{report}?{easter}", "    "))
   }
 
+  requests.push(("GET", "/reports/restatement?year=2025&to_week=1&close=1", "    "))
   requests
 }
 
@@ -1290,6 +1389,7 @@ test "a request that's still arriving is refused just when its caller's access h
   with_server(() => {
     set_up_easter()
     expect admin().post("/stores/york/disruptions", open_refit).status() == 201
+    expect close_week(2025, 1).status() == 201
     caller = add_head_office("ann").with_slow_body(2s)
     for name in ["bob", "cy"] { _ = add_head_office(name) }
     requests = every_route()
@@ -1310,14 +1410,13 @@ test "a request that's still arriving is refused just when its caller's access h
 
 test "a manager whose access ends while their report waits its turn doesn't get it" {
   (method, path) = each(("DELETE", "/accounts/2"), ("POST", "/accounts/2/token"))
+  report = each("growth?{easter}", "restatement?{easter}&close=1")
   with_server(() => {
     open_store("york")
     manager = add_manager("york")
     during_four_reports(() => {
       _ = tasks.all(
-        () => {
-          expect manager.get("/reports/growth?{easter}").status() == 401
-        },
+        () => { expect manager.get("/reports/{report}").status() == 401 },
         () => {
           wait(10s)
           expect admin().call(method, path, "").status() < 300
@@ -1398,6 +1497,7 @@ fn set_up_customer(name: Str) -> Customer {
   expect close_week(2025, 1).status() == 201
   expect correct(admin(), store, "2025-02-03", 5, "{name} was late").status() == 204
   expect manager.get("/corrections?store={store}").int_at("items.size") == 1
+  expect manager.get("/reports/restatement?year=2025&to_week=1&close=1").status() == 200
   filters = "&store={store}&region={store}-region"
   narrowed: List<(Text, Text)> = [
     ("pairs", ""),

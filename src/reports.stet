@@ -5,7 +5,7 @@ import json { Json }
 import sql
 import time { Date }
 import url
-import server/db { Page, Tx }
+import server/db { Page, PageRequest, Tx }
 import server/http
 import server/owned
 import server/slots as turns
@@ -19,6 +19,7 @@ import ./core/days { Day, Period, date_of }
 import ./core/pairing { Basis }
 import ./core/reason { Reason }
 import ./core/reconciliation { LastTradingYear }
+import ./core/restatement { Restated }
 import ./core/report { Growth, Summary }
 import ./core/sales { Money, Takings, Year, add_takings, cents_in_slots, takings_add_up }
 import ./core/slots { Slot }
@@ -35,6 +36,7 @@ pub fn add_routes(edit router: access.Router) {
   router.with(http.Options { time_limit: 5m, cpu: 60s }, long => {
     long.read("GET /reports/growth", show_growth)
     long.query("GET /reports/exclusions", list_exclusions)
+    long.read("GET /reports/restatement", list_restatement)
   })
 }
 
@@ -149,9 +151,13 @@ data GrowthReport is Json {
   last_trading_year: LastTradingYear?,
 }
 
-// A report holds a database connection while it runs, so these take turns, and leave most of the
-// connections for submissions.
-const max_growth_reports = 4
+// A report holds a database connection while it runs, so those that read the whole chain take
+// turns, and leave most of the connections for submissions.
+const max_long_reports = 4
+
+fn too_busy() -> error.Error {
+  error.unavailable("too many reports are running", code: "busy")
+}
 
 fn show_growth(
   user: User,
@@ -161,9 +167,9 @@ fn show_growth(
   among: WantedStores,
 ) -> GrowthReport {
   check_parameters(request, ["region", "store"])
-  turns.run_when_free("growth", () => max_growth_reports, 2m, () => {
+  turns.run_when_free("growth", () => max_long_reports, 2m, () => {
     db.snapshot(tx => growth_report(user.readmit(edit tx), edit tx, wanted, at, among))
-  }) else fail error.unavailable("too many reports are running", code: "busy")
+  }) else fail too_busy()
 }
 
 fn growth_report(
@@ -301,4 +307,62 @@ spec fn shows_day(shown: DaySales?, day: Day?, takings: Takings) -> Bool {
 
 fn DaySales.of(takings: Takings, day: Day) -> DaySales {
   DaySales { day: date_of(day), sales: takings.get(day) }
+}
+
+// ## What has changed since a close
+
+fn list_restatement(
+  user: User,
+  request: http.Request,
+  wanted: WantedPeriod,
+  at: WantedClose,
+  paging: owned.Wanted<50>,
+) -> Page<Restated> {
+  check_parameters(request, ["after", "limit"])
+  close = error.check_field("close", at.close, "is needed")
+  turns.run_when_free("growth", () => max_long_reports, 2m, () => {
+    db.snapshot(tx => restate(user.readmit(edit tx), edit tx, wanted, close, paging.page()))
+  }) else fail too_busy()
+}
+
+const stores_at_a_time = 100
+
+fn restate(
+  user: User,
+  edit tx: Tx,
+  wanted: WantedPeriod,
+  close: Int,
+  paging: PageRequest,
+) -> Page<Restated> {
+  (closed, now) = (Scope.read(edit tx, wanted, close), Scope.read(edit tx, wanted, none))
+  closed_slots = slots.line_up(closed.calendar, closed.period)
+  slots_now = slots.line_up(now.calendar, now.period)
+  closed_stores =
+    Map.of(tx.all<Store>("select * from {closed.as_of.stores(user)}"), store => (store.code, store))
+
+  // No store is ever removed, so today's are all that there have been. One change more than a page
+  // holds shows that there's another page.
+  var changed = List<Restated>(), after = paging.after
+  loop {
+    batch =
+      tx.page<Store>(access.stores(user), "code", PageRequest { after, limit: stores_at_a_time })
+    for store in batch.items {
+      if changed.size > paging.limit { break }
+      before = closed_stores.get(store.code).map(was => {
+        comparison.standing(user, edit tx, closed.as_of, was, closed_slots)
+      })
+
+      standing = comparison.standing(user, edit tx, :now, store, slots_now)
+      if Restated.of(store.code, before, standing) is some(entry) { changed.push(entry) }
+    }
+
+    after = batch.next
+    if after is none or changed.size > paging.limit { break }
+  }
+
+  // Paging through just those stores gives the right `next`.
+  codes = changed.map(entry => entry.store)
+  page = tx.page<Store>(access.stores(user).where("code = any({codes})"), "code", paging)
+  changed.truncate(paging.limit)
+  Page { items: changed, next: page.next }
 }
