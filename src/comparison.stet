@@ -16,52 +16,80 @@ import ./stores { Store }
 
 pub data Comparison { ledger: Ledger, verdicts: List<Verdict> }
 
-pub fn compare(user: User, edit tx: Tx, as_of: AsOf, store: Store, slots: [Slot]) -> Comparison {
-  claim if succeeds { result.verdicts.map(verdict => verdict.slot) == slots }
+// Compares some stores, one at a time. What's small is read for all of them at once, since a short
+// report's time goes on its number of statements.
+pub type Comparer {
+  pub readonly slots: List<Slot>,
+  as_of: AsOf,
+  dates: List<Date>,
+  disruptions: Map<Code, List<DisruptionRow>>,
+  corrected: Set<Code>,
+}
 
-  ledger = read_ledger(user, edit tx, as_of, store, slots)
-  recorded = read_history(user, edit tx, as_of, store, ledger.whole_store)
-  Comparison { ledger, verdicts: tally.judge(recorded, slots) }
+pub fn Comparer.read(
+  user: User,
+  edit tx: Tx,
+  as_of: AsOf,
+  among: [Store],
+  slots: [Slot],
+) -> Comparer {
+  claim if succeeds { result.slots == slots }
+
+  codes = among.map(store => store.code)
+  wanted = slots.filter_map(slot => slot.last_year()) + slots.filter_map(slot => slot.this_year())
+  dates = wanted.map(day => days.date_of(day))
+  disruptions =
+    tx.all<DisruptionRow>("select * from {as_of.disruptions(user)} where store = any({codes})")
+  corrected = as_of.corrected_since(user, edit tx, codes, dates)
+  Comparer { slots, as_of, dates, disruptions: disruptions.group_by(row => row.store), corrected }
+}
+
+pub fn Comparer.compare(self, user: User, edit tx: Tx, store: Store) -> Comparison {
+  claim if succeeds { result.verdicts.map(verdict => verdict.slot) == @slots }
+
+  var ledger = Ledger()
+  for row in tx.all<SaleRow>("select * from {@sales(user, store)}") {
+    ledger.add(row.day.day_number(), row.department, row.amount)
+  }
+
+  verdicts = tally.judge(@history(store, ledger.whole_store), @slots)
+  Comparison { ledger, verdicts }
 }
 
 // Returns the figures that the exclusions report gives a store. It's quicker than `compare`, since
 // the database adds up each day's departments.
-pub fn standing(user: User, edit tx: Tx, as_of: AsOf, store: Store, slots: [Slot]) -> Standing {
-  takings = read_totals(user, edit tx, as_of, [store.code], dates_in(slots))
-  verdicts = tally.judge(read_history(user, edit tx, as_of, store, takings), slots)
+pub fn Comparer.standing(self, user: User, edit tx: Tx, store: Store) -> Standing {
+  takings = read_totals(edit tx, @sales(user, store))
+  verdicts = tally.judge(@history(store, takings), @slots)
   Standing { region: store.region, sales: Figures.of([Tally.of(verdicts, takings)]) }
 }
 
-fn read_history(user: User, edit tx: Tx, as_of: AsOf, store: Store, takings: Takings) -> History {
+// With no correction since a close, today's sales are that close's, and are quicker to read.
+fn Comparer.sales(self, user: User, store: Store) -> sql.Rows<SaleRow> {
+  as_of: AsOf = if @corrected.has(store.code) { @as_of } else { :now }
+  as_of.sales(user, [store.code], @dates)
+}
+
+fn Comparer.history(self, store: Store, takings: Takings) -> History {
+  disruptions = (@disruptions.get(store.code) else []).map(row => Disruption {
+    kind: row.kind,
+    first_day: row.first_day.day_number(),
+    last_day: row.last_day.map(date => date.day_number()),
+  })
+
   History {
     opened_on: store.opened_on.day_number(),
     settling_days: store.settling_days,
-    disruptions: read_disruptions(user, edit tx, as_of, store),
+    disruptions,
     submitted: Set.of(takings.keys()),
   }
-}
-
-fn dates_in(slots: [Slot]) -> List<Date> {
-  wanted = slots.filter_map(slot => slot.last_year()) + slots.filter_map(slot => slot.this_year())
-  wanted.map(day => days.date_of(day))
-}
-
-fn read_ledger(user: User, edit tx: Tx, as_of: AsOf, store: Store, slots: [Slot]) -> Ledger {
-  rows = tx.all<SaleRow>("select * from {as_of.sales(user, [store.code], dates_in(slots))}")
-
-  var ledger = Ledger()
-  for row in rows { ledger.add(row.day.day_number(), row.department, row.amount) }
-  ledger
 }
 
 data DayRow is Row { day: Date, amount: Money }
 
 // A day that none of the stores submitted is left out.
-fn read_totals(user: User, edit tx: Tx, as_of: AsOf, among: [Code], dates: [Date]) -> Takings {
-  rows = tx.all<DayRow>(
-    "select day, sum(amount) as amount from {as_of.sales(user, among, dates)} group by day"
-  )
-
+fn read_totals(edit tx: Tx, sold: sql.Rows<SaleRow>) -> Takings {
+  rows = tx.all<DayRow>("select day, sum(amount) as amount from {sold} group by day")
   Map.of(rows, row => (row.day.day_number(), row.amount))
 }
 
@@ -78,15 +106,6 @@ pub fn read_takings(
   }
 
   codes = among.map(store => store.code)
-  found = read_totals(user, edit tx, as_of, codes, wanted.map(day => days.date_of(day)))
+  found = read_totals(edit tx, as_of.sales(user, codes, wanted.map(day => days.date_of(day))))
   Map.of(wanted, day => (day, sold_on(found, day)))
-}
-
-fn read_disruptions(user: User, edit tx: Tx, as_of: AsOf, store: Store) -> List<Disruption> {
-  rows = tx.all<DisruptionRow>("select * from {as_of.disruptions(user, store.code)}")
-  rows.map(row => Disruption {
-    kind: row.kind,
-    first_day: row.first_day.day_number(),
-    last_day: row.last_day.map(date => date.day_number()),
-  })
 }

@@ -5,7 +5,7 @@
 import sql { Row }
 import time { Date }
 import server/db { Tx }
-import ./access { Close, Heading, HeadOffice, HolidayRow, User, YearRow }
+import ./access { Close, Corrections, Heading, HeadOffice, HolidayRow, User, YearRow }
 import ./core/qualifying { DisruptionKind }
 import ./core/sales { Money }
 import ./fields { Code }
@@ -64,12 +64,17 @@ pub fn AsOf.stores(self, user: User) -> sql.Rows<Store> {
   }
 }
 
-pub data DisruptionRow is Row { kind: DisruptionKind, first_day: Date, last_day: Date? }
+pub data DisruptionRow is Row {
+  store: Code,
+  kind: DisruptionKind,
+  first_day: Date,
+  last_day: Date?,
+}
 
-pub fn AsOf.disruptions(self, user: User, store: Code) -> sql.Rows<DisruptionRow> {
+pub fn AsOf.disruptions(self, user: User) -> sql.Rows<DisruptionRow> {
   match self {
-    :now => "select * from {access.disruptions(user)} where store = {store}"
-    :close(close) => "select * from {access.closed_disruptions(user, close)} where store = {store}"
+    :now => "select * from {access.disruptions(user)}"
+    :close(close) => "select * from {access.closed_disruptions(user, close)}"
   }
 }
 
@@ -85,9 +90,7 @@ pub fn AsOf.sales(self, user: User, among: [Code], dates: [Date]) -> sql.Rows<Sa
       """
   }
 
-  since = access.corrections(user)
-    .where("store = any({among}) and day = any({dates}::date[]) and after_close >= {close.number}")
-
+  since = corrections_since(user, close, among, dates)
   """
     select day, department, amount from {access.sales(user)}
     where store = any({among}) and day = any({dates}::date[])
@@ -100,4 +103,26 @@ pub fn AsOf.sales(self, user: User, among: [Code], dates: [Date]) -> sql.Rows<Sa
     ) earliest,
       jsonb_to_recordset(earliest.before) as line (department text, amount numeric(12, 2))
     """
+}
+
+// Returns those of the stores that have had one of these days corrected since.
+pub fn AsOf.corrected_since(
+  self,
+  user: User,
+  edit tx: Tx,
+  among: [Code],
+  dates: [Date],
+) -> Set<Code> {
+  :close(close) = self else return Set()
+  Set.of(tx.all<Code>("select distinct store from {corrections_since(user, close, among, dates)}"))
+}
+
+fn corrections_since(
+  user: User,
+  close: Close,
+  among: [Code],
+  dates: [Date],
+) -> sql.Rows<Corrections> {
+  access.corrections(user)
+    .where("store = any({among}) and day = any({dates}::date[]) and after_close >= {close.number}")
 }

@@ -1234,7 +1234,7 @@ test "a restatement refuses what exclusions would, then or now" {
 // the database is slow until `scene` ends.
 fn during_four_reports(scene: concurrent fn()) {
   set_up_easter()
-  for number in 0..80 { open_store("store-{number}") }
+  for number in 0..160 { open_store("store-{number}") }
   expected = ask_for_growth().body
   set_peer("sql", :slow(1s))
   _ = tasks.all(

@@ -13,7 +13,7 @@ import server/verbs { Verbs }
 import ./access { Heading, User }
 import ./calendars
 import ./closes
-import ./comparison { Comparison }
+import ./comparison { Comparer, Comparison }
 import ./core/calendar { Calendar }
 import ./core/days { Day, Period, date_of }
 import ./core/pairing { Basis }
@@ -188,12 +188,13 @@ fn growth_report(
   lined_up = slots.line_up(calendar, period)
   rows = among.rows(user, edit tx, as_of)
   chosen = tx.all<Store>("select * from {rows}")
+  comparer = Comparer.read(user, edit tx, as_of, chosen, lined_up)
 
   var summary = Summary(), takings: Takings = Map()
   for store in chosen {
     invariant summary.total_cents(:last_year) == cents_in_slots(lined_up, takings, :last_year)
 
-    compared = comparison.compare(user, edit tx, as_of, store, lined_up)
+    compared = comparer.compare(user, edit tx, store)
     summary.add_store(store.region, compared.verdicts, compared.ledger)
     spec before = takings
     add_takings(edit takings, compared.ledger.whole_store)
@@ -249,10 +250,8 @@ fn list_exclusions(
   lined_up = slots.line_up(calendar, period)
   rows = among.rows(user, edit tx, as_of)
   page = tx.page<Store>(rows, "code", paging.page())
-  items = page.items.map(store => {
-    StoreExclusions.of(store, comparison.compare(user, edit tx, as_of, store, lined_up))
-  })
-
+  comparer = Comparer.read(user, edit tx, as_of, page.items, lined_up)
+  items = page.items.map(store => StoreExclusions.of(store, comparer.compare(user, edit tx, store)))
   Page { items, next: page.next }
 }
 
@@ -337,8 +336,6 @@ fn restate(
   (closed, now) = (Scope.read(edit tx, wanted, close), Scope.read(edit tx, wanted, none))
   closed_slots = slots.line_up(closed.calendar, closed.period)
   slots_now = slots.line_up(now.calendar, now.period)
-  closed_stores =
-    Map.of(tx.all<Store>("select * from {closed.as_of.stores(user)}"), store => (store.code, store))
 
   // No store is ever removed, so today's are all that there have been. One change more than a page
   // holds shows that there's another page.
@@ -346,13 +343,16 @@ fn restate(
   loop {
     batch =
       tx.page<Store>(access.stores(user), "code", PageRequest { after, limit: stores_at_a_time })
+    codes = batch.items.map(store => store.code)
+    closed_stores =
+      tx.all<Store>("select * from {closed.as_of.stores(user)} where code = any({codes})")
+    at_close = Comparer.read(user, edit tx, closed.as_of, closed_stores, closed_slots)
+    today = Comparer.read(user, edit tx, :now, batch.items, slots_now)
     for store in batch.items {
       if changed.size > paging.limit { break }
-      before = closed_stores.get(store.code).map(was => {
-        comparison.standing(user, edit tx, closed.as_of, was, closed_slots)
-      })
-
-      standing = comparison.standing(user, edit tx, :now, store, slots_now)
+      was = closed_stores.first_where(each => each.code == store.code)
+      before = was.map(known => at_close.standing(user, edit tx, known))
+      standing = today.standing(user, edit tx, store)
       if Restated.of(store.code, before, standing) is some(entry) { changed.push(entry) }
     }
 
