@@ -11,7 +11,10 @@ import ./access { User }
 import ./fields { Code, Line, Paging }
 import ./stores
 
-pub fn add_routes(edit router: access.Router) { router.query("GET /corrections", list_corrections) }
+pub fn add_routes(edit router: access.Router) {
+  // A full page of the longest submissions is two million lines.
+  router.with(http.Options { cpu: 10s }, long => long.query("GET /corrections", list_corrections))
+}
 
 // Postgres can't keep a NUL.
 type Reason = Text

@@ -1441,6 +1441,18 @@ fn pry(client: TestClient) -> List<Text> {
     }
   }
 
+  for filter in ["", "?limit=1", "?store=leeds", "?store=york"] {
+    paths.push("/corrections{filter}")
+  }
+
+  for report in ["growth", "exclusions", "restatement"] {
+    for filter in ["", "&region=north", "&store=leeds", "&limit=1"] {
+      for period in [easter, "year=2026"] {
+        paths.push("/reports/{report}?{period}&close=1{filter}")
+      }
+    }
+  }
+
   paths.map(path => told(client.get(path)))
 }
 
@@ -1476,6 +1488,31 @@ test "no reply to a manager, not even a refusal, depends on what happens at anot
       expect told(york.put(path, submission(["food -1"]))) == no_such_store
       expect told(york.delete(path)) == told(york.delete("/stores/nowhere/sales/2026-04-05"))
     }
+  })
+}
+
+test "nor does any reply to a manager depend on what's corrected or restated at another store" {
+  with_server(() => {
+    set_up_easter()
+    (leeds, york) = (add_manager("leeds"), add_manager("york"))
+    expect close_week(2026, 52).status() == 201
+    expect correct(admin(), "york", "2026-04-05", 160).status() == 204
+    first_told = pry(york)
+    for change in 0..4 {
+      before = pry(leeds)
+      _ = match change {
+        0 => correct(admin(), "leeds", "2026-04-05", 1)
+        1 => admin().delete("/stores/leeds/sales/2025-04-20?reason=wrong")
+        2 => admin().post("/stores/leeds/disruptions", `{"kind":"refit","first_day":"2026-04-01"}`)
+        else =>
+          admin().put("/stores/leeds", `{"name":"L","region":"south","opened_on":"2026-01-01"}`)
+      }
+
+      expect pry(leeds) != before and pry(york) == first_told
+    }
+
+    own = admin().get("/reports/growth?{easter}&close=1&store=york").body
+    expect york.get("/reports/growth?{easter}&close=1").body == own
   })
 }
 

@@ -20,9 +20,14 @@ def timed(what, action):
     return result
 
 
+def run_sql(statements):
+    psql = ["psql", "-q", "-v", "ON_ERROR_STOP=1", os.environ["DATABASE_URL"]]
+    subprocess.run(psql, input=statements, text=True, check=True)
+
+
 def fill_database():
     """Adds the sales a day at a time, as they'd really be laid out."""
-    statements = f"""
+    run_sql(f"""
         insert into region select 'region-' || n, 'A region' from generate_series(0, 9) n;
         insert into department select 'd' || n, 'A department' from generate_series(1, 1300) n;
         insert into store select 'store-' || n, 'A store', 'region-' || n % 10, '2020-01-01', 0
@@ -30,19 +35,17 @@ def fill_database():
         insert into sale
           select code, date '2024-02-04' + n, 'd' || d, case when n < 364 then 1000 else 1025 end
           from generate_series(0, 727) n, store, generate_series(1, 20) d order by n, code;
-        analyze sale"""
-    psql = ["psql", "-q", "-v", "ON_ERROR_STOP=1", os.environ["DATABASE_URL"]]
-    subprocess.run(psql, input=statements, text=True, check=True)
+        analyze sale""")
 
 
-def submit(store, departments, amount):
+def submit(store, departments, amount, day="2026-02-01"):
     lines = [{"department": f"d{n}", "amount": amount} for n in range(1, departments + 1)]
-    call("PUT", f"/stores/store-{store}/sales/2026-02-01", {"lines": lines})
+    call("PUT", f"/stores/store-{store}/sales/{day}", {"lines": lines, "reason": "r" * 200})
 
 
-def close_the_day():
+def submit_everywhere(day="2026-02-01"):
     with ThreadPoolExecutor(32) as callers:
-        list(callers.map(lambda store: submit(store, 20, 1), range(1, STORES + 1)))
+        list(callers.map(lambda store: submit(store, 20, 1, day), range(1, STORES + 1)))
 
 
 def submit_during_reports():
@@ -52,6 +55,37 @@ def submit_during_reports():
         time.sleep(0.2)
         timed("a submission during 20 reports", lambda: submit(1, 20, 1))
         assert all(report.result() == reports[0].result() for report in reports)
+
+
+def time_a_close():
+    """Every store corrects a day after the close, so every store is restated."""
+    periods = {"week": "year=2025&to_week=1", "year": "year=2025"}
+    published = {name: call("GET", f"/reports/growth?{period}") for name, period in periods.items()}
+    close = timed("a close", lambda: call("POST", "/closes", {"year": 2025, "week": 52}))["number"]
+
+    def restate(period):
+        return list(server.pages(f"/reports/restatement?{period}&close={close}"))
+
+    for name, period in periods.items():
+        assert timed(f"a {name}'s empty restatement", lambda: restate(period)) == []
+    timed("every store's correction at once", lambda: submit_everywhere("2025-02-03"))
+    for name, period in periods.items():
+        closed = timed(f"a {name}'s growth at the close", lambda: call("GET", f"/reports/growth?{period}&close={close}"))
+        assert closed == published[name]
+        assert len(timed(f"a {name}'s full restatement", lambda: restate(period))) == STORES
+
+
+def time_the_largest_corrections():
+    """A full page has 500, each of which has the longest submission twice."""
+    for at in range(2):
+        submit(2, 1300, 9_999_999_999 - at, "2025-02-04")
+    run_sql("""
+        insert into correction (after_close, store, day, before, after, reason, by, at)
+        select after_close, store, day, before, after, reason, by, at
+        from correction, generate_series(1, 500) where id = (select max(id) from correction)""")
+    page = timed("a full page of corrections", lambda: call("GET", "/corrections?store=store-2"))
+    assert len(page["items"]) == 500
+    assert len(page["items"][-1]["before"]) == len(page["items"][-1]["after"]) == 1300
 
 
 with server.running():
@@ -76,7 +110,10 @@ with server.running():
     assert sum(len(item["left_out"]) for item in items) == STORES * 364
 
     submit_during_reports()
-    timed("every store submitting at once", close_the_day)
+    timed("every store submitting at once", submit_everywhere)
     timed("a submission near the body's limit", lambda: submit(1, 1300, 9_999_999_999.99))
     today = call("GET", "/reports/growth?from=2026-02-01&to=2026-02-01")
     assert today["sales"]["total"]["this_year"] == (STORES - 1) * 20 + 1300 * Decimal("9999999999.99")
+
+    time_a_close()
+    time_the_largest_corrections()

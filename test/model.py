@@ -1,13 +1,15 @@
 #!/usr/bin/env python3
 """Submits three years of a small chain's sales, from several callers at once, and compares the
 reports with a plain model of the rules in README.md and NOTES.md, under one calendar after another.
-CALENDARS sets how many of those are random."""
+CALENDARS sets how many of those are random. Then it closes the books several times, changing
+everything in between."""
 import os
 import random
 from collections import Counter
 from concurrent.futures import ThreadPoolExecutor
 from datetime import date, timedelta
 from decimal import ROUND_HALF_UP, Decimal
+from itertools import product
 
 import server
 from server import call
@@ -315,6 +317,112 @@ def check_calendar(title, calendar, sales, single_weeks):
         check_books(calendar, sales, year)
 
 
+def change_sales(rng, calendar, sales, closed_to):
+    """Sends, repeats and withdraws days. Returns the corrections that this should make."""
+    def lines(key):
+        return [{"department": each, "amount": amount} for each, amount in sorted(sales.get(key, {}).items())]
+
+    corrections = []
+    days = [on for on, (_, week) in calendar.weeks.items() if week == 1]
+    for store, on in [(rng.choice(list(STORES)), rng.choice(days)) for _ in range(40)]:
+        key, path, before = (store, on), f"/stores/{store}/sales/{on}", lines((store, on))
+        step = rng.choice(["send", "repeat", "withdraw"]) if before else "send"
+        if step == "withdraw":
+            del sales[key]
+            call("DELETE", f"{path}?reason={step}")
+        else:
+            if step == "send":
+                sales[key] = {each: Decimal(rng.randint(-500, 50_000)) / 100 for each in rng.sample(DEPARTMENTS, 2)}
+            sent = [{**line, "amount": float(line["amount"])} for line in reversed(lines(key))]
+            call("PUT", path, {"lines": sent, "reason": step})
+        if on <= closed_to and lines(key) != before:
+            corrections.append({"store": store, "day": str(on), "before": before, "after": lines(key), "reason": step, "by": "admin"})
+    return corrections
+
+
+def change_stores(rng):
+    """Adds a store, and gives one another region, opening and refit. Each region keeps a store."""
+    for code in [f"york-{len(STORES):02}", rng.choice(["bath", "hull", "wells", "york"])]:
+        region, opened, settling = rng.choice(["north", "south"]), rng.choice(["2015-01-01", "2022-02-02"]), rng.randint(0, 3)
+        first = FIRST_DAY + timedelta(rng.randrange(700))
+        refit = {"kind": "refit", "first_day": str(first), "last_day": str(first + timedelta(60))}
+        STORES[code] = (region, opened, settling, [tuple(refit.values())])
+        call("PUT", f"/stores/{code}", {"name": code, "region": region, "opened_on": opened, "settling_days": settling})
+        for old in call("GET", f"/stores/{code}/disruptions")["items"]:
+            call("DELETE", f"/stores/{code}/disruptions/{old['id']}")
+        call("POST", f"/stores/{code}/disruptions", refit)
+
+
+def periods(calendar):
+    year = calendar.days_of(2023)
+    return {"year=2023": year, "year=2023&to_week=1": year[:7], "year=2023&from_week=30&to_week=30": year[203:210]}
+
+
+def standings(calendar, sales, period):
+    return {store: {"region": STORES[store][0], "sales": figures(calendar, sales, period, [store], DEPARTMENTS)} for store in STORES}
+
+
+def all_reports(query):
+    return {
+        "pairs": call("GET", f"/reports/pairs?{query}"),
+        "growth": call("GET", f"/reports/growth?{query}"),
+        "exclusions": list(server.pages(f"/reports/exclusions?{query}&limit=3")),
+    }
+
+
+def check_restatement(query, then, now, closed_growth, growth_now):
+    nothing = figures(RETAIL, {}, [], [], [])
+    both = [{"store": store, "closed": then.get(store, {**now[store], "sales": nothing}), "now": now[store]} for store in now]
+    items = list(server.pages(f"/reports/restatement?{query}&limit=2"))
+    assert items == [item for item in both if item["closed"] != item["now"]], query
+
+    # Tie the two growth reports together, as finance would.
+    for region in [None, "north", "south"]:
+        was, today = (
+            next(row["sales"] for row in [report] + report["regions"] if row.get("region") == region)
+            for report in [closed_growth, growth_now]
+        )
+        for part, side in product(["comparable", "excluded", "total"], ["this_year", "last_year"]):
+            lost, gained = (
+                sum(item[when]["sales"][part][side] for item in items if region in [None, item[when]["region"]])
+                for when in ["closed", "now"]
+            )
+            assert was[part][side] - lost + gained == today[part][side], (query, region)
+
+
+def check_closes(sales):
+    """Each close is of 2023's last week, which only ever moves later."""
+    rng = random.Random(2)
+    moved = Calendar(FIRST_DAY + timedelta(3), [52, 53, 52], {"fair": ["2023-01-20", "2024-02-20"]})
+    calendar, published, corrections = RETAIL, [], []
+    replace_calendar(calendar)
+    for number, following in enumerate([RETAIL, RETAIL, AWKWARD, AWKWARD, moved, moved], 1):
+        print(f"checking close {number}", flush=True)
+        published += [
+            (query, number, all_reports(query), standings(calendar, sales, period))
+            for query, period in periods(calendar).items()
+        ]
+        closed_to = calendar.days_of(2023)[-1]
+        close = call("POST", "/closes", {"year": 2023, "week": 53})
+        assert (close["number"], close["last_day"]) == (number, str(closed_to))
+
+        calendar = following
+        replace_calendar(calendar)
+        change_stores(rng)
+        corrections += change_sales(rng, calendar, sales, closed_to)
+        listed = list(server.pages("/corrections?limit=25"))
+        assert [{name: row[name] for name in row if name != "at"} for row in listed] == corrections
+
+        today = {
+            query: (check_growth(calendar, sales, query, period), standings(calendar, sales, period))
+            for query, period in periods(calendar).items()
+        }
+        for query, earlier, reports, then in published:
+            growth_now, now = today[query]
+            assert all_reports(f"{query}&close={earlier}") == reports, (query, earlier)
+            check_restatement(f"{query}&close={earlier}", then, now, reports["growth"], growth_now)
+
+
 with server.running():
     set_up()
     sales = submit_sales()
@@ -322,3 +430,4 @@ with server.running():
     check_calendar("the awkward calendar", AWKWARD, sales, range(1, 54))
     for seed in range(int(os.environ.get("CALENDARS", 12))):
         check_calendar(f"random calendar {seed}", random_calendar(seed), sales, [1, 2, 51, 52, 53])
+    check_closes(sales)
