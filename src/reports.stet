@@ -63,6 +63,11 @@ data WantedClose is http.Query { close: Int? }
 data Scope { as_of: AsOf, calendar: Calendar, period: Period }
 
 fn Scope.read(edit tx: Tx, wanted: WantedPeriod, number: Int?) -> Scope {
+  claim if succeeds { (result.as_of is :now) == (number is none) }
+  claim if succeeds and result.as_of is :close(known) {
+    result.period.last <= known.last_day.day_number()
+  }
+
   as_of: AsOf = if number is some(known) { :close(closes.find(edit tx, known)) } else { :now }
   calendar = calendars.load(edit tx, as_of)
   period = wanted.within(calendar)

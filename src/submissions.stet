@@ -43,10 +43,34 @@ fn submit(user: User, edit tx: Tx, store: Code, day: SavedDate, body: Submission
 
 // Every change to sales is made here.
 fn replace_day(user: User, edit tx: Tx, store: Code, day: Date, lines: [Line], reason: Text?) {
+  // A closed day is only written after a correction from the lines that it had to the new ones.
+  claim before save_lines(_, _, _, _, _) {
+    any access.hold_books(_) returned held {
+      day.day_number() > (held.closed_to?.day_number() else day.day_number() - 1)
+        or corrections.record(_, _, held.latest_close, _, _) returned _
+    }
+  }
+
+  claim before corrections.record(_, _, _, change, _) {
+    change.store == store
+      and change.day == day
+      and change.after == in_order(lines)
+      and read_lines(_, _, store, day) returned change.before
+  }
+
+  // There's at most one correction, and none without a change.
+  claim corrections.record.calls.size <= 1
+  claim before corrections.record(_, _, _, change, _) { change.before != change.after }
+  claim if succeeds {
+    after corrections.record(_, _, _, _, _) returned _ {
+      save_lines(_, _, store, day, lines) returned _
+    }
+  }
+
   books = access.hold_books(edit tx)
   if closing.is_closed(day.day_number(), books.last_closed_day()) {
     before = read_lines(user, edit tx, store, day)
-    after = lines.sorted_by(line => line.department[..])
+    after = in_order(lines)
     if before == after { return }
     corrections.record(
       user,
@@ -57,6 +81,12 @@ fn replace_day(user: User, edit tx: Tx, store: Code, day: Date, lines: [Line], r
     )
   }
 
+  save_lines(user, edit tx, store, day, lines)
+}
+
+fn in_order(lines: [Line]) -> List<Line> { lines.sorted_by(line => line.department[..]) }
+
+fn save_lines(user: User, edit tx: Tx, store: Code, day: Date, lines: [Line]) {
   rows = access.sales(user)
   tx.execute("delete from {rows} where store = {store} and day = {day}")
   _ = tx.insert_all(rows, lines.map(line => Sale { store, day, line }))

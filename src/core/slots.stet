@@ -171,3 +171,11 @@ pub proof fn periods_share_no_day(calendar: Calendar, earlier: Period, later: Pe
     }
   }
 }
+
+// So a report for a period that's closed has no day that's still open.
+pub proof fn no_day_is_after_the_period(calendar: Calendar, period: Period) {
+  claim every slot in line_up(calendar, period) {
+    (slot.this_year() else period.last) <= period.last
+      and (slot.last_year() else period.last) <= period.last
+  }
+}
