@@ -7,7 +7,7 @@ import ./core/days { Day }
 import ./core/qualifying { Disruption, DisruptionKind, History }
 import ./core/report { Ledger }
 import ./core/restatement { Standing }
-import ./core/sales { Money, Takings, sold_on }
+import ./core/sales { Money, Takings, add_takings, sold_on }
 import ./core/slots { Slot }
 import ./core/tally { Figures, Tally, Verdict }
 import ./fields { Code }
@@ -67,7 +67,7 @@ pub fn Comparer.standing(self, user: User, edit tx: Tx, store: Store) -> Standin
 // With no correction since a close, today's sales are that close's, and are quicker to read.
 fn Comparer.sales(self, user: User, store: Store) -> sql.Rows<SaleRow> {
   as_of: AsOf = if @corrected.has(store.code) { @as_of } else { :now }
-  as_of.sales(user, [store.code], @dates)
+  as_of.sales(user, store.code, @dates)
 }
 
 fn Comparer.history(self, store: Store, takings: Takings) -> History {
@@ -87,7 +87,7 @@ fn Comparer.history(self, store: Store, takings: Takings) -> History {
 
 data DayRow is Row { day: Date, amount: Money }
 
-// A day that none of the stores submitted is left out.
+// A day that wasn't submitted is left out.
 fn read_totals(edit tx: Tx, sold: sql.Rows<SaleRow>) -> Takings {
   rows = tx.all<DayRow>("select day, sum(amount) as amount from {sold} group by day")
   Map.of(rows, row => (row.day.day_number(), row.amount))
@@ -105,7 +105,12 @@ pub fn read_takings(
     every day, _ in result { wanted.has(day) }
   }
 
-  codes = among.map(store => store.code)
-  found = read_totals(edit tx, as_of.sales(user, codes, wanted.map(day => days.date_of(day))))
+  if wanted.is_empty() { return Map() }
+  dates = wanted.map(day => days.date_of(day))
+  var found: Takings = Map()
+  for store in among {
+    add_takings(edit found, read_totals(edit tx, as_of.sales(user, store.code, dates)))
+  }
+
   Map.of(wanted, day => (day, sold_on(found, day)))
 }

@@ -82,24 +82,24 @@ pub data SaleRow is Row { day: Date, department: Text, amount: Money }
 
 // For a close, these have to be days that it closed. One that has been corrected since had the
 // lines from before the first of those corrections.
-pub fn AsOf.sales(self, user: User, among: [Code], dates: [Date]) -> sql.Rows<SaleRow> {
+pub fn AsOf.sales(self, user: User, store: Code, dates: [Date]) -> sql.Rows<SaleRow> {
   :close(close) = self else {
     return """
       select day, department, amount from {access.sales(user)}
-      where store = any({among}) and day = any({dates}::date[])
+      where store = {store} and day = any({dates}::date[])
       """
   }
 
-  since = corrections_since(user, close, among, dates)
+  since = corrections_since(user, close, dates).where("store = {store}")
   """
     select day, department, amount from {access.sales(user)}
-    where store = any({among}) and day = any({dates}::date[])
-      and (store, day) not in (select correction.store, correction.day from {since})
+    where store = {store} and day = any({dates}::date[])
+      and day not in (select correction.day from {since})
     union all
     select earliest.day, line.department, line.amount
     from (
-      select distinct on (correction.store, correction.day) correction.day, correction.before
-      from {since} order by correction.store, correction.day, correction.id
+      select distinct on (correction.day) correction.day, correction.before
+      from {since} order by correction.day, correction.id
     ) earliest,
       jsonb_to_recordset(earliest.before) as line (department text, amount numeric(12, 2))
     """
@@ -114,15 +114,10 @@ pub fn AsOf.corrected_since(
   dates: [Date],
 ) -> Set<Code> {
   :close(close) = self else return Set()
-  Set.of(tx.all<Code>("select distinct store from {corrections_since(user, close, among, dates)}"))
+  since = corrections_since(user, close, dates)
+  Set.of(tx.all<Code>("select distinct store from {since} where store = any({among})"))
 }
 
-fn corrections_since(
-  user: User,
-  close: Close,
-  among: [Code],
-  dates: [Date],
-) -> sql.Rows<Corrections> {
-  access.corrections(user)
-    .where("store = any({among}) and day = any({dates}::date[]) and after_close >= {close.number}")
+fn corrections_since(user: User, close: Close, dates: [Date]) -> sql.Rows<Corrections> {
+  access.corrections(user).where("after_close >= {close.number} and day = any({dates}::date[])")
 }
