@@ -3,7 +3,8 @@
 An HTTP service on Postgres that compares this year's sales with last year's, using only the stores
 and days that can fairly be compared. Managers submit daily sales by department, and head office
 records openings, refits, closures and the calendar. It reports true growth by region and
-department, and lists everything that it left out, with the reason.
+department, and lists everything that it left out, with the reason. Head office can close the books,
+so that a published figure stays put.
 
 ## Running it
 Build it with `stet build`, which writes tmp/main. It needs Postgres 14 or later, and makes its own
@@ -74,6 +75,32 @@ covers just the report's stores:
 
 `total.last_year`, plus the omitted sales, less the borrowed sales, is exactly `sales`.
 
+## Closing the books
+`POST /closes` closes every day up to the end of a week, and gives the close a number:
+
+    api POST /closes '{"year": 2026, "week": 10}'
+    api PUT /stores/leeds/sales/2026-04-05 '{"lines": [{"department": "food", "amount": 950}], "reason": "till 3 was missed"}'
+    api GET '/reports/growth?from=2026-04-05&to=2026-04-05&close=1'
+    api GET '/reports/restatement?from=2026-04-05&to=2026-04-05&close=1'
+
+- **A close** has `number`, `year`, `week`, `last_day` and `closed_at`, and is never changed or
+  removed. A week gets 409 `not_ended` until it has ended in some time zone, and `already_closed` if
+  it ends before the latest close does. The same week may be closed again.
+- **A closed day's sales** can't be changed by a manager, who gets 409 `day_closed`. Head office
+  needs a `reason` of 1 to 200 characters, in the body, or in the query to withdraw. Either may send
+  the lines that the day already has. Stores, refits, closures and the calendar can still be changed.
+- **A correction** is kept for each change, with `store`, `day`, the lines `before` and `after`,
+  `reason`, `by` and `at`.
+- **A report with `close`** is what it would have been at the moment of that close. An unknown close
+  gets 404, and a period that ends after its `last_day` gets 409 `not_closed`.
+- **A restatement** lists each `store` whose `region` or `sales` in exclusions differ between `closed`
+  and `now`. A store that was added since sold nothing then, in its present region.
+
+A close copies the stores, regions, refits, closures and calendar, but no sales. Its reports take a
+corrected day's sales from the first correction since. So **never write to a closed day except through
+this service**, and stop any server from before there were closes before making the first. Such a
+build won't start again on this database.
+
 ## Routes
 Every route but `/healthz` takes a bearer token. `ADMIN_TOKEN` is head office's first. A manager
 belongs to one store, and sees only that store, even in reports. Stores, regions, departments and
@@ -90,30 +117,38 @@ holidays are named by codes of lower-case letters, digits and hyphens.
 | `PUT` or `DELETE /stores/:store/disruptions/:id` | The same, for `PUT` |
 | `PUT` or `DELETE /calendar/years/:year` | `first_day` and `weeks` (52 or 53), for `PUT` |
 | `PUT` or `DELETE /calendar/holidays/:day` | `name`, for `PUT` |
+| `POST /closes` | `year` and `week` |
 
 | Managers too | What it does |
 |-|-|
-| `PUT /stores/:store/sales/:day` | Replaces the day's sales with `lines` of `department` and `amount` |
+| `PUT /stores/:store/sales/:day` | Replaces the day's sales with `lines` of `department` and `amount`, and any `reason` |
 | `GET` or `DELETE /stores/:store/sales/:day` | Shows or withdraws them |
 | `GET /stores`, `/stores/:store`, `/stores/:store/disruptions`, `/regions`, `/departments`, `/calendar` | Shows what head office recorded |
+| `GET /closes`, `GET /corrections` | Lists them, oldest first. Corrections can be narrowed by `store` |
 | `GET /reports/pairs` | Shows each day's counterpart |
 | `GET /reports/growth` | Gives the figures, and sums what was left out by reason |
 | `GET /reports/exclusions` | Gives each store's figures, and each of its days that was left out |
+| `GET /reports/restatement` | Gives the stores whose figures have changed since a `close` |
 
 A report takes `year`, with any `from_week` and `to_week`, or else `from` and `to` dates that span up
-to 53 weeks. The last two reports can be narrowed by `region` or `store`. Lists and exclusions come
-in pages: pass a page's `next` as `after`, with any `limit`.
+to 53 weeks. Each takes `close`, which a restatement needs. Growth and exclusions can be narrowed by
+`region` or `store`. Lists, exclusions and restatements come in pages: pass a page's `next` as `after`,
+with any `limit`.
 
 A report gives 400 for any other parameter, or one with an empty value or none, and names it in the
-reply's `field`. So leave `after` out for the first page of exclusions.
+reply's `field`. So leave `after` out for the first page of a report.
 
 ## How large a chain can be
 The limit is 1,000 stores with 700 departments each. Nothing refuses a larger chain, but a growth
 report that needs over 256 MiB gets 507, as it does with 1,300 departments each.
 
-On four cores, with 1,000 stores and 20 departments, a week's growth takes 0.6 s and a year's 24 s.
-That grows with the number of sales lines, and a report is stopped after five minutes, or one of CPU
-time. So if hundreds of departments sell every day, ask for a year by region or by store.
+On four cores, with 1,000 stores and 20 departments, a week's growth takes about 0.3 s and a year's
+20 s. That grows with the number of sales lines, and a report is stopped after five minutes, or one of
+CPU time. So if hundreds of departments sell every day, ask for a year by region or by store.
+
+For that chain, a close takes under 0.1 s and about 120 KB. A report takes about as long with `close`,
+and a whole restatement about one and a half times as long. If every store has corrected one of its
+days since, a week's growth takes 0.4 to 0.8 s, and its restatement 0.6 to 1.1 s.
 
 ## When someone leaves head office
 The accounts and tokens that they issued go on working, and `GET /accounts` doesn't show who issued
@@ -164,6 +199,18 @@ request.
 - `omitted` and `borrowed` have just the days that they should, each once and in date order, with the
   sales that were read for it. Each omitted day's reason is true of it.
 
+**Closing the books**
+- Given its last day, today's date and the latest close, a week can be closed exactly when it has
+  ended and doesn't end before that close. So no close opens a day again.
+- A submission or a withdrawal only writes a closed day after recording a correction, from the lines
+  that it read to those that were sent. It records at most one, and none if those are the same. What
+  the statements do, and that nothing else writes sales, is only tested.
+- A close's report is for a period that it closed, and no day that's lined up with a period is after
+  that period's end.
+- Given a store's figures then and now, it's restated exactly when they or its region differ. What it
+  added to any region or the chain then, plus its listed difference, is what it adds now. Finding
+  those figures, and that the stores' differences tie the two growth reports together, is only tested.
+
 The proofs cover the rules, and not the code that feeds them or writes their answers. The rest is only
 tested:
 - Reading a request's period and filters, refusing its other parameters, reading the calendar and
@@ -175,10 +222,16 @@ tested:
   checks that a manager's reports and refusals stay the same while a second store's data changes.
 - That a removed account or a replaced token is refused, even in a request that's already been sent.
 - That a day counts once when it's sent twice, or by several callers at once.
+- That a close's reports never change, and are those of one moment, even while submissions race it.
+  That's tried in simulation, and on a real database by test/races.py.
+- Which reasons are accepted, and the pages of closes, corrections and restatements.
 - That a fifth growth report waits its turn, or gets 503 after two minutes.
 
 test/model.py compares all three reports with a plain model, under 14 calendars. They have holidays in
-week 53, before the first day and past the last.
+week 53, before the first day and past the last. It then makes six closes, and changes sales, stores,
+refits and the calendar after each. Every close's reports have to stay the same, and the corrections
+and restatements have to match the model.
 
 That the saved calendar is valid isn't proved, but checked at each change: by the route, which says
 what's wrong, and again by the database, whichever route or program wrote to it.
+The database also refuses to change or remove a row of the closes or the corrections.
