@@ -1,11 +1,15 @@
 # Notes
 
 ## Open questions
-None.
+- Should a close that was made before `no_trade` existed leave out its days of zeros? That reason was
+  asked for even on "days that have already been sent", but rule 11 says that a close's reports never
+  change. Rule 11 is kept, so such a close still compares them. To publish its weeks without them,
+  close the latest closed week again.
 
 ## Rules that must always hold
 1. A store's day is compared only when both it and its counterpart qualify: the store was open and
-   settled, had no refit or closure, and submitted its sales.
+   settled, had no refit or closure, and submitted sales that weren't all zeros. Only a close from
+   before `no_trade` existed compares a day of zeros.
 2. No day serves as a counterpart twice, in one report or across reports.
 3. A holiday is only compared with the same holiday, and any other day with an ordinary day on the
    same weekday.
@@ -29,6 +33,9 @@ None.
     that races a close is either in that close, or treated as coming after it.
 13. A close's comparable, excluded and total sales, plus the restatement's differences, are exactly
     today's, for the chain and each region, in both years.
+14. A pair is left out as `no_trade` exactly when one of its days has nothing but zeros, and no other
+    reason applies, unless the report is for a close from before `no_trade` existed.
+15. Leaving a pair out as `no_trade` changes no total. Its sales only move from comparable to excluded.
 
 ## Other rules
 - A store is new until its counterpart days fall on or after its opening, which takes 52 weeks. Head
@@ -83,14 +90,17 @@ None.
   a report with no stores.
 - A restatement looks its period up in both calendars, the close's first. So if a year has been
   moved, the same weeks are different days then and now.
-- A submission has at least one line. A department that it omits sold nothing, and a day that's
-  submitted as zero is compared like any other, unless head office records a closure.
+- A submission has at least one line. A department that it omits sold nothing. A day with any line
+  above or below zero did trade, in all of its departments, even if its lines add up to zero.
+- The restatement of a close from before `no_trade` existed lists each store whose figures that
+  reason has changed, though nobody corrected anything.
 - Amounts are in one currency, with two places, and under ten billion either side of zero.
 - A day that's still to come is `not_submitted`. That doesn't affect true growth, but it lowers
   `total_growth_percent`, so ask for the weeks that have ended.
 - If several reasons apply, the calendar's comes first, then what head office recorded for this
-  year's day, then for last year's, and then missing sales. `because_of` is the day at fault. For one
-  day, the order is `not_yet_open`, `closure`, `refit`, `settling_in`.
+  year's day, then for last year's, then missing sales, and then `no_trade`. `because_of` is the day
+  at fault, or this year's if both are. For one day, the order is `not_yet_open`, `closure`, `refit`,
+  `settling_in`. `no_trade` is also the last row of growth's `left_out`.
 - Growth rounds halves away from zero. It's null if last year's sales aren't above zero, or if it's
   too large for 64 bits.
 - Growth lists each region that has one of the report's stores, and each department that those
