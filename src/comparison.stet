@@ -82,6 +82,7 @@ fn Comparer.history(self, store: Store, takings: Takings) -> History {
     settling_days: store.settling_days,
     disruptions,
     submitted: Set.of(takings.keys()),
+    days_of_zeros: Set(),
   }
 }
 

@@ -18,6 +18,7 @@ pub data History {
   settling_days: Size,
   disruptions: List<Disruption>,
   submitted: Set<Day>,
+  days_of_zeros: Set<Day>,
 }
 
 // `day` is the one that's at fault, which may be in either year.
@@ -26,6 +27,7 @@ pub data Exclusion { reason: Reason, day: Day }
 pub spec fn qualifies(store: History, day: Day) -> Bool {
   day >= store.opened_on + store.settling_days
     and store.submitted.has(day)
+    and not store.days_of_zeros.has(day)
     and every disruption in store.disruptions {
       day < disruption.first_day or (disruption.last_day is some(last) and day > last)
     }
@@ -46,6 +48,7 @@ spec fn applies(store: History, reason: Reason, day: Day) -> Bool {
     :closure => is_disrupted(store, :closure, day)
     :refit => is_disrupted(store, :refit, day)
     :not_submitted => not store.submitted.has(day)
+    :no_trade => store.days_of_zeros.has(day)
     :extra_week | :no_last_year | :unmatched_holiday | :displaced_by_holiday => false
   }
 }
@@ -59,6 +62,7 @@ spec fn rank(reason: Reason, is_this_year: Bool) -> Int {
     :refit => (3, 7)
     :settling_in => (4, 8)
     :not_submitted => (9, 10)
+    :no_trade => (11, 12)
   }
 
   if is_this_year { this_year } else { last_year }
@@ -95,6 +99,8 @@ pub fn exclusion(store: History, slot: Slot) -> Exclusion? {
       else store.recorded_fault(last_year)
       else store.missing_sales(day)
       else store.missing_sales(last_year)
+      else store.no_trade(day)
+      else store.no_trade(last_year)
   }
 }
 
@@ -112,4 +118,8 @@ fn History.has(self, kind: DisruptionKind, day: Day) -> Bool {
 
 fn History.missing_sales(self, day: Day) -> Exclusion? {
   if @submitted.has(day) { none } else { Exclusion { reason: :not_submitted, day } }
+}
+
+fn History.no_trade(self, day: Day) -> Exclusion? {
+  if @days_of_zeros.has(day) { Exclusion { reason: :no_trade, day } } else { none }
 }

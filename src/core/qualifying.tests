@@ -3,9 +3,10 @@ fn store_with(
   disruptions: [Disruption] = [],
   settling_days: Size = 0,
   missing: [Day] = [],
+  zeros: [Day] = [],
 ) -> History {
   submitted = Set.of(List.filled_by(1000, day => Int(day)).filter(day => not missing.has(day)))
-  History { opened_on: 100, settling_days, disruptions, submitted }
+  History { opened_on: 100, settling_days, disruptions, submitted, days_of_zeros: Set.of(zeros) }
 }
 
 fn judge(store: History, day: Day) -> Exclusion? {
@@ -46,6 +47,24 @@ test "a day that wasn't submitted isn't taken for a day of no sales" {
   expect judge(store, 500) == Exclusion { reason: :not_submitted, day: 500 }
   expect judge(store, 864) == Exclusion { reason: :not_submitted, day: 500 }
   expect judge(store, 463) == Exclusion { reason: :not_yet_open, day: 99 }
+}
+
+test "a day of zeros spoils its pair in either year, and this year's is blamed first" {
+  store = store_with(zeros: [500, 501, 865])
+  expect judge(store, 500) == Exclusion { reason: :no_trade, day: 500 }
+  expect judge(store, 864) == Exclusion { reason: :no_trade, day: 500 }
+  expect judge(store, 865) == Exclusion { reason: :no_trade, day: 865 }
+  expect judge(store, 866) is none
+}
+
+test "every other reason, on either day, comes before a day of zeros" {
+  (zero, other) = each((500, 864), (864, 500))
+  refit = Disruption { kind: :refit, first_day: other, last_day: other }
+  expect judge(store_with([refit], zeros: [zero]), 864) == Exclusion { reason: :refit, day: other }
+  expect judge(store_with(missing: [other], zeros: [zero]), 864)
+    == Exclusion { reason: :not_submitted, day: other }
+  expect exclusion(store_with(zeros: [zero]), :this_year_only(zero, :extra_week))
+    == Exclusion { reason: :extra_week, day: zero }
 }
 
 test "a day with no pair keeps the calendar's reason" {

@@ -11,5 +11,6 @@ pub type Reason =
   | closure
   | refit
   | not_submitted
+  | no_trade  // Every line that was submitted for it is zero.
 
 pub Reason is Json

@@ -4,7 +4,7 @@ part report_lemmas
 import json { Json }
 import ./days { Day }
 import ./reason { Reason }
-import ./sales { Money, Sales, Takings, Year, cents_in_slots, cents_on, day_in }
+import ./sales { Money, Sales, Takings, Year, cents_in_slots, cents_on, day_in, sold_on }
 import ./tally { Figures, Part, Tally, Verdict, cents_judged }
 
 // One store's sales. A day is in `whole_store` just when it was submitted.
@@ -43,6 +43,18 @@ pub fn Ledger.add(edit self, day: Day, department: Str, amount: Money) {
 
   @whole_store.get_or_insert(day, 0) += amount
   @by_department.get_or_insert(department, Map()).get_or_insert(day, 0) += amount
+}
+
+// A total of zero isn't enough, since one department's refunds may cancel another's sales.
+pub fn Ledger.days_of_zeros(self) -> Set<Day> {
+  var found = Set<Day>()
+  for day, total in @whole_store {
+    if total == 0 and @by_department.all((_, takings) => sold_on(takings, day) == 0) {
+      found.add(day)
+    }
+  }
+
+  found
 }
 
 pub data DepartmentGrowth is Json { department: Text, sales: Figures }

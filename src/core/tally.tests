@@ -11,6 +11,7 @@ test "both days of a slot are left out together" {
     settling_days: 0,
     disruptions: [],
     submitted: Set.of([0, 1, 364, 365]),
+    days_of_zeros: Set(),
   }
 
   verdicts = judge(store, [:pair(364, 0, :weekday), :pair(365, 1, :weekday)])
