@@ -10,6 +10,7 @@ import server/auth
 import server/db { Tx }
 import server/http { SignedIn, Staff }
 import server/row
+import server/row_ids
 import server/tables
 import server/verbs
 import ./core/calendar { WeekCount, YearNumber }
@@ -184,7 +185,17 @@ pub fn holidays_to_edit(office: HeadOffice) -> sql.Writable<Holidays, sql.Everyo
   Holidays.whole().for_staff(office.staff)
 }
 
-pub data Close is Json, Row { number: Int, year: Int, week: Int, last_day: Date, closed_at: Moment }
+pub data Close is Row {
+  number: Int,
+  year: Int,
+  week: Int,
+  last_day: Date,
+  closed_at: Moment,
+  leaves_out_zeros: Bool = false,  // It's false if the close was made before `no_trade` existed.
+}
+
+pub Close is Json { skip leaves_out_zeros }
+pub Close is row_ids.Searchable  // A change's reply needs this line once its JSON skips a field.
 
 pub type Closes {}
 

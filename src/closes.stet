@@ -33,8 +33,9 @@ fn add_close(office: HeadOffice, edit tx: Tx, wanted: WantedWeek) -> Created<Clo
     "update {access.books_to_edit(office)} set latest_close = {number}, closed_to = {last_day}"
   )
   close = row.required(tx.execute_one<Close>("""
-    insert into {access.closes_to_add(office)} (number, year, week, last_day, closed_at)
-    values ({number}, {wanted.year}, {wanted.week}, {last_day}, {now})
+    insert into {access.closes_to_add(office)}
+      (number, year, week, last_day, closed_at, leaves_out_zeros)
+    values ({number}, {wanted.year}, {wanted.week}, {last_day}, {now}, true)
     returning *
     """))
 

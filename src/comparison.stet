@@ -52,15 +52,15 @@ pub fn Comparer.compare(self, user: User, edit tx: Tx, store: Store) -> Comparis
     ledger.add(row.day.day_number(), row.department, row.amount)
   }
 
-  verdicts = tally.judge(@history(store, ledger.whole_store), @slots)
+  verdicts = tally.judge(@history(store, ledger.whole_store, ledger.days_of_zeros()), @slots)
   Comparison { ledger, verdicts }
 }
 
 // Returns the figures that the exclusions report gives a store. It's quicker than `compare`, since
 // the database adds up each day's departments.
 pub fn Comparer.standing(self, user: User, edit tx: Tx, store: Store) -> Standing {
-  takings = read_totals(edit tx, @sales(user, store))
-  verdicts = tally.judge(@history(store, takings), @slots)
+  DayTotals { takings, days_of_zeros } = read_totals(edit tx, @sales(user, store))
+  verdicts = tally.judge(@history(store, takings, days_of_zeros), @slots)
   Standing { region: store.region, sales: Figures.of([Tally.of(verdicts, takings)]) }
 }
 
@@ -70,7 +70,7 @@ fn Comparer.sales(self, user: User, store: Store) -> sql.Rows<SaleRow> {
   as_of.sales(user, store.code, @dates)
 }
 
-fn Comparer.history(self, store: Store, takings: Takings) -> History {
+fn Comparer.history(self, store: Store, takings: Takings, days_of_zeros: Set<Day>) -> History {
   disruptions = (@disruptions.get(store.code) else []).map(row => Disruption {
     kind: row.kind,
     first_day: row.first_day.day_number(),
@@ -82,16 +82,22 @@ fn Comparer.history(self, store: Store, takings: Takings) -> History {
     settling_days: store.settling_days,
     disruptions,
     submitted: Set.of(takings.keys()),
-    days_of_zeros: Set(),
+    days_of_zeros: if @as_of.leaves_out_zeros() { days_of_zeros } else { Set() },
   }
 }
 
-data DayRow is Row { day: Date, amount: Money }
+data DayRow is Row { day: Date, amount: Money, is_all_zeros: Bool }
+data DayTotals { takings: Takings, days_of_zeros: Set<Day> }
 
 // A day that wasn't submitted is left out.
-fn read_totals(edit tx: Tx, sold: sql.Rows<SaleRow>) -> Takings {
-  rows = tx.all<DayRow>("select day, sum(amount) as amount from {sold} group by day")
-  Map.of(rows, row => (row.day.day_number(), row.amount))
+fn read_totals(edit tx: Tx, sold: sql.Rows<SaleRow>) -> DayTotals {
+  rows = tx.all<DayRow>("""
+    select day, sum(amount) as amount, bool_and(amount = 0) as is_all_zeros from {sold} group by day
+    """)
+  DayTotals {
+    takings: Map.of(rows, row => (row.day.day_number(), row.amount)),
+    days_of_zeros: Set.of(rows.filter(row => row.is_all_zeros).map(row => row.day.day_number())),
+  }
 }
 
 // Returns what the stores sold together on each of these days.
@@ -110,7 +116,7 @@ pub fn read_takings(
   dates = wanted.map(day => days.date_of(day))
   var found: Takings = Map()
   for store in among {
-    add_takings(edit found, read_totals(edit tx, as_of.sales(user, store.code, dates)))
+    add_takings(edit found, read_totals(edit tx, as_of.sales(user, store.code, dates)).takings)
   }
 
   Map.of(wanted, day => (day, sold_on(found, day)))

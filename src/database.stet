@@ -202,5 +202,12 @@ pub Migrations is db.Schema {
           primary key (close, store, id))
         """,
     ),
+
+    // Earlier closes compared a day of zeros, and their reports can't change. An older build would
+    // compare it in a later close's reports too, so it must not start.
+    db.step(
+      "add_close_leaves_out_zeros",
+      "alter table close add column leaves_out_zeros boolean not null default false",
+    ).block_rollback(),
   ]
 }

@@ -13,6 +13,14 @@ import ./stores { Store }
 
 pub type AsOf = now | close(Close)
 
+// A close keeps the rules that it was made under.
+pub fn AsOf.leaves_out_zeros(self) -> Bool {
+  match self {
+    :now => true
+    :close(close) => close.leaves_out_zeros
+  }
+}
+
 pub fn keep_records(office: HeadOffice, edit tx: Tx, close: Int) {
   to = access.closed_records_to_add(office)
   tx.execute("""
