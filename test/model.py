@@ -139,6 +139,8 @@ def faults(sales, store, on):
         found.add("not_yet_open" if on < day(opened) else "settling_in")
     if (store, on) not in sales:
         found.add("not_submitted")
+    elif not any(sales[store, on].values()):
+        found.add("no_trade")
     return found
 
 
@@ -147,7 +149,7 @@ def first_fault(calendar, sales, store, slot):
     if not all(slot):
         return calendar.why_unpaired(slot), slot[0] or slot[1]
     order = [(reason, on) for on in slot for reason in ["not_yet_open", "closure", "refit", "settling_in"]]
-    order += [("not_submitted", on) for on in slot]
+    order += [(reason, on) for reason in ["not_submitted", "no_trade"] for on in slot]
     return next((reason, on) for reason, on in order if reason in faults(sales, store, on))
 
 
@@ -221,8 +223,14 @@ def set_up():
             call("POST", f"/stores/{code}/disruptions", {"kind": kind, "first_day": first, "last_day": last})
 
 
+def quiet_day(rng):
+    """Returns a day of zeros, or one that's easily taken for it."""
+    amounts = rng.choice([[0], [0, 0], [0, 0, 0], [50, -50], [0, 50, -50], [0, "0.01"], [0, "-0.01"]])
+    return dict(zip(rng.sample(DEPARTMENTS, len(amounts)), map(Decimal, amounts)))
+
+
 def submit_sales():
-    """Stores go on submitting while they're disrupted, and each misses a few days."""
+    """Stores go on submitting while they're disrupted, and each misses a few days and has quiet ones."""
     rng = random.Random(1)
     sales = {
         (store, on): {each: Decimal(rng.randint(-5_000, 500_000)) / 100 for each in rng.sample(DEPARTMENTS, rng.randint(1, 3))}
@@ -230,6 +238,7 @@ def submit_sales():
         for store in STORES
         if rng.random() > 0.03
     }
+    sales.update({key: quiet_day(rng) for key in sales if rng.random() < 0.2})
 
     def submit(key):
         lines = [{"department": each, "amount": float(amount)} for each, amount in sales[key].items()]
@@ -256,6 +265,7 @@ def check_growth(calendar, sales, query, period):
     assert report["sales"]["total"]["this_year"] == submitted, query
     for side in ["this_year", "last_year"]:
         assert sum(row["sales"][side] for row in report["left_out"]) == report["sales"]["excluded"][side], query
+    assert "no_trade" not in [row["reason"] for row in report["left_out"][:-1]], query
     assert report.get("last_trading_year") == last_trading_year(calendar, sales, period, STORES), query
     return report
 
@@ -324,15 +334,17 @@ def change_sales(rng, calendar, sales, closed_to):
 
     corrections = []
     days = [on for on, (_, week) in calendar.weeks.items() if week == 1]
-    for store, on in [(rng.choice(list(STORES)), rng.choice(days)) for _ in range(40)]:
+    for store, on in [(rng.choice(list(STORES)), rng.choice(days)) for _ in range(54)]:
         key, path, before = (store, on), f"/stores/{store}/sales/{on}", lines((store, on))
-        step = rng.choice(["send", "repeat", "withdraw"]) if before else "send"
+        step = rng.choice(["send", "quieten", "repeat", "withdraw"]) if before else "send"
         if step == "withdraw":
             del sales[key]
             call("DELETE", f"{path}?reason={step}")
         else:
             if step == "send":
                 sales[key] = {each: Decimal(rng.randint(-500, 50_000)) / 100 for each in rng.sample(DEPARTMENTS, 2)}
+            elif step == "quieten":
+                sales[key] = quiet_day(rng)
             sent = [{**line, "amount": float(line["amount"])} for line in reversed(lines(key))]
             call("PUT", path, {"lines": sent, "reason": step})
         if on <= closed_to and lines(key) != before:
