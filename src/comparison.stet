@@ -47,6 +47,19 @@ pub fn Comparer.read(
 pub fn Comparer.compare(self, user: User, edit tx: Tx, store: Store) -> Comparison {
   claim if succeeds { result.verdicts.map(verdict => verdict.slot) == @slots }
 
+  // No comparison rests on a day with no trade, and no day that traded is said not to have.
+  claim if succeeds {
+    every verdict in result.verdicts {
+      if verdict.slot is :pair(day, last_year, _) {
+        if verdict.exclusion is some(found) {
+          found.reason != :no_trade or not result.ledger.has_traded(found.day)
+        } else if @as_of.leaves_out_zeros() {
+          result.ledger.has_traded(day) and result.ledger.has_traded(last_year)
+        }
+      }
+    }
+  }
+
   var ledger = Ledger()
   for row in tx.all<SaleRow>("select * from {@sales(user, store)}") {
     ledger.add(row.day.day_number(), row.department, row.amount)

@@ -87,6 +87,15 @@ pub fn exclusion(store: History, slot: Slot) -> Exclusion? {
     }
   }
 
+  // It's `no_trade` exactly when a day has only zeros, and neither day has any other fault.
+  claim if slot is :pair(day, last_year, _) {
+    (result?.reason == :no_trade)
+      == ((store.days_of_zeros.has(day) or store.days_of_zeros.has(last_year))
+        and every other: Reason {
+          other == :no_trade or not (applies(store, other, day) or applies(store, other, last_year))
+        })
+  }
+
   claim if slot is :this_year_only(day, reason) | :last_year_only(day, reason) {
     result == Exclusion { reason, day }
   }

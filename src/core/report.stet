@@ -45,8 +45,16 @@ pub fn Ledger.add(edit self, day: Day, department: Str, amount: Money) {
   @by_department.get_or_insert(department, Map()).get_or_insert(day, 0) += amount
 }
 
+pub spec fn Ledger.has_traded(self, day: Day) -> Bool {
+  any _, takings in @by_department { cents_on(takings, day) != 0 }
+}
+
 // A total of zero isn't enough, since one department's refunds may cancel another's sales.
 pub fn Ledger.days_of_zeros(self) -> Set<Day> {
+  claim every day: Day {
+    result.has(day) == (@whole_store.has(day) and not @has_traded(day))
+  }
+
   var found = Set<Day>()
   for day, total in @whole_store {
     if total == 0 and @by_department.all((_, takings) => sold_on(takings, day) == 0) {

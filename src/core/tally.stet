@@ -129,3 +129,53 @@ pub fn Figures.of(tallies: [Tally]) -> Figures {
     total_growth_percent: sum.total.growth(),
   }
 }
+
+spec fn Verdict.is_no_trade(self) -> Bool {
+  @slot is :pair(_, _, _) and @exclusion?.reason == :no_trade
+}
+
+spec fn cents_of_no_trade(verdicts: [Verdict], takings: Takings, year: Year) -> Int {
+  verdicts.sum(each => if each.is_no_trade() {
+    cents_on(takings, day_in(each.slot, year))
+  } else {
+    0
+  })
+}
+
+// Compares a store's figures with what they'd be if its days of zeros qualified.
+pub proof fn zeros_only_move_sales(store: History, slots: [Slot], takings: Takings, year: Year) {
+  spec before = judge(History { ..store, days_of_zeros: Set() }, slots)
+  spec after = judge(store, slots)
+  spec moved = cents_of_no_trade(after, takings, year)
+
+  // A pair that was left out anyway keeps its reason.
+  claim every at, verdict in before {
+    verdict.exclusion is none or after[at].exclusion == verdict.exclusion
+  }
+
+  claim Tally.of(after, takings).total == Tally.of(before, takings).total
+  claim cents_judged(after, takings, :comparable, year)
+    == cents_judged(before, takings, :comparable, year) - moved
+  claim cents_judged(after, takings, :excluded, year)
+    == cents_judged(before, takings, :excluded, year) + moved
+
+  moves_add_up(before, after, takings, year)
+}
+
+proof fn moves_add_up(before: [Verdict], after: [Verdict], takings: Takings, year: Year) {
+  require before.size == after.size
+  require every at, now in after {
+    was = before[at]
+    if now.is_no_trade() { was.slot == now.slot and was.exclusion is none } else { was == now }
+  }
+
+  spec moved = cents_of_no_trade(after, takings, year)
+
+  claim cents_judged(after, takings, :comparable, year)
+    == cents_judged(before, takings, :comparable, year) - moved
+  claim cents_judged(after, takings, :excluded, year)
+    == cents_judged(before, takings, :excluded, year) + moved
+
+  last = after.size - 1
+  if last >= 0 { moves_add_up(before[..last], after[..last], takings, year) }
+}
