@@ -88,6 +88,16 @@ def time_the_largest_corrections():
     assert len(page["items"][-1]["before"]) == len(page["items"][-1]["after"]) == 1300
 
 
+def time_a_year_of_zeros():
+    """Every line has to be looked at, and every pair is listed. This goes behind the close's back, so it comes last."""
+    call("DELETE", "/calendar/holidays/2025-01-26")
+    run_sql("update sale set amount = 0 where day < '2025-02-02'; analyze sale")
+    year = timed("growth against a year of zeros", lambda: call("GET", "/reports/growth?year=2025"))
+    assert [(row["reason"], row["store_days"]) for row in year["left_out"]] == [("no_trade", STORES * 364)]
+    items = timed("its exclusions", lambda: list(server.pages("/reports/exclusions?year=2025")))
+    assert [entry["reason"] for item in items for entry in item["left_out"]] == ["no_trade"] * STORES * 364
+
+
 with server.running():
     for year, first_day in [(2024, "2024-02-04"), (2025, "2025-02-02"), (2026, "2026-02-01")]:
         call("PUT", f"/calendar/years/{year}", {"first_day": first_day, "weeks": 52})
@@ -117,3 +127,4 @@ with server.running():
 
     time_a_close()
     time_the_largest_corrections()
+    time_a_year_of_zeros()
