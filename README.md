@@ -53,10 +53,14 @@ A store's pair of days is compared only if both qualify. Otherwise both are left
 | `settling_in` | One is among the store's first `settling_days` |
 | `closure`, `refit` | One is in a closure or a refit |
 | `not_submitted` | The store has sent no sales for one of them |
+| `no_trade` | Every line that it sent for one of them is zero, and no other reason applies |
 | `extra_week` | The day is in week 53 |
 | `no_last_year` | The calendar doesn't go back far enough |
 | `unmatched_holiday` | It's a holiday that has no match in the other year |
 | `displaced_by_holiday` | It's an ordinary day that a holiday left without a partner |
+
+Nobody has to record `no_trade`, and the day qualifies again if its real sales are sent. A day with
+any line above or below zero did trade, even if its lines add up to zero.
 
 ## Tying a year to the books
 The days that a year is compared with aren't always those of the trading year before it. So growth
@@ -100,6 +104,11 @@ A close copies the stores, regions, refits, closures and calendar, but no sales.
 corrected day's sales from the first correction since. So **never write to a closed day except through
 this service**, and stop any server from before there were closes before making the first. Such a
 build won't start again on this database.
+
+A close that was made before `no_trade` existed still compares its days of zeros, so that its reports
+stay as they were published. Its restatement shows the difference, and closing the week again publishes
+the new figures. Stop any server from before `no_trade` before making that close, since it would compare
+those days. Such a build won't start again either.
 
 ## Routes
 Every route but `/healthz` takes a bearer token. `ADMIN_TOKEN` is head office's first. A manager
@@ -178,6 +187,11 @@ request.
 - A pair is compared exactly when the store qualifies on both of its days.
 - Each pair or day that's left out is listed once, with its sales and its reason. A pair's reason is
   true of the day that it blames, and is the first that applies, in the order that NOTES.md gives.
+- A day of zeros is a submitted day on which no department is above or below zero. Growth and
+  exclusions compare no such day, unless they're for a close from before `no_trade` existed, and never
+  give that reason to a day that traded. A restatement finds those days in SQL, which is only tested.
+- A pair is `no_trade` exactly when it has a day of zeros and no other reason applies. That changes no
+  total, and no other reason. Just that pair's sales move from comparable to excluded.
 - Its departments add up to its whole day.
 - Its figures in the exclusions report are the sums of its own compared and excluded days.
 
@@ -216,6 +230,7 @@ tested:
 - Reading a request's period and filters, refusing its other parameters, reading the calendar and
   each store's opening, refits, closures and sales from the database, handing each store to the rules
   once, and writing the replies, including the rows of `/reports/pairs`.
+- Which closes are from before `no_trade` existed, and that their reports stay as they were.
 - The order of a report's other rows, which way a half is rounded, and whether a day near the
   calendar's start gets `no_last_year` or a holiday's reason.
 - Who may see and change what. A test tries every route as another store's manager, and another
@@ -228,9 +243,9 @@ tested:
 - That a fifth growth report waits its turn, or gets 503 after two minutes.
 
 test/model.py compares all three reports with a plain model, under 14 calendars. They have holidays in
-week 53, before the first day and past the last. It then makes six closes, and changes sales, stores,
-refits and the calendar after each. Every close's reports have to stay the same, and the corrections
-and restatements have to match the model.
+week 53, before the first day and past the last, and the sales have days of zeros and lines that cancel
+out. It then makes six closes, and changes sales, stores, refits and the calendar after each. Every
+close's reports have to stay the same, and the corrections and restatements have to match the model.
 
 That the saved calendar is valid isn't proved, but checked at each change: by the route, which says
 what's wrong, and again by the database, whichever route or program wrote to it.
