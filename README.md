@@ -168,7 +168,8 @@ them.
 
 ## What's proved, and what's tested
 These are proved for every calculation that finishes. A sum that's too large for 64 bits fails its
-request.
+request. The proofs cover the rules. Most of the code that feeds them, or acts on their answers, is only
+tested, and is listed after them.
 
 **The calendar**
 - Years and holidays make a calendar exactly when the years run on without a gap or an overlap, and
@@ -187,13 +188,17 @@ request.
 - A pair is compared exactly when the store qualifies on both of its days.
 - Each pair or day that's left out is listed once, with its sales and its reason. A pair's reason is
   true of the day that it blames, and is the first that applies, in the order that NOTES.md gives.
-- A day of zeros is a submitted day on which no department is above or below zero. Growth and
-  exclusions compare no such day, unless they're for a close from before `no_trade` existed, and never
-  give that reason to a day that traded. A restatement finds those days in SQL, which is only tested.
-- A pair is `no_trade` exactly when it has a day of zeros and no other reason applies. That changes no
-  total, and no other reason. Just that pair's sales move from comparable to excluded.
-- Its departments add up to its whole day.
+- A store's departments add up to its whole day.
 - Its figures in the exclusions report are the sums of its own compared and excluded days.
+
+**Days of zeros**
+
+These hold for growth and exclusions, whenever the `no_trade` rule is switched on. It's only tested
+that it's on for every report, except those for a close from before that rule existed.
+- A day of zeros, on which every submitted department is zero, is never compared. A day that traded is
+  never blamed for `no_trade`.
+- A pair is `no_trade` exactly when it has a day of zeros and no other reason applies.
+- That changes no total, and no other reason. Just that pair's sales move from comparable to excluded.
 
 **The figures**
 - Comparable and excluded sales add up to the total exactly, in both years.
@@ -206,31 +211,32 @@ request.
 
 **Last trading year**
 - The year before is found exactly when the period is one whole year, and isn't the calendar's first.
-- The growth report's `total.last_year`, plus the omitted sales, less the borrowed sales, is exactly
-  `last_trading_year.sales`.
+  It's only tested that the growth report then has `last_trading_year`.
+- In a report that has it, `total.last_year`, plus the omitted sales, less the borrowed sales, is
+  exactly `last_trading_year.sales`.
 - `sales` is the sum over that year's days, which are the ones that its own report counts as this
   year's. That both reports read the same sales for those days is only tested.
 - `omitted` and `borrowed` have just the days that they should, each once and in date order, with the
   sales that were read for it. Each omitted day's reason is true of it.
 
 **Closing the books**
-- Given its last day, today's date and the latest close, a week can be closed exactly when it has
-  ended and doesn't end before that close. So no close opens a day again.
-- A submission or a withdrawal only writes a closed day after recording a correction, from the lines
-  that it read to those that were sent. It records at most one, and none if those are the same. What
-  the statements do, and that nothing else writes sales, is only tested.
-- A close's report is for a period that it closed, and no day that's lined up with a period is after
-  that period's end.
-- Given a store's figures then and now, it's restated exactly when they or its region differ. What it
-  added to any region or the chain then, plus its listed difference, is what it adds now. Finding
-  those figures, and that the stores' differences tie the two growth reports together, is only tested.
+- A week may be closed exactly when it has ended, and doesn't end before the latest close. Such a close
+  opens no day again. That `POST /closes` obeys this rule, and saves the right last day, is only tested.
+- A submission or a withdrawal never writes a closed day without first recording one correction, and
+  records none if nothing changes. It's only tested that a real change is saved, that its correction
+  has the right lines, and that nothing else writes sales.
+- A report for a close uses no day after that close's last day.
+- A store is restated exactly when its region or its whole-store figures have changed. So moving sales
+  between its departments doesn't restate it.
+- What a store added to a region or the chain at the close, plus its listed difference, is what it adds
+  now. That these differences tie the two growth reports together is only tested.
 
-The proofs cover the rules, and not the code that feeds them or writes their answers. The rest is only
-tested:
-- Reading a request's period and filters, refusing its other parameters, reading the calendar and
-  each store's opening, refits, closures and sales from the database, handing each store to the rules
-  once, and writing the replies, including the rows of `/reports/pairs`.
-- Which closes are from before `no_trade` existed, and that their reports stay as they were.
+**Only tested**
+- Reading a request's period and filters, and refusing its other parameters.
+- Reading the calendar, and each store's region, opening, refits, closures and sales, as they are now
+  or were at a close.
+- Handing each store to the rules once, and writing the replies, including the rows of `/reports/pairs`.
+- Finding a restatement's figures and its days of zeros, which it does in SQL of its own.
 - The order of a report's other rows, which way a half is rounded, and whether a day near the
   calendar's start gets `no_last_year` or a holiday's reason.
 - Who may see and change what. A test tries every route as another store's manager, and another
@@ -249,4 +255,5 @@ close's reports have to stay the same, and the corrections and restatements have
 
 That the saved calendar is valid isn't proved, but checked at each change: by the route, which says
 what's wrong, and again by the database, whichever route or program wrote to it.
-The database also refuses to change or remove a row of the closes or the corrections.
+The database also refuses to change or remove a row of the closes or the corrections. It doesn't guard a
+closed day's sales, or a close's copies of the stores, regions, refits, closures and calendar.
