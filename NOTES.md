@@ -1,10 +1,7 @@
 # Notes
 
 ## Open questions
-- Should a close that was made before `no_trade` existed leave out its days of zeros? That reason was
-  asked for even on "days that have already been sent", but rule 11 says that a close's reports never
-  change. Rule 11 is kept, so such a close still compares them. To publish its weeks without them,
-  close the latest closed week again.
+None.
 
 ## Rules that must always hold
 1. A store's day is compared only when both it and its counterpart qualify: the store was open and
