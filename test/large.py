@@ -2,27 +2,14 @@
 """Times the largest requests. STORES sets the size of the chain, each of whose stores has two years
 of sales in 20 departments."""
 import os
-import subprocess
 import time
 from concurrent.futures import ThreadPoolExecutor
 from decimal import Decimal
 
 import server
-from server import call
+from server import call, run_sql, timed
 
 STORES = int(os.environ.get("STORES", 20))
-
-
-def timed(what, action):
-    start = time.monotonic()
-    result = action()
-    print(f"{what}: {time.monotonic() - start:.2f} s", flush=True)
-    return result
-
-
-def run_sql(statements):
-    psql = ["psql", "-q", "-v", "ON_ERROR_STOP=1", os.environ["DATABASE_URL"]]
-    subprocess.run(psql, input=statements, text=True, check=True)
 
 
 def fill_database():

@@ -35,6 +35,18 @@ def pages(path):
         yield from page["items"]
 
 
+def timed(what, action):
+    start = time.monotonic()
+    result = action()
+    print(f"{what}: {time.monotonic() - start:.2f} s", flush=True)
+    return result
+
+
+def run_sql(statements):
+    psql = ["psql", "-q", "-v", "ON_ERROR_STOP=1", os.environ["DATABASE_URL"]]
+    subprocess.run(psql, input=statements, text=True, check=True)
+
+
 @contextlib.contextmanager
 def running():
     program = subprocess.Popen([os.environ["PROGRAM"]], env={**os.environ, "ADMIN_TOKEN": TOKEN})
