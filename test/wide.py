@@ -1,39 +1,88 @@
 #!/usr/bin/env python3
-"""Asks for one day's growth of the largest chain, whose 1,000 stores each sell in 700 departments."""
+"""Asks for one day's growth of the largest chain, whose 1,000 stores each sell in 700 departments.
+It has to get its figures however long its codes are, and however it's split among its regions.
+slow/splits.py tries more splits."""
+import random
+from collections import Counter
 from decimal import Decimal
 
 import server
 from server import call, run_sql, timed
 
 GROWTH = "/reports/growth?from=2026-06-07&to=2026-06-07"
+STORES, DEPARTMENTS, REGIONS = 1000, 700, 500
 
 
-def fill_database():
-    """Checking the foreign keys would take most of the script's time."""
-    run_sql("""
-        alter table sale drop constraint sale_store_fkey, drop constraint sale_department_fkey;
-        insert into region values ('north', 'North');
-        insert into department select 'd' || n, 'A department' from generate_series(1, 700) n;
-        insert into store select 'store-' || n, 'A store', 'north', '2020-01-01', 0 from generate_series(1, 1000) n;
+def fill_database(code_size):
+    """Codes are numbers, padded with zeros."""
+    code = f"lpad(n::text, {code_size}, '0')"
+    run_sql(f"""
+        truncate sale;
+        delete from store; delete from region; delete from department;
+        insert into region select {code}, 'A region' from generate_series(0, {REGIONS - 1}) n;
+        insert into department select {code}, 'A department' from generate_series(1, {DEPARTMENTS}) n;
+        insert into store select {code}, 'A store', (select min(code) from region), '2020-01-01', 0
+          from generate_series(1, {STORES}) n;
         insert into sale select store.code, day, department.code, 1234.56
           from store, unnest(array[date '2025-06-08', date '2026-06-07']) day, department;
         analyze sale""")
 
 
-def is_flat(row, amount):
-    both = {"this_year": amount, "last_year": amount}
-    return row["sales"]["comparable"] == both and row["sales"]["growth_percent"] == 0
+def check_figures(group, stores):
+    """The group is the chain or a region."""
+    assert len(group["departments"]) == DEPARTMENTS
+    for row, lines in [(group, stores * DEPARTMENTS)] + [(row, stores) for row in group["departments"]]:
+        amount = lines * Decimal("1234.56")
+        assert row["sales"]["comparable"] == {"this_year": amount, "last_year": amount}
+        assert row["sales"]["growth_percent"] == 0
 
 
-with server.running():
+def check_split(code_size, regions):
+    """Puts each store in the region at its place in the list, and returns the chain's report."""
+    codes = [str(region).zfill(code_size) for region in regions]
+    run_sql(f"update store set region = (array{codes})[code::int]")
+    sizes = Counter(codes)
+    report = timed(f"codes of {code_size}, {len(sizes)} regions", lambda: call("GET", GROWTH))
+    check_figures(report, STORES)
+    assert [row["region"] for row in report["regions"]] == sorted(sizes)
+    for row in report["regions"]:
+        check_figures(row, sizes[row["region"]])
+    return report
+
+
+def evenly(regions):
+    return [store % regions for store in range(STORES)]
+
+
+def unevenly(regions, rng):
+    """Every region has a store, and the first has most of the rest."""
+    rest = rng.choices(range(regions), [2 * regions] + [1] * (regions - 1), k=STORES - regions)
+    return rng.sample(list(range(regions)) + rest, STORES)
+
+
+def check_chain(code_size, splits):
+    """The last split is also tried at a close, and by region."""
+    timed("loading", lambda: fill_database(code_size))
+    for regions in splits:
+        report = check_split(code_size, regions)
+    close = call("POST", "/closes", {"year": 2026, "week": 19})["number"]
+    assert timed("at a close", lambda: call("GET", f"{GROWTH}&close={close}")) == report
+    first = report["regions"][0]
+    narrowed = timed("by region", lambda: call("GET", f"{GROWTH}&region={first['region']}"))
+    assert narrowed["regions"] == [first]
+    assert (narrowed["sales"], narrowed["departments"]) == (first["sales"], first["departments"])
+
+
+def set_up():
     for year, first_day in [(2025, "2025-02-02"), (2026, "2026-02-01")]:
         call("PUT", f"/calendar/years/{year}", {"first_day": first_day, "weeks": 52})
-    timed("loading", fill_database)
 
-    report = timed("growth", lambda: call("GET", GROWTH))
-    assert is_flat(report, Decimal("864192000.00"))
-    assert len(report["departments"]) == 700
-    assert all(is_flat(row, Decimal("1234560.00")) for row in report["departments"])
-    call("POST", "/closes", {"year": 2026, "week": 19})
-    for others in ["&region=north", "&close=1"]:
-        assert timed(others, lambda: call("GET", GROWTH + others)) == report
+    # Checking these would take most of the script's time.
+    run_sql("alter table sale drop constraint sale_store_fkey, drop constraint sale_department_fkey")
+
+
+if __name__ == "__main__":
+    with server.running():
+        set_up()
+        check_chain(4, [evenly(1)])
+        check_chain(40, [unevenly(100, random.Random(1))])
