@@ -106,9 +106,9 @@ None.
 - Stores, regions and departments can't be deleted. A store that's gone has a closure with no end.
 - Head office may submit sales for any store. The admin's account can't be removed or given a token.
 - Accounts and tokens outlive whoever issued them, and a change of `ADMIN_TOKEN`.
-- The service is sized for up to 1,000 stores with 700 departments each. A larger chain isn't
-  refused, but a growth report that needs over 256 MiB gets 507. A chain that sells in all of those
-  departments every day asks for a whole year by region or by store.
+- The service is sized for up to 1,000 stores with 700 departments each, in up to 500 regions. A larger
+  chain isn't refused, but a growth report that needs over 256 MiB gets 507. A chain that sells in all
+  of those departments every day asks for a whole year by region or by store.
 - Each server runs four growth reports or restatements at a time, since either reads the whole chain.
   Others wait for two minutes, and then get 503.
 - Nothing else limits what one account may ask for. One that asks for hundreds of pages of exclusions

@@ -148,8 +148,10 @@ A report gives 400 for any other parameter, or one with an empty value or none, 
 reply's `field`. So leave `after` out for the first page of a report.
 
 ## How large a chain can be
-The limit is 1,000 stores with 700 departments each. Nothing refuses a larger chain, but a growth
-report that needs over 256 MiB gets 507, as it does with 1,300 departments each.
+The limit is 1,000 stores with 700 departments each, split in any way among up to 500 regions, with
+codes of any length. One day's growth for such a chain takes 2 to 9 s on four cores. Nothing refuses a
+larger chain, but a growth report that needs over 256 MiB gets 507, as it does for 1,000 regions that
+each sell in 700 departments. Such a chain has to ask by region.
 
 On four cores, with 1,000 stores and 20 departments, a week's growth takes about 0.3 s and a year's
 20 s. That grows with the number of sales lines, and a report is stopped after five minutes, or one of
@@ -246,6 +248,7 @@ that it's on for every report, except those for a close from before that rule ex
 - That a close's reports never change, and are those of one moment, even while submissions race it.
   That's tried in simulation, and on a real database by test/races.py.
 - Which reasons are accepted, and the pages of closes, corrections and restatements.
+- That the largest chain gets one day's growth, by test/wide.py and slow/splits.py.
 - That a fifth growth report waits its turn, or gets 503 after two minutes.
 
 test/model.py compares all three reports with a plain model, under 14 calendars. They have holidays in

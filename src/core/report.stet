@@ -80,29 +80,87 @@ pub data Growth is Json {
 }
 
 // One department of one store.
-data Cell { region: Text, department: Text, tally: Tally }
-
-// It keeps no daily sales, so a large chain can be added one store at a time.
-pub type Summary {
-  regions: Set<Text> = Set(),
-  cells: List<Cell> = [],
-  compared_store_days: Int = 0,
-  left_out: Map<Reason, LeftOut> = Map(),
-}
-  claim every cell in @cells { @regions.has(cell.region) }
-  claim every reason, row in @left_out { row.reason == reason }
-
-  // The sums by reason add up to the excluded sales.
-  claim every year: Year {
-    @left_out.values().sum(row => row.sales.cents(year)) == cents_of(@cells, :excluded, year)
-  }
+data Cell { department: Text, tally: Tally }
 
 spec fn cents_of(cells: [Cell], part: Part, year: Year) -> Int {
   cells.sum(cell => cell.tally.cents(part, year))
 }
 
+// What each department sold in a group of stores, which is a region or the chain.
+type Group = Map<Text, Tally>
+
+spec fn cents_in_group(group: Group, part: Part, year: Year) -> Int {
+  group.values().sum(tally => tally.cents(part, year))
+}
+
+spec fn cents_under(group: Group, department: Str, part: Part, year: Year) -> Int {
+  if group.get(department) is some(tally) { tally.cents(part, year) } else { 0 }
+}
+
+// Whether each department has grown by just its own cells, and is new only if it has one.
+spec fn has_grown(before: Group, after: Group, cells: [Cell]) -> Bool {
+  every department: Text {
+    after.has(department)
+        == (before.has(department) or cells.any(cell => cell.department == department))
+      and every part: Part {
+        every year: Year {
+          cents_under(after, department, part, year) - cents_under(before, department, part, year)
+            == cells.sum(cell => if cell.department == department {
+              cell.tally.cents(part, year)
+            } else {
+              0
+            })
+        }
+      }
+  }
+}
+
+fn add_cells(edit group: Group, cells: [Cell]) {
+  claim has_grown(old group, group, cells)
+  claim every part: Part {
+    every year: Year {
+      cents_in_group(group, part, year)
+        == cents_in_group(old group, part, year) + cents_of(cells, part, year)
+    }
+  }
+
+  for at, cell in cells {
+    invariant has_grown(old group, group, cells[..at])
+    invariant every part: Part {
+      every year: Year {
+        cents_in_group(group, part, year)
+          == cents_in_group(old group, part, year) + cents_of(cells[..at], part, year)
+      }
+    }
+
+    edit sum = group.get_or_insert(cell.department, Tally())
+    sum = sum.plus(cell.tally)
+  }
+}
+
+// It keeps nothing for each store or day, so it only grows with the rows of the report.
+pub type Summary {
+  chain: Group = Map(),
+  regions: Map<Text, Group> = Map(),
+  compared_store_days: Int = 0,
+  left_out: Map<Reason, LeftOut> = Map(),
+}
+  claim every part: Part {
+    every year: Year {
+      @regions.values().sum(region => cents_in_group(region, part, year))
+        == cents_in_group(@chain, part, year)
+    }
+  }
+
+  claim every reason, row in @left_out { row.reason == reason }
+
+  // The sums by reason add up to the excluded sales.
+  claim every year: Year {
+    @left_out.values().sum(row => row.sales.cents(year)) == cents_in_group(@chain, :excluded, year)
+  }
+
 pub spec fn Summary.total_cents(self, year: Year) -> Int {
-  cents_of(@cells, :comparable, year) + cents_of(@cells, :excluded, year)
+  cents_in_group(@chain, :comparable, year) + cents_in_group(@chain, :excluded, year)
 }
 
 spec fn left_out_for(rows: Map<Reason, LeftOut>, reason: Reason) -> LeftOut {
@@ -110,18 +168,21 @@ spec fn left_out_for(rows: Map<Reason, LeftOut>, reason: Reason) -> LeftOut {
 }
 
 pub fn Summary.new() -> Summary {
-  claim result.regions.is_empty() and result.cells.is_empty()
+  claim result.chain.is_empty() and result.regions.is_empty()
   claim result.left_out.is_empty() and result.compared_store_days == 0
 
   Summary {}
 }
 
 pub fn Summary.add_store(edit self, region: Str, verdicts: [Verdict], ledger: Ledger) {
+  // The store's departments are added to the chain and to its own region, and no other changes.
+  claim has_grown(old @chain, @chain, cells_of(verdicts, ledger))
+  claim @regions.get(region) is some(own)
+    and has_grown((old @regions).get(region) else Map(), own, cells_of(verdicts, ledger))
   claim every name: Text {
-    @regions.has(name) == (name == region or (old @regions).has(name))
+    name == region or identical(@regions.get(name), (old @regions).get(name))
   }
 
-  claim @cells == old @cells + cells_of(region, verdicts, ledger)
   claim every year: Year {
     @total_cents(year)
       == (old self).total_cents(year)
@@ -135,13 +196,14 @@ pub fn Summary.add_store(edit self, region: Str, verdicts: [Verdict], ledger: Le
     == old @compared_store_days + verdicts.count(each => each.exclusion is none)
   claim has_added(old @left_out, @left_out, verdicts, ledger.whole_store)
 
-  @regions.add(region)
-  @cells.append(cells_of(region, verdicts, ledger))
+  cells = cells_of(verdicts, ledger)
+  add_cells(edit @chain, cells)
+  add_cells(edit @regions.get_or_insert(region, Map()), cells)
   for at, verdict in verdicts {
     invariant has_added(old @left_out, @left_out, verdicts[..at], ledger.whole_store)
     invariant every year: Year {
       @left_out.values().sum(row => row.sales.cents(year))
-        == cents_of(old @cells, :excluded, year)
+        == cents_in_group(old @chain, :excluded, year)
           + cents_judged(verdicts[..at], ledger.whole_store, :excluded, year)
     }
 
@@ -178,13 +240,12 @@ spec fn cents_for(reason: Reason, verdicts: [Verdict], takings: Takings, year: Y
   })
 }
 
-fn cells_of(region: Str, verdicts: [Verdict], ledger: Ledger) -> List<Cell> {
+fn cells_of(verdicts: [Verdict], ledger: Ledger) -> List<Cell> {
   spec departments = ledger.by_department.entry_list()
 
   claim result.size == departments.size
   claim every at, cell in result {
-    cell.region == region
-      and cell.department == departments[at].key
+    cell.department == departments[at].key
       and cell.tally == Tally.of(verdicts, departments[at].value)
   }
 
@@ -196,7 +257,7 @@ fn cells_of(region: Str, verdicts: [Verdict], ledger: Ledger) -> List<Cell> {
   }
 
   cells = ledger.by_department.map((department, takings) => {
-    Cell { region, department, tally: Tally.of(verdicts, takings) }
+    Cell { department, tally: Tally.of(verdicts, takings) }
   })
 
   prove every part: Part {
@@ -211,16 +272,18 @@ fn cells_of(region: Str, verdicts: [Verdict], ledger: Ledger) -> List<Cell> {
 }
 
 pub fn Summary.growth(self) -> Growth {
-  claim sums_up(result.sales, @cells)
+  claim shows_group(result.sales, result.departments, @chain)
   claim every year: Year { result.sales.total.cents(year) == @total_cents(year) }
-  claim shows_departments(result.departments, @cells)
 
   // Each region is listed once, with its own stores' figures and departments.
-  claim lists_once(result.regions.map(row => row.region), @regions.keys())
-  claim every row in result.regions { shows_region(row, @cells) }
+  claim shows_regions(result.regions, @regions)
 
   // No sales are lost or doubled between the chain and its regions.
-  claim add_up_to(result.regions.map(row => row.sales), @cells)
+  claim every part: Part {
+    every year: Year {
+      result.regions.sum(row => row.sales.cents(part, year)) == result.sales.cents(part, year)
+    }
+  }
 
   // Each reason is listed once, and together they account for all that was excluded.
   claim result.compared_store_days == @compared_store_days
@@ -234,13 +297,10 @@ pub fn Summary.growth(self) -> Growth {
     result.left_out.sum(row => row.sales.cents(year)) == result.sales.excluded.cents(year)
   }
 
-  names = @regions.keys().sorted()
-  regions = names.map(region => region_growth(@cells, region))
-  proof groups_add_up(names, regions.map(row => row.sales), @cells, cell => cell.region)
   Growth {
-    sales: figures(@cells),
-    regions,
-    departments: by_department(@cells),
+    sales: figures(@chain),
+    regions: by_region(@regions),
+    departments: by_department(@chain),
     compared_store_days: @compared_store_days,
     left_out: @left_out.values().sorted_by(row => Int(row.reason)),
   }
@@ -259,82 +319,74 @@ spec fn are_distinct(names: [Text]) -> Bool {
   }
 }
 
-spec fn shows_region(row: RegionGrowth, cells: [Cell]) -> Bool {
-  own = cells.filter(cell => cell.region == row.region)
-  sums_up(row.sales, own) and shows_departments(row.departments, own)
-}
-
-spec fn shows_departments(rows: [DepartmentGrowth], cells: [Cell]) -> Bool {
-  lists_once(rows.map(row => row.department), cells.map(cell => cell.department))
-    and add_up_to(rows.map(row => row.sales), cells)
-    and every row in rows {
-      sums_up(row.sales, cells.filter(cell => cell.department == row.department))
-    }
-}
-
-spec fn add_up_to(rows: [Figures], cells: [Cell]) -> Bool {
-  every part: Part {
-    every year: Year {
-      rows.sum(row => row.cents(part, year)) == cents_of(cells, part, year)
-    }
+spec fn shows_regions(rows: [RegionGrowth], regions: Map<Text, Group>) -> Bool {
+  lists_once(rows.map(row => row.region), regions.keys()) and every row in rows {
+    regions.get(row.region) is some(own) and shows_group(row.sales, row.departments, own)
   }
 }
 
-spec fn sums_up(shown: Figures, cells: [Cell]) -> Bool {
-  shown.comparable.this_year == cells.sum(cell => cell.tally.comparable.this_year)
-    and shown.comparable.last_year == cells.sum(cell => cell.tally.comparable.last_year)
-    and shown.excluded.this_year == cells.sum(cell => cell.tally.excluded.this_year)
-    and shown.excluded.last_year == cells.sum(cell => cell.tally.excluded.last_year)
+spec fn shows_group(sales: Figures, rows: [DepartmentGrowth], group: Group) -> Bool {
+  sums_up(sales, group.values()) and shows_departments(rows, group)
+}
+
+spec fn shows_departments(rows: [DepartmentGrowth], group: Group) -> Bool {
+  lists_once(rows.map(row => row.department), group.keys())
+    and every row in rows {
+      group.get(row.department) is some(tally) and sums_up(row.sales, [tally])
+    }
+    and every part: Part {
+      every year: Year {
+        rows.sum(row => row.sales.cents(part, year)) == cents_in_group(group, part, year)
+      }
+    }
+}
+
+spec fn sums_up(shown: Figures, tallies: [Tally]) -> Bool {
+  shown.comparable.this_year == tallies.sum(tally => tally.comparable.this_year)
+    and shown.comparable.last_year == tallies.sum(tally => tally.comparable.last_year)
+    and shown.excluded.this_year == tallies.sum(tally => tally.excluded.this_year)
+    and shown.excluded.last_year == tallies.sum(tally => tally.excluded.last_year)
     and shown.total.this_year == shown.comparable.this_year + shown.excluded.this_year
     and shown.total.last_year == shown.comparable.last_year + shown.excluded.last_year
     and shown.growth_percent == shown.comparable.growth()
     and shown.total_growth_percent == shown.total.growth()
 }
 
-fn region_growth(cells: [Cell], region: Str) -> RegionGrowth {
-  claim result.region == region
-  claim shows_region(result, cells)
+fn by_region(regions: Map<Text, Group>) -> List<RegionGrowth> {
+  claim shows_regions(result, regions)
+  claim every part: Part {
+    every year: Year {
+      result.sum(row => row.sales.cents(part, year))
+        == regions.values().sum(own => cents_in_group(own, part, year))
+    }
+  }
 
-  own = cells.filter(cell => cell.region == region)
-  RegionGrowth { region, sales: figures(own), departments: by_department(own) }
-}
-
-fn by_department(cells: [Cell]) -> List<DepartmentGrowth> {
-  claim shows_departments(result, cells)
-
-  groups = cells.group_by(cell => cell.department)
-  names = groups.keys().sorted()
-  rows = names.map(department => DepartmentGrowth {
-    department,
-    sales: figures(groups.get(department) else panic("it's one of the keys")),
+  var rows = regions.map((region, own) => {
+    RegionGrowth { region, sales: figures(own), departments: by_department(own) }
   })
 
-  prove rows.map(row => row.department) == names
-
-  // No group is empty, so each name is some cell's.
-  prove every name in names {
-    groups.get(name) is some(group)
-      and group.size > 0
-      and cells.has(group[0])
-      and group[0].department == name
-  }
-
-  prove lists_once(names, cells.map(cell => cell.department))
-  prove every row in rows {
-    sums_up(row.sales, cells.filter(cell => cell.department == row.department))
-  }
-
-  prove every at, row in rows {
-    row.department == names[at]
-      and sums_up(row.sales, cells.filter(cell => cell.department == names[at]))
-  }
-
-  proof groups_add_up(names, rows.map(row => row.sales), cells, cell => cell.department)
+  rows.sort_by(row => row.region[..])
   rows
 }
 
-fn figures(cells: [Cell]) -> Figures {
-  claim sums_up(result, cells)
+fn by_department(group: Group) -> List<DepartmentGrowth> {
+  claim shows_departments(result, group)
 
-  Figures.of(cells.map(cell => cell.tally))
+  var rows = group.map((department, tally) => {
+    DepartmentGrowth { department, sales: Figures.of([tally]) }
+  })
+
+  rows.sort_by(row => row.department[..])
+  rows
+}
+
+fn figures(group: Group) -> Figures {
+  claim sums_up(result, group.values())
+  claim every part: Part {
+    every year: Year {
+      result.cents(part, year) == cents_in_group(group, part, year)
+    }
+  }
+
+  Figures.of(group.values())
 }

@@ -33,6 +33,8 @@ pub type Tally {
   claim @comparable.this_year + @excluded.this_year == @total.this_year
   claim @comparable.last_year + @excluded.last_year == @total.last_year
 
+pub fn Tally.new() -> Tally { Tally {} }
+
 pub type Part = comparable | excluded
 
 pub spec fn Tally.cents(self, part: Part, year: Year) -> Int {
@@ -81,7 +83,7 @@ pub fn Tally.of(verdicts: [Verdict], takings: Takings) -> Tally {
   Tally { comparable, excluded, total }
 }
 
-fn Tally.plus(self, other: Tally) -> Tally {
+pub fn Tally.plus(self, other: Tally) -> Tally {
   Tally {
     comparable: @comparable.plus(other.comparable),
     excluded: @excluded.plus(other.excluded),
