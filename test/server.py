@@ -11,10 +11,19 @@ from decimal import Decimal
 TOKEN = "the-admin-token-for-scripts"
 
 
-def call(method, path, body=None):
+def port(replica):
+    """A script that runs several servers numbers them from 0."""
+    return int(os.environ["PORT"]) + replica
+
+
+def url(replica):
+    return f"http://127.0.0.1:{port(replica)}"
+
+
+def call(method, path, body=None, replica=0):
     """Calls as head office, and returns the reply's JSON. Any refusal is an error."""
     request = urllib.request.Request(
-        os.environ["URL"] + path,
+        url(replica) + path,
         method=method,
         data=None if body is None else json.dumps(body).encode(),
         headers={"authorization": f"Bearer {TOKEN}", "content-type": "application/json"},
@@ -48,11 +57,12 @@ def run_sql(statements):
 
 
 @contextlib.contextmanager
-def running():
-    program = subprocess.Popen([os.environ["PROGRAM"]], env={**os.environ, "ADMIN_TOKEN": TOKEN})
+def running(replica=0):
+    settings = {**os.environ, "ADMIN_TOKEN": TOKEN, "PORT": str(port(replica))}
+    program = subprocess.Popen([os.environ["PROGRAM"]], env=settings)
     try:
         deadline = time.monotonic() + 60
-        while not is_up():
+        while not is_up(replica):
             assert program.poll() is None and time.monotonic() < deadline, "it didn't start"
             time.sleep(0.1)
         yield program
@@ -61,9 +71,9 @@ def running():
         program.wait()
 
 
-def is_up():
+def is_up(replica):
     try:
-        urllib.request.urlopen(os.environ["URL"] + "/healthz", timeout=5).close()
+        urllib.request.urlopen(url(replica) + "/healthz", timeout=5).close()
         return True
     except OSError:
         return False
