@@ -94,7 +94,8 @@ covers just the report's stores:
   needs a `reason` of 1 to 200 characters, in the body, or in the query to withdraw. Either may send
   the lines that the day already has. Stores, refits, closures and the calendar can still be changed.
 - **A correction** is kept for each change, with `store`, `day`, the lines `before` and `after`,
-  `reason`, `by` and `at`.
+  `reason`, `by` and `at`. Their list only grows at its end, so paging through it never skips or
+  repeats one, whatever is being corrected meanwhile.
 - **A report with `close`** is what it would have been at the moment of that close. An unknown close
   gets 404, and a period that ends after its `last_day` gets 409 `not_closed`.
 - **A restatement** lists each `store` whose `region` or `sales` in exclusions differ between `closed`
@@ -224,9 +225,9 @@ that it's on for every report, except those for a close from before that rule ex
 **Closing the books**
 - A week may be closed exactly when it has ended, and doesn't end before the latest close. Such a close
   opens no day again. That `POST /closes` obeys this rule, and saves the right last day, is only tested.
-- A submission or a withdrawal never writes a closed day without first recording one correction, and
-  records none if nothing changes. It's only tested that a real change is saved, that its correction
-  has the right lines, and that nothing else writes sales.
+- A submission or a withdrawal that writes a closed day either records one correction or fails, and it
+  records none if nothing changes. It's only tested that a real change is saved, that a failure saves
+  nothing, that a correction has the right lines, and that nothing else writes sales.
 - A report for a close uses no day after that close's last day.
 - A store is restated exactly when its region or its whole-store figures have changed. So moving sales
   between its departments doesn't restate it.
@@ -248,6 +249,8 @@ that it's on for every report, except those for a close from before that rule ex
 - That a close's reports never change, and are those of one moment, even while submissions race it.
   That's tried in simulation, and on a real database by test/races.py.
 - Which reasons are accepted, and the pages of closes, corrections and restatements.
+- That the lists of corrections, closes, accounts and a store's refits and closures gain new items only at
+  their end. test/paging.py also pages through the corrections while two servers are making them.
 - That the largest chain gets one day's growth, by test/wide.py and slow/splits.py.
 - That a fifth growth report waits its turn, or gets 503 after two minutes.
 

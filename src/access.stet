@@ -239,6 +239,22 @@ const books_lock = 0x626f6f6b73
 
 pub fn books_to_edit(_: HeadOffice) -> sql.Writable<Books, sql.Everyone> { Books.rows() }
 
+// ## Lists that are paged by a serial id
+
+// Any numbers would do that nothing else locks.
+pub table SerialList | lock: Int {
+  accounts           | 0x6c69737401
+  corrections        | 0x6c69737402
+  disruptions        | 0x6c69737403
+}
+
+// Call this before adding to the list. A row gets its id before it's committed, so unless its
+// writers take turns, it can appear behind a page that has already been read. The turn lasts until
+// this transaction ends, and holds for every server.
+pub fn take_turn_to_add(edit tx: Tx, list: SerialList) {
+  tx.execute("select pg_advisory_xact_lock({list.lock})")
+}
+
 // ## Tables whose rows are about one store
 
 pub type Stores {}

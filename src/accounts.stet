@@ -32,6 +32,7 @@ fn add_account(office: HeadOffice, edit tx: Tx, new: NewAccount) -> Created<Adde
     }
   }
 
+  access.take_turn_to_add(edit tx, :accounts)
   Created(row.required(tx.execute_one<Added>("""
     insert into {access.accounts(office)} (name, role, store)
     values ({new.name}, {new.role}, {new.store}) returning id

@@ -23,8 +23,10 @@ type Reason = Text
 // Both lists are in order of department. A day with no lines isn't submitted.
 pub data Change { store: Code, day: Date, before: List<Line>, after: List<Line> }
 
-// `after_close` is the latest close's number, so the change is in none up to that one.
-pub fn record(user: User, edit tx: Tx, after_close: Int, change: Change, given: Text?) {
+// Shows that the caller may change a closed day, and has said why.
+pub type Permit { rows: sql.Writable<access.Corrections, sql.Everyone>, reason: Reason }
+
+pub fn permit(user: User, given: Text?) -> Permit {
   rows = access.corrections_to_add(user)
     else fail error.conflict("that day is closed", code: "day_closed")
   reason = error.check_field(
@@ -33,11 +35,17 @@ pub fn record(user: User, edit tx: Tx, after_close: Int, change: Change, given: 
     "is needed to change a closed day, and must be 1 to 200 characters, not blank",
   )
 
+  Permit { rows, reason }
+}
+
+// `after_close` is the latest close's number, so the change is in none up to that one.
+pub fn record(user: User, edit tx: Tx, after_close: Int, change: Change, allowed: Permit) {
+  access.take_turn_to_add(edit tx, :corrections)
   by = user.name(edit tx)
   tx.execute("""
-    insert into {rows} (after_close, store, day, before, after, reason, by, at)
+    insert into {allowed.rows} (after_close, store, day, before, after, reason, by, at)
     values ({after_close}, {change.store}, {change.day}, {AsText(change.before)},
-      {AsText(change.after)}, {reason}, {by}, {Clock.now()})
+      {AsText(change.after)}, {allowed.reason}, {by}, {Clock.now()})
     """)
 }
 

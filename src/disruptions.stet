@@ -32,6 +32,7 @@ data Recorded is Json, Row { id: Int, kind: DisruptionKind, first_day: Date, las
 fn add_disruption(office: HeadOffice, edit tx: Tx, store: Code, new: Details) -> Created<Recorded> {
   _ = error.found(tx.find<stores.Store>(access.stores_to_edit(office), store))
   new.check_order()
+  access.take_turn_to_add(edit tx, :disruptions)
   Created(row.required(tx.execute_one<Recorded>("""
     insert into {access.disruptions_to_edit(office)} (store, kind, first_day, last_day)
     values ({store}, {new.kind}, {new.first_day}, {new.last_day}) returning *

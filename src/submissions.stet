@@ -43,14 +43,24 @@ fn submit(user: User, edit tx: Tx, store: Code, day: SavedDate, body: Submission
 
 // Every change to sales is made here.
 fn replace_day(user: User, edit tx: Tx, store: Code, day: Date, lines: [Line], reason: Text?) {
-  // A closed day is only written after a correction from the lines that it had to the new ones.
+  // A closed day is only written by someone who may correct it, and only kept with a correction
+  // from the lines that it had to the new ones. A failure rolls the write back.
   claim before save_lines(_, _, _, _, _) {
     any access.hold_books(_) returned held {
       day.day_number() > (held.closed_to?.day_number() else day.day_number() - 1)
-        or corrections.record(_, _, held.latest_close, _, _) returned _
+        or corrections.permit(user, reason) returned _
     }
   }
 
+  claim if succeeds {
+    after corrections.permit(_, _) returned _ { corrections.record(_, _, _, _, _) returned _ }
+  }
+
+  claim before corrections.record(_, _, after_close, _, _) {
+    any access.hold_books(_) returned held { after_close == held.latest_close }
+  }
+
+  claim before read_lines(_, _, _, _) { save_lines never called }
   claim before corrections.record(_, _, _, change, _) {
     change.store == store
       and change.day == day
@@ -60,28 +70,28 @@ fn replace_day(user: User, edit tx: Tx, store: Code, day: Date, lines: [Line], r
 
   // There's at most one correction, and none without a change.
   claim corrections.record.calls.size <= 1
-  claim before corrections.record(_, _, _, change, _) { change.before != change.after }
-  claim if succeeds {
-    after corrections.record(_, _, _, _, _) returned _ {
-      save_lines(_, _, store, day, lines) returned _
-    }
+  claim before corrections.record(_, _, _, change, _) {
+    change.before != change.after and save_lines(_, _, store, day, lines) returned _
   }
 
   books = access.hold_books(edit tx)
-  if closing.is_closed(day.day_number(), books.last_closed_day()) {
-    before = read_lines(user, edit tx, store, day)
-    after = in_order(lines)
-    if before == after { return }
-    corrections.record(
-      user,
-      edit tx,
-      books.latest_close,
-      Change { store, day, before, after },
-      reason,
-    )
+  if not closing.is_closed(day.day_number(), books.last_closed_day()) {
+    return save_lines(user, edit tx, store, day, lines)
   }
 
+  change = Change {
+    store,
+    day,
+    before: read_lines(user, edit tx, store, day),
+    after: in_order(lines),
+  }
+
+  if change.before == change.after { return }
+  allowed = corrections.permit(user, reason)
   save_lines(user, edit tx, store, day, lines)
+
+  // This comes last, since every other correction waits from here until the commit.
+  corrections.record(user, edit tx, books.latest_close, change, allowed)
 }
 
 fn in_order(lines: [Line]) -> List<Line> { lines.sorted_by(line => line.department[..]) }
