@@ -1316,16 +1316,20 @@ test "a restatement refuses what exclusions would, then or now" {
 
 const week_19: Str = "year=2026&from_week=19&to_week=19"
 
+fn sell_in_week_19(store: Str, last_year: Int, this_year: Int) {
+  for day in 0..7 {
+    sell(store, "2025-06-{(8 + day).zero_pad(2)}", last_year)
+    sell(store, "2026-06-{(7 + day).zero_pad(2)}", this_year)
+  }
+}
+
 // Leeds is flat, and Bath grows by a tenth.
 fn set_up_week_19() {
   record_years()
   for code in ["food", "cafe"] { record("/departments/{code}", `{"name":"A department"}`) }
   for (store, last_year, this_year) in [("leeds", 1000, 1000), ("bath", 500, 550)] {
     open_store(store, "north", "2015-03-01")
-    for day in 0..7 {
-      sell(store, "2025-06-{(8 + day).zero_pad(2)}", last_year)
-      sell(store, "2026-06-{(7 + day).zero_pad(2)}", this_year)
-    }
+    sell_in_week_19(store, last_year, this_year)
   }
 }
 
@@ -1502,6 +1506,56 @@ test "a close from before there was no_trade still compares its days of zeros" {
     expect growth_of_week_19("&close=1").body == published.body
     expect growth_of_week_19("&close=2").body == today.body
     expect breaks_a_rule("update close set leaves_out_zeros = true")
+  })
+}
+
+// `others` is any more of the body's fields, each after a comma.
+fn put_york(name: Str, others: Str = "") -> Reply {
+  body = "\{\"name\":\"{name}\",\"region\":\"north\",\"opened_on\":\"2025-06-08\"{others}}"
+  admin().put("/stores/york", body)
+}
+
+// The chain is flat, but York had an opening rush in last year's week 19.
+fn set_up_opening_rush() {
+  record_years()
+  record("/departments/food", `{"name":"Food"}`)
+  for store in ["leeds", "bath"] { open_store(store, "north", "2015-03-01") }
+  expect put_york("York", `,"settling_days":7`).status() == 204
+  for (store, last_year, this_year) in [
+    ("leeds", 1000, 1000),
+    ("bath", 500, 500),
+    ("york", 2000, 1000),
+  ] {
+    sell_in_week_19(store, last_year, this_year)
+  }
+}
+
+test "renaming a store keeps its settling days, and the chain's growth" {
+  with_server(() => {
+    set_up_opening_rush()
+    expect put_york("York Central").status() == 204
+    york = admin().get("/stores/york")
+    expect york.text_at("name") == "York Central" and york.int_at("settling_days") == 7
+    growth = growth_of_week_19()
+    expect growth.json_at("sales.growth_percent") == "0.00"
+    expect growth.json_at("sales.comparable") == `{"this_year":10500.00,"last_year":10500.00}`
+  })
+}
+
+test "settling days can be set to 0 but not to null, and a new store has 0" {
+  with_server(() => {
+    set_up_opening_rush()
+    before = admin().get("/stores/york").body
+    refused = put_york("York Central", `,"settling_days":null`)
+    expect refused.status() == 400 and refused.text_at("field") == "settling_days"
+    expect admin().get("/stores/york").body == before
+
+    expect put_york("York", `,"settling_days":0`).status() == 204
+    growth = growth_of_week_19()
+    expect growth.json_at("sales.growth_percent") == "-28.57"
+    expect growth.json_at("sales.comparable") == `{"this_year":17500.00,"last_year":24500.00}`
+    open_store("hull")
+    expect admin().get("/stores/hull").int_at("settling_days") == 0
   })
 }
 
