@@ -77,6 +77,41 @@ test "a store needs a known region and a real date" {
   })
 }
 
+data StoreChange {
+  is_york: Bool,
+  is_renamed: Bool,
+  is_moved: Bool,
+  is_reopened: Bool,
+  settling_days: u8?,
+}
+
+test "a store has what was last sent for each of its fields" (changes: [StoreChange; 6]) {
+  with_server(() => {
+    for region in ["north", "south"] { record("/regions/{region}", `{"name":"A region"}`) }
+    var last_sent = Map<Text, Int>()
+    for change in changes {
+      code = if change.is_york { "york" } else { "leeds" }
+      var body = json.object()
+        .text("name", if change.is_renamed { "Central" } else { "High Street" })
+        .text("region", if change.is_moved { "south" } else { "north" })
+        .text("opened_on", if change.is_reopened { "2026-01-01" } else { "2020-01-01" })
+      if change.settling_days is some(days) {
+        body = body.put("settling_days", days)
+        last_sent[code] = days
+      }
+
+      sent = body.finish()
+      record("/stores/{code}", sent)
+      saved = admin().get("/stores/{code}")
+      for field in ["name", "region", "opened_on"] {
+        expect saved.text_at(field) == json.parse(sent).at(field).text()
+      }
+
+      expect saved.int_at("settling_days") == (last_sent.get(code) else 0)
+    }
+  })
+}
+
 fn add_manager(store: Str) -> TestClient {
   body = json.object().text("name", store).text("role", "manager").text("store", store).finish()
   id = admin().post("/accounts", body).int_at("id")
