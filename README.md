@@ -122,7 +122,7 @@ holidays are named by codes of lower-case letters, digits and hyphens.
 | `POST /accounts/:id/token` | None. It returns a new `token`, and ends the last one |
 | `GET /accounts`, `DELETE /accounts/:id` | |
 | `PUT /regions/:code`, `PUT /departments/:code` | `name` |
-| `PUT /stores/:store` | `name`, `region`, `opened_on`, and any `settling_days` |
+| `PUT /stores/:store` | `name`, `region`, `opened_on`, and any `settling_days`. Without those, a store keeps its own, and a new one has 0 |
 | `POST /stores/:store/disruptions` | `kind` (`refit` or `closure`), `first_day`, and `last_day` unless it has no end |
 | `PUT` or `DELETE /stores/:store/disruptions/:id` | The same, for `PUT` |
 | `PUT` or `DELETE /calendar/years/:year` | `first_day` and `weeks` (52 or 53), for `PUT` |

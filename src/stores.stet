@@ -27,21 +27,19 @@ pub data Store {
 pub Store is Json
 pub Store is Row { keyed_by = ["code"] }
 
-data Opening is Json {
-  name: Name,
-  region: Code,
-  opened_on: SavedDate,
-  settling_days: SettlingDays = 0,
-}
+// Without `settling_days`, a store keeps those that it has, and a new one has 0.
+data Opening { name: Name, region: Code, opened_on: SavedDate, settling_days: SettlingDays? }
+Opening is Json { null_is_none = false }
 
 fn put_store(office: HeadOffice, edit tx: Tx, store: Code, body: Opening) {
   known = tx.one<Heading>("select * from {access.regions()} where code = {body.region}")
   region = error.check_field("region", known, "isn't a known region")
   tx.execute("""
     insert into {access.stores_to_edit(office)} (code, name, region, opened_on, settling_days)
-    values ({store}, {body.name}, {region.code}, {body.opened_on}, {body.settling_days})
+    values ({store}, {body.name}, {region.code}, {body.opened_on}, {body.settling_days else 0})
     on conflict (code) do update set name = excluded.name, region = excluded.region,
-      opened_on = excluded.opened_on, settling_days = excluded.settling_days
+      opened_on = excluded.opened_on,
+      settling_days = coalesce({body.settling_days}, store.settling_days)
     """)
 }
 
