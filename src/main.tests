@@ -1324,8 +1324,8 @@ test "a restatement refuses what exclusions would, then or now" {
     set_up_closed_books()
     expect_refusal("/reports/restatement?{the_week}", "close")
     expect_refusal("/reports/restatement?{the_week}&close=", "close")
-    expect_refusal("{restatement}&region=north", "region")
-    expect_refusal("{restatement}&store=leeds", "store")
+    expect_refusal("{restatement}&department=food", "department")
+    expect_refusal("{restatement}&store=", "store")
     expect_refusal("{restatement}&after=", "after")
 
     expect admin().delete("/calendar/years/2024").status() == 204
@@ -1591,6 +1591,70 @@ test "settling days can be set to 0 but not to null, and a new store has 0" {
     expect growth.json_at("sales.comparable") == `{"this_year":17500.00,"last_year":24500.00}`
     open_store("hull")
     expect admin().get("/stores/hull").int_at("settling_days") == 0
+  })
+}
+
+// After the close, Leeds is corrected, and Bath moves to a new region.
+fn set_up_move_south() {
+  set_up_opening_rush()
+  expect close_week(2026, 19).status() == 201
+  expect correct(admin(), "leeds", "2026-06-07", 1070).status() == 204
+  open_store("bath", "south", "2015-03-01")
+}
+
+fn restate_week_19(others: Str, client: TestClient = admin()) -> Reply {
+  client.get("/reports/restatement?{week_19}&close=1{others}")
+}
+
+test "a restatement can be narrowed to a store, or to a region's stores then and now" {
+  with_server(() => {
+    set_up_move_south()
+    whole = restate_week_19("")
+    expect stores_in(whole) == ["bath", "leeds"]
+    (bath, leeds) = (whole.json_at("items.0"), whole.json_at("items.1"))
+    expect restate_week_19("&region=north").body == whole.body
+    expect items_of(restate_week_19("&region=south")) == [bath]
+    expect items_of(restate_week_19("&store=leeds")) == [leeds]
+    expect items_of(restate_week_19("&region=north&store=bath")) == [bath]
+    for filter in ["&store=york", "&region=south&store=leeds"] {
+      expect restate_week_19(filter).body == `{"items":[]}`
+    }
+
+    first = restate_week_19("&region=north&limit=1")
+    second = restate_week_19("&region=north&limit=1&after={first.text_at("next")}")
+    expect items_of(first) == [bath] and items_of(second) == [leeds]
+    expect not second.contains(`"next"`)
+    expect not restate_week_19("&region=south&limit=1").contains(`"next"`)
+
+    // North's sales at the close, less Bath's, plus what Leeds gained, are today's.
+    sold = "sales.comparable.this_year"
+    expect growth_of_week_19("&region=north&close=1").json_at(sold) == "10500.00"
+    expect whole.json_at("items.0.closed.{sold}") == "3500.00"
+    expect whole.json_at("items.1.closed.{sold}") == "7000.00"
+    expect whole.json_at("items.1.now.{sold}") == "7070.00"
+    expect growth_of_week_19("&region=north").json_at(sold) == "7070.00"
+  })
+}
+
+test "a restatement's region and store have to exist today, and a manager gets only their own" {
+  with_server(() => {
+    set_up_move_south()
+    for filter in ["&region=west", "&store=hull"] { expect restate_week_19(filter).status() == 404 }
+    expect_refusal("/reports/restatement?{week_19}&close=1&region=", "region")
+
+    manager = add_manager("leeds")
+    expect stores_in(restate_week_19("&region=north", manager)) == ["leeds"]
+    expect restate_week_19("&region=south", manager).body == `{"items":[]}`
+    expect restate_week_19("&store=bath", manager).status() == 404
+    expect told(restate_week_19("&store=bath", manager))
+      == told(restate_week_19("&store=hull", manager))
+    expect stores_in(restate_week_19("&region=north", add_manager("bath"))) == ["bath"]
+
+    open_store("hull", "west")
+    expect correct(admin(), "hull", "2026-06-07", 30).status() == 204
+    for filter in ["&region=west", "&store=hull"] {
+      expect stores_in(restate_week_19(filter)) == ["hull"]
+    }
   })
 }
 
