@@ -1874,7 +1874,9 @@ fn pry(client: TestClient) -> List<Text> {
   }
 
   for report in ["growth", "exclusions", "restatement"] {
-    for filter in ["", "&region=north", "&store=leeds", "&limit=1"] {
+    for filter in [
+      "", "&region=north", "&region=south", "&store=leeds", "&store=york", "&limit=1",
+    ] {
       for period in [easter, "year=2026"] {
         paths.push("/reports/{report}?{period}&close=1{filter}")
       }

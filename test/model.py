@@ -382,14 +382,27 @@ def all_reports(query):
     }
 
 
-def check_restatement(query, then, now, closed_growth, growth_now):
+def check_restatement(rng, query, then, now, closed_growth, growth_now):
     nothing = figures(RETAIL, {}, [], [], [])
     both = [{"store": store, "closed": then.get(store, {**now[store], "sales": nothing}), "now": now[store]} for store in now]
-    items = list(server.pages(f"/reports/restatement?{query}&limit=2"))
-    assert items == [item for item in both if item["closed"] != item["now"]], query
 
-    # Tie the two growth reports together, as finance would.
+    def restate(region, store):
+        among = "".join(f"&{name}={code}" for name, code in [("region", region), ("store", store)] if code)
+        items = list(server.pages(f"/reports/restatement?{query}{among}&limit=2"))
+        assert items == [
+            item
+            for item in both
+            if item["closed"] != item["now"]
+            and region in [None, item["closed"]["region"], item["now"]["region"]]
+            and store in [None, item["store"]]
+        ], (query, among)
+        return items
+
     for region in [None, "north", "south"]:
+        restate(region, rng.choice(list(now)))
+
+        # Tie the two growth reports together, as finance would.
+        items = restate(region, None)
         was, today = (
             next(row["sales"] for row in [report] + report["regions"] if row.get("region") == region)
             for report in [closed_growth, growth_now]
@@ -404,7 +417,7 @@ def check_restatement(query, then, now, closed_growth, growth_now):
 
 def check_closes(sales):
     """Each close is of 2023's last week, which only ever moves later."""
-    rng = random.Random(2)
+    rng, picks = random.Random(2), random.Random(3)
     moved = Calendar(FIRST_DAY + timedelta(3), [52, 53, 52], {"fair": ["2023-01-20", "2024-02-20"]})
     calendar, published, corrections = RETAIL, [], []
     replace_calendar(calendar)
@@ -432,7 +445,7 @@ def check_closes(sales):
         for query, earlier, reports, then in published:
             growth_now, now = today[query]
             assert all_reports(f"{query}&close={earlier}") == reports, (query, earlier)
-            check_restatement(f"{query}&close={earlier}", then, now, reports["growth"], growth_now)
+            check_restatement(picks, f"{query}&close={earlier}", then, now, reports["growth"], growth_now)
 
 
 with server.running():
