@@ -29,7 +29,8 @@ None.
 12. A closed day's sales never change without exactly one correction that shows it. A submission
     that races a close is either in that close, or treated as coming after it.
 13. A close's comparable, excluded and total sales, plus the restatement's differences, are exactly
-    today's, for the chain and each region, in both years.
+    today's, for the chain and each region, in both years. For a region, the restatement that's narrowed
+    to it is enough. A store counts on each side only if it was in that region then.
 14. A pair is left out as `no_trade` exactly when one of its days has nothing but zeros, and no other
     reason applies, unless the report is for a close from before `no_trade` existed.
 15. Leaving a pair out as `no_trade` changes no total. Its sales only move from comparable to excluded.
@@ -89,7 +90,8 @@ None.
 - Who may see a close's reports goes by today's accounts. A manager whose store was added since gets
   a report with no stores.
 - A restatement looks its period up in both calendars, the close's first. So if a year has been
-  moved, the same weeks are different days then and now.
+  moved, the same weeks are different days then and now. A 404 for its `region` or `store` comes after
+  the period's refusals.
 - A submission has at least one line. A department that it omits sold nothing. A day with any line
   above or below zero did trade, in all of its departments, even if its lines add up to zero.
 - The restatement of a close from before `no_trade` existed lists each store whose figures that
@@ -112,7 +114,7 @@ None.
 - The service is sized for up to 1,000 stores with 700 departments each, in up to 500 regions. A larger
   chain isn't refused, but a growth report that needs over 256 MiB gets 507. A chain that sells in all
   of those departments every day asks for a whole year by region or by store.
-- Each server runs four growth reports or restatements at a time, since either reads the whole chain.
+- Each server runs four growth reports or restatements at a time, since either may read the whole chain.
   Others wait for two minutes, and then get 503.
 - Nothing else limits what one account may ask for. One that asks for hundreds of pages of exclusions
   at once holds up its own submissions, which may get 503, and other accounts' by a few seconds.

@@ -100,6 +100,10 @@ covers just the report's stores:
   gets 404, and a period that ends after its `last_day` gets 409 `not_closed`.
 - **A restatement** lists each `store` whose `region` or `sales` in exclusions differ between `closed`
   and `now`. A store that was added since sold nothing then, in its present region.
+- **A narrowed restatement** has the same entries, for just one `store`, or for the stores that were in
+  a `region` at the close or are in it now. With both, a store has to match both. To tie a region's
+  figures to today's, count a store on each side only if it was in that region then. A region or store
+  that doesn't exist today gets 404, and one that was added since the close is accepted.
 
 A close copies the stores, regions, refits, closures and calendar, but no sales. Its reports take a
 corrected day's sales from the first correction since. So **never write to a closed day except through
@@ -141,7 +145,7 @@ holidays are named by codes of lower-case letters, digits and hyphens.
 | `GET /reports/restatement` | Gives the stores whose figures have changed since a `close` |
 
 A report takes `year`, with any `from_week` and `to_week`, or else `from` and `to` dates that span up
-to 53 weeks. Each takes `close`, which a restatement needs. Growth and exclusions can be narrowed by
+to 53 weeks. Each takes `close`, which a restatement needs. All but the pairs can be narrowed by
 `region` or `store`. Lists, exclusions and restatements come in pages: pass a page's `next` as `after`,
 with any `limit`.
 
@@ -156,7 +160,8 @@ each sell in 700 departments. Such a chain has to ask by region.
 
 On four cores, with 1,000 stores and 20 departments, a week's growth takes about 0.3 s and a year's
 20 s. That grows with the number of sales lines, and a report is stopped after five minutes, or one of
-CPU time. So if hundreds of departments sell every day, ask for a year by region or by store.
+CPU time. So if hundreds of departments sell every day, ask for a year's growth or restatement by
+region or by store, which only reads those stores' sales.
 
 For that chain, a close takes under 0.1 s and about 120 KB. A report takes about as long with `close`,
 and a whole restatement about one and a half times as long. If every store has corrected one of its
@@ -239,7 +244,8 @@ that it's on for every report, except those for a close from before that rule ex
 - Reading the calendar, and each store's region, opening, refits, closures and sales, as they are now
   or were at a close.
 - Handing each store to the rules once, and writing the replies, including the rows of `/reports/pairs`.
-- Finding a restatement's figures and its days of zeros, which it does in SQL of its own.
+- Finding a restatement's stores, its figures and its days of zeros, which it does in SQL of its own.
+  slow/restatement.py checks that a tenth of the chain takes under a quarter of the time.
 - The order of a report's other rows, which way a half is rounded, and whether a day near the
   calendar's start gets `no_last_year` or a holiday's reason.
 - Who may see and change what. A test tries every route as another store's manager, and another
@@ -257,7 +263,8 @@ that it's on for every report, except those for a close from before that rule ex
 test/model.py compares all three reports with a plain model, under 14 calendars. They have holidays in
 week 53, before the first day and past the last, and the sales have days of zeros and lines that cancel
 out. It then makes six closes, and changes sales, stores, refits and the calendar after each. Every
-close's reports have to stay the same, and the corrections and restatements have to match the model.
+close's reports have to stay the same, and the corrections and restatements, whole and narrowed, have to
+match the model.
 
 That the saved calendar is valid isn't proved, but checked at each change: by the route, which says
 what's wrong, and again by the database, whichever route or program wrote to it.

@@ -134,18 +134,18 @@ fn CalendarDay.of(calendar: Calendar, day: Day) -> CalendarDay {
 data WantedStores is http.Query { region: Code?, store: Code? }
 
 // A misspelled code gets 404, since an empty report would look like an answer.
-fn WantedStores.rows(self, user: User, edit tx: Tx, as_of: AsOf) -> sql.Rows<Store> {
-  var rows = as_of.stores(user)
+fn WantedStores.check_known(self, user: User, edit tx: Tx, as_of: AsOf) {
   if @region is some(region) {
     _ = error.found(tx.one<Heading>("select * from {as_of.regions()} where code = {region}"))
-    rows = rows.where("region = {region}")
   }
 
-  if @store is some(store) {
-    _ = error.found(tx.find<Store>(as_of.stores(user), store))
-    rows = rows.where("code = {store}")
-  }
+  if @store is some(store) { _ = error.found(tx.find<Store>(as_of.stores(user), store)) }
+}
 
+fn WantedStores.rows(self, user: User, as_of: AsOf) -> sql.Rows<Store> {
+  var rows = as_of.stores(user)
+  if @region is some(region) { rows = rows.where("region = {region}") }
+  if @store is some(store) { rows = rows.where("code = {store}") }
   rows
 }
 
@@ -191,8 +191,8 @@ fn growth_report(
 
   Scope { as_of, calendar, period } = Scope.read(edit tx, wanted, at.close)
   lined_up = slots.line_up(calendar, period)
-  rows = among.rows(user, edit tx, as_of)
-  chosen = tx.all<Store>("select * from {rows}")
+  among.check_known(user, edit tx, as_of)
+  chosen = tx.all<Store>("select * from {among.rows(user, as_of)}")
   comparer = Comparer.read(user, edit tx, as_of, chosen, lined_up)
 
   var summary = Summary(), takings: Takings = Map()
@@ -253,8 +253,8 @@ fn list_exclusions(
   check_parameters(request, ["region", "store", "after", "limit"])
   Scope { as_of, calendar, period } = Scope.read(edit tx, wanted, at.close)
   lined_up = slots.line_up(calendar, period)
-  rows = among.rows(user, edit tx, as_of)
-  page = tx.page<Store>(rows, "code", paging.page())
+  among.check_known(user, edit tx, as_of)
+  page = tx.page<Store>(among.rows(user, as_of), "code", paging.page())
   comparer = Comparer.read(user, edit tx, as_of, page.items, lined_up)
   items = page.items.map(store => StoreExclusions.of(store, comparer.compare(user, edit tx, store)))
   Page { items, next: page.next }
@@ -320,12 +320,13 @@ fn list_restatement(
   request: http.Request,
   wanted: WantedPeriod,
   at: WantedClose,
+  among: WantedStores,
   paging: owned.Wanted<50>,
 ) -> Page<Restated> {
-  check_parameters(request, ["after", "limit"])
+  check_parameters(request, ["region", "store", "after", "limit"])
   close = error.check_field("close", at.close, "is needed")
   turns.run_when_free("growth", () => max_long_reports, 2m, () => {
-    db.snapshot(tx => restate(user.readmit(edit tx), edit tx, wanted, close, paging.page()))
+    db.snapshot(tx => restate(user.readmit(edit tx), edit tx, wanted, close, among, paging.page()))
   }) else fail too_busy()
 }
 
@@ -336,18 +337,25 @@ fn restate(
   edit tx: Tx,
   wanted: WantedPeriod,
   close: Int,
+  among: WantedStores,
   paging: PageRequest,
 ) -> Page<Restated> {
   (closed, now) = (Scope.read(edit tx, wanted, close), Scope.read(edit tx, wanted, none))
   closed_slots = slots.line_up(closed.calendar, closed.period)
   slots_now = slots.line_up(now.calendar, now.period)
 
-  // No store is ever removed, so today's are all that there have been. One change more than a page
-  // holds shows that there's another page.
+  // No store or region is ever removed, so today's are all that there have been. A store that has
+  // moved belongs to the restatements of both its regions.
+  among.check_known(user, edit tx, :now)
+  chosen = access.stores(user).where("""
+    code in (select code from {among.rows(user, closed.as_of)})
+    or code in (select code from {among.rows(user, :now)})
+    """)
+
+  // One change more than a page holds shows that there's another page.
   var changed = List<Restated>(), after = paging.after
   loop {
-    batch =
-      tx.page<Store>(access.stores(user), "code", PageRequest { after, limit: stores_at_a_time })
+    batch = tx.page<Store>(chosen, "code", PageRequest { after, limit: stores_at_a_time })
     codes = batch.items.map(store => store.code)
     closed_stores =
       tx.all<Store>("select * from {closed.as_of.stores(user)} where code = any({codes})")
