@@ -1658,6 +1658,53 @@ test "a restatement's region and store have to exist today, and a manager gets o
   })
 }
 
+test "a correction shows its account, even one that had the admin's name and is gone" {
+  with_server(() => {
+    set_up_opening_rush()
+    expect close_week(2026, 19).status() == 201
+    expect correct(admin(), "leeds", "2026-06-07", 1070).status() == 204
+    namesake = add_head_office("admin")
+    id = admin().get("/accounts").int_at("items.1.id")
+    expect correct(namesake, "leeds", "2026-06-08", 1070).status() == 204
+    expect admin().delete("/accounts/{id}").status() == 204
+
+    listed = admin().get("/corrections")
+    expect listed.text_at("items.0.by") == "admin" and listed.text_at("items.1.by") == "admin"
+    expect listed.int_at("items.0.account") == 1 and listed.int_at("items.1.account") == id
+
+    kill()
+    start([])
+    next = admin().post("/accounts", `{"name":"admin","role":"head_office"}`).int_at("id")
+    expect next != 1 and next != id
+  })
+}
+
+test "a correction from before they had accounts is listed as it was" {
+  saved: [Sql] = [
+    "insert into trading_year values (2026, '2026-02-01', 52)",
+    "insert into region values ('north', 'North')",
+    "insert into department values ('food', 'Food')",
+    "insert into store values ('leeds', 'Leeds', 'north', '2015-03-01', 0)",
+    "insert into close values (1, 2026, 19, '2026-06-13', '2026-06-15T09:00:00Z', true)",
+    "update books set latest_close = 1, closed_to = '2026-06-13'",
+    """
+      insert into correction (after_close, store, day, before, after, reason, by, at)
+      values (1, 'leeds', '2026-06-07',
+        jsonb_build_array(jsonb_build_object('department', 'food', 'amount', 5)), '[]',
+        'sent twice', 'admin', '2026-06-16T09:00:00Z')
+      """,
+  ]
+
+  test_db.run(main, database.Migrations.steps[..22], inserts: saved, () => {
+    expect correct(admin(), "leeds", "2026-06-07", 1070).status() == 204
+    listed = admin().get("/corrections")
+    expect listed.json_at("items.0")
+      == `{"store":"leeds","day":"2026-06-07","before":[{"department":"food","amount":5.00}],`
+        + `"after":[],"reason":"sent twice","by":"admin","at":"2026-06-16T09:00:00.000Z"}`
+    expect listed.int_at("items.1.account") == 1
+  })
+}
+
 // Runs `scene` while four growth reports are under way. They'd take minutes over the stores, since
 // the database is slow until `scene` ends.
 fn during_four_reports(scene: concurrent fn()) {
