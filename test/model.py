@@ -3,6 +3,7 @@
 reports with a plain model of the rules in README.md and NOTES.md, under one calendar after another.
 CALENDARS sets how many of those are random. Then it closes the books several times, changing
 everything in between."""
+import contextlib
 import os
 import random
 from collections import Counter
@@ -327,6 +328,23 @@ def check_calendar(title, calendar, sales, single_weeks):
         check_books(calendar, sales, year)
 
 
+used_ids = {1}
+
+
+@contextlib.contextmanager
+def someone_in_head_office(rng):
+    """Yields the id, name and token of the admin, or of an account that's removed afterwards. Names repeat."""
+    if rng.random() < 0.3:
+        yield 1, "admin", server.TOKEN
+        return
+    name = rng.choice(["admin", "ann"])
+    account = call("POST", "/accounts", {"name": name, "role": "head_office"})["id"]
+    assert account not in used_ids
+    used_ids.add(account)
+    yield account, name, call("POST", f"/accounts/{account}/token")["token"]
+    call("DELETE", f"/accounts/{account}")
+
+
 def change_sales(rng, calendar, sales, closed_to):
     """Sends, repeats and withdraws days. Returns the corrections that this should make."""
     def lines(key):
@@ -337,18 +355,20 @@ def change_sales(rng, calendar, sales, closed_to):
     for store, on in [(rng.choice(list(STORES)), rng.choice(days)) for _ in range(54)]:
         key, path, before = (store, on), f"/stores/{store}/sales/{on}", lines((store, on))
         step = rng.choice(["send", "quieten", "repeat", "withdraw"]) if before else "send"
-        if step == "withdraw":
-            del sales[key]
-            call("DELETE", f"{path}?reason={step}")
-        else:
-            if step == "send":
-                sales[key] = {each: Decimal(rng.randint(-500, 50_000)) / 100 for each in rng.sample(DEPARTMENTS, 2)}
-            elif step == "quieten":
-                sales[key] = quiet_day(rng)
-            sent = [{**line, "amount": float(line["amount"])} for line in reversed(lines(key))]
-            call("PUT", path, {"lines": sent, "reason": step})
+        with someone_in_head_office(rng) as (account, name, token):
+            if step == "withdraw":
+                del sales[key]
+                call("DELETE", f"{path}?reason={step}", token=token)
+            else:
+                if step == "send":
+                    sales[key] = {each: Decimal(rng.randint(-500, 50_000)) / 100 for each in rng.sample(DEPARTMENTS, 2)}
+                elif step == "quieten":
+                    sales[key] = quiet_day(rng)
+                sent = [{**line, "amount": float(line["amount"])} for line in reversed(lines(key))]
+                call("PUT", path, {"lines": sent, "reason": step}, token=token)
         if on <= closed_to and lines(key) != before:
-            corrections.append({"store": store, "day": str(on), "before": before, "after": lines(key), "reason": step, "by": "admin"})
+            change = {"store": store, "day": str(on), "before": before, "after": lines(key)}
+            corrections.append({**change, "reason": step, "by": name, "account": account})
     return corrections
 
 

@@ -20,13 +20,13 @@ def url(replica):
     return f"http://127.0.0.1:{port(replica)}"
 
 
-def call(method, path, body=None, replica=0):
-    """Calls as head office, and returns the reply's JSON. Any refusal is an error."""
+def call(method, path, body=None, replica=0, token=TOKEN):
+    """Calls as the admin or the token's account, and returns the reply's JSON. Any refusal is an error."""
     request = urllib.request.Request(
         url(replica) + path,
         method=method,
         data=None if body is None else json.dumps(body).encode(),
-        headers={"authorization": f"Bearer {TOKEN}", "content-type": "application/json"},
+        headers={"authorization": f"Bearer {token}", "content-type": "application/json"},
     )
     try:
         with urllib.request.urlopen(request, timeout=330) as reply:
