@@ -36,6 +36,8 @@ None.
 15. Leaving a pair out as `no_trade` changes no total. Its sales only move from comparable to excluded.
 16. Paging through the corrections never skips or repeats one, whatever is being corrected meanwhile,
     and by however many servers. What a reader has read is the start of the full list, in its order.
+17. Each new correction shows the `id` of the account that made it, even once that's removed. No `id` is
+    given to a second account.
 
 ## Other rules
 - A store is new until its counterpart days fall on or after its opening, which takes 52 weeks. Head
@@ -72,7 +74,7 @@ None.
 - A refit or a closure is always the whole store's, even if only one department is refitted.
 - Refits and closures are numbered across the chain, so the gaps in a store's ids show its manager
   roughly how many others were recorded, though not where or for which days. So are corrections,
-  whose numbers only show in a page's `next`.
+  whose numbers only show in a page's `next`, and accounts, whose ids show in their corrections.
 - A new account, refit or closure also comes at the end of its list, so paging doesn't skip it.
 - An open day can be changed or withdrawn at any time. A withdrawn day is listed as `not_submitted`.
 - A week can be closed once its last day has ended at UTC+14, even if stores further west are still

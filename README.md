@@ -94,8 +94,9 @@ covers just the report's stores:
   needs a `reason` of 1 to 200 characters, in the body, or in the query to withdraw. Either may send
   the lines that the day already has. Stores, refits, closures and the calendar can still be changed.
 - **A correction** is kept for each change, with `store`, `day`, the lines `before` and `after`,
-  `reason`, `by` and `at`. Their list only grows at its end, so paging through it never skips or
-  repeats one, whatever is being corrected meanwhile.
+  `reason`, `by`, `account` and `at`. `by` is a name, and names may repeat. `account` is the `id` of the
+  account that made it, which no later account gets, even if that one is removed. The list only grows
+  at its end, so paging through it never skips or repeats one, whatever is being corrected meanwhile.
 - **A report with `close`** is what it would have been at the moment of that close. An unknown close
   gets 404, and a period that ends after its `last_day` gets 409 `not_closed`.
 - **A restatement** lists each `store` whose `region` or `sales` in exclusions differ between `closed`
@@ -114,6 +115,10 @@ A close that was made before `no_trade` existed still compares its days of zeros
 stay as they were published. Its restatement shows the difference, and closing the week again publishes
 the new figures. Stop any server from before `no_trade` before making that close, since it would compare
 those days. Such a build won't start again either.
+
+A correction that was saved before they had `account` has none. Stop any server from that time when you
+upgrade, since its corrections would lack it too, and a reader's pages could skip them. Nor will such a
+build start again.
 
 ## Routes
 Every route but `/healthz` takes a bearer token. `ADMIN_TOKEN` is head office's first. A manager
@@ -232,7 +237,7 @@ that it's on for every report, except those for a close from before that rule ex
   opens no day again. That `POST /closes` obeys this rule, and saves the right last day, is only tested.
 - A submission or a withdrawal that writes a closed day either records one correction or fails, and it
   records none if nothing changes. It's only tested that a real change is saved, that a failure saves
-  nothing, that a correction has the right lines, and that nothing else writes sales.
+  nothing, that a correction has the right lines and account, and that nothing else writes sales.
 - A report for a close uses no day after that close's last day.
 - A store is restated exactly when its region or its whole-store figures have changed. So moving sales
   between its departments doesn't restate it.

@@ -80,8 +80,11 @@ pub fn User.readmit(self, edit tx: Tx) -> User {
   User { by: @by, reach: current_reach(@by, edit tx) }
 }
 
-pub fn User.name(self, edit tx: Tx) -> Name {
-  row.required(tx.one<Name>("select name from {Accounts.readable(@by.owner())}"))
+// Names may repeat, but an id is never given again, even once its account is removed.
+pub data Identity is Row { id: Int, name: Name }
+
+pub fn User.identity(self, edit tx: Tx) -> Identity {
+  row.required(tx.one<Identity>("select id, name from {Accounts.readable(@by.owner())}"))
 }
 
 pub check HeadOffice { staff: Staff<Credential> }

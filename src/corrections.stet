@@ -41,11 +41,11 @@ pub fn permit(user: User, given: Text?) -> Permit {
 // `after_close` is the latest close's number, so the change is in none up to that one.
 pub fn record(user: User, edit tx: Tx, after_close: Int, change: Change, allowed: Permit) {
   access.take_turn_to_add(edit tx, :corrections)
-  by = user.name(edit tx)
+  by = user.identity(edit tx)
   tx.execute("""
-    insert into {allowed.rows} (after_close, store, day, before, after, reason, by, at)
+    insert into {allowed.rows} (after_close, store, day, before, after, reason, by, account, at)
     values ({after_close}, {change.store}, {change.day}, {AsText(change.before)},
-      {AsText(change.after)}, {allowed.reason}, {by}, {Clock.now()})
+      {AsText(change.after)}, {allowed.reason}, {by.name}, {by.id}, {Clock.now()})
     """)
 }
 
@@ -57,6 +57,7 @@ data Correction is Row {
   after: AsText<List<Line>>,
   reason: Text,
   by: Text,
+  account: Int?,  // It's none if the correction was saved before accounts were recorded.
   at: Moment,
 }
 

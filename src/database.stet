@@ -209,5 +209,10 @@ pub Migrations is db.Schema {
       "add_close_leaves_out_zeros",
       "alter table close add column leaves_out_zeros boolean not null default false",
     ).block_rollback(),
+
+    // It has no foreign key, since a correction outlives its account. An older build would save
+    // corrections that have none, and out of turn, so it must not start.
+    db.step("add_correction_account", "alter table correction add column account bigint")
+      .block_rollback(),
   ]
 }

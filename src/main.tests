@@ -886,7 +886,7 @@ test "head office corrects a closed day once, however often it's sent" {
       == `{"items":[{"store":"leeds","day":"2025-04-20",`
         + `"before":[{"department":"food","amount":1100.00}],`
         + `"after":[{"department":"food","amount":1200.00}],`
-        + `"reason":"till 3 was missed","by":"admin","at":`
+        + `"reason":"till 3 was missed","by":"admin","account":1,"at":`
         + listed.json_at("items.0.at")
         + "}]}"
     expect leeds.get("/corrections").body == listed.body
