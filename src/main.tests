@@ -112,11 +112,15 @@ test "a store has what was last sent for each of its fields" (changes: [StoreCha
   })
 }
 
-fn add_manager(store: Str) -> TestClient {
-  body = json.object().text("name", store).text("role", "manager").text("store", store).finish()
-  id = admin().post("/accounts", body).int_at("id")
-  with_token(store, admin().post("/accounts/{id}/token", "").text_at("token"))
+fn add_account(name: Str, role: Str, store: Str? = none) -> TestClient {
+  var body = json.object().text("name", name).text("role", role)
+  if store is some(code) { body = body.text("store", code) }
+  id = admin().post("/accounts", body.finish()).int_at("id")
+  with_token(name, admin().post("/accounts/{id}/token", "").text_at("token"))
 }
+
+fn add_manager(store: Str) -> TestClient { add_account(store, "manager", store) }
+fn add_head_office(name: Str) -> TestClient { add_account(name, "head_office") }
 
 test "a manager sees only their own store, and can't change it" {
   with_server(() => {
@@ -163,17 +167,28 @@ test "a manager has a store, and head office has none" {
   })
 }
 
+fn disruption(kind: Str, first_day: Str, last_day: Str? = none) -> Text {
+  var body = json.object().text("kind", kind).text("first_day", first_day)
+  if last_day is some(day) { body = body.text("last_day", day) }
+  body.finish()
+}
+
+fn record_disruption(store: Str, kind: Str, first_day: Str, last_day: Str? = none) {
+  reply = admin().post("/stores/{store}/disruptions", disruption(kind, first_day, last_day))
+  expect reply.status() == 201
+}
+
 test "head office records a refit, gives it an end, and takes it back" {
   with_server(() => {
     for store in ["leeds", "york"] { open_store(store) }
     path = "/stores/york/disruptions"
-    id = admin().post(path, `{"kind":"refit","first_day":"2026-05-01"}`).int_at("id")
-    ended = `{"kind":"refit","first_day":"2026-05-01","last_day":"2026-05-01"}`
+    id = admin().post(path, disruption("refit", "2026-05-01")).int_at("id")
+    ended = disruption("refit", "2026-05-01", "2026-05-01")
     record("{path}/{id}", ended)
     expect add_manager("york").get(path).text_at("items.0.last_day") == "2026-05-01"
     expect add_manager("leeds").get(path).status() == 404
 
-    backwards = `{"kind":"refit","first_day":"2026-05-01","last_day":"2026-04-30"}`
+    backwards = disruption("refit", "2026-05-01", "2026-04-30")
     expect admin().post(path, backwards).status() == 400
     expect admin().put("{path}/{id}", backwards).status() == 400
     expect admin().post("/stores/hull/disruptions", ended).status() == 404
@@ -241,16 +256,27 @@ test "of several changes at once that would spoil the calendar, only one is save
   })
 }
 
-// Writes to the tables as would a route that forgot to check the calendar, or another program.
-// Returns whether the database kept the change.
-fn write_directly(statement: sql.Statement) -> Bool {
-  before = admin().get("/calendar").body
+// Writes to the tables as would another program, or a route that forgot a check. Returns why the
+// database refused, or none if it kept the change.
+fn write_directly(statement: sql.Statement) -> Text? {
   with db.Pool = db.new_pool(), db.Db = test_db.of_scene() {
-    _ = db.execute(statement) catch e {
-      expect "{e}".contains("broke the rule") or "{e}".contains("a value is invalid")
-      expect admin().get("/calendar").body == before
-      return false
-    }
+    _ = db.execute(statement) catch e { return "{e}" }
+  }
+
+  none
+}
+
+fn breaks_a_rule(statement: sql.Statement) -> Bool {
+  write_directly(statement) is some(refusal) and refusal.contains("broke the rule")
+}
+
+// Returns whether the database kept the change. If it did, the calendar still has to work.
+fn changes_calendar(statement: sql.Statement) -> Bool {
+  before = admin().get("/calendar").body
+  if write_directly(statement) is some(refusal) {
+    expect refusal.contains("broke the rule") or refusal.contains("a value is invalid")
+    expect admin().get("/calendar").body == before
+    return false
   }
 
   expect admin().get("/calendar").body != before
@@ -261,20 +287,20 @@ fn write_directly(statement: sql.Statement) -> Bool {
 test "the database refuses years that don't make a calendar" {
   with_server(() => {
     record_years()
-    expect not write_directly("insert into trading_year values (2028, '2028-01-29', 52)")
-    expect not write_directly("insert into trading_year values (2028, '2028-01-31', 52)")
-    expect not write_directly("insert into trading_year values (2029, '2028-01-30', 52)")
-    expect not write_directly("insert into trading_year values (2024, '2024-01-28', 52)")
-    expect not write_directly("update trading_year set weeks = 53 where year = 2026")
-    expect not write_directly("update trading_year set weeks = 54 where year = 2027")
-    expect not write_directly("update trading_year set year = year + 8000")
-    expect not write_directly("update trading_year set first_day = 'infinity'")
-    expect not write_directly("delete from trading_year where year = 2026")
+    expect not changes_calendar("insert into trading_year values (2028, '2028-01-29', 52)")
+    expect not changes_calendar("insert into trading_year values (2028, '2028-01-31', 52)")
+    expect not changes_calendar("insert into trading_year values (2029, '2028-01-30', 52)")
+    expect not changes_calendar("insert into trading_year values (2024, '2024-01-28', 52)")
+    expect not changes_calendar("update trading_year set weeks = 53 where year = 2026")
+    expect not changes_calendar("update trading_year set weeks = 54 where year = 2027")
+    expect not changes_calendar("update trading_year set year = year + 8000")
+    expect not changes_calendar("update trading_year set first_day = 'infinity'")
+    expect not changes_calendar("delete from trading_year where year = 2026")
 
-    expect write_directly("insert into trading_year values (2028, '2028-01-30', 52)")
-    expect write_directly("insert into trading_year values (2024, '2024-01-28', 53)")
-    expect write_directly("update trading_year set first_day = first_day + 1")
-    expect write_directly("delete from trading_year where year <> 2026")
+    expect changes_calendar("insert into trading_year values (2028, '2028-01-30', 52)")
+    expect changes_calendar("insert into trading_year values (2024, '2024-01-28', 53)")
+    expect changes_calendar("update trading_year set first_day = first_day + 1")
+    expect changes_calendar("delete from trading_year where year <> 2026")
   })
 }
 
@@ -283,16 +309,16 @@ test "the database refuses holidays that don't make a calendar" {
     record_years()
     record_holiday("2026-01-01", "fair")
     record_holiday("2026-01-02", "feast")
-    expect not write_directly("insert into holiday values (date '2026-01-01' + 180, 'fair')")
-    expect not write_directly("insert into holiday values (date '2026-01-01' - 180, 'fair')")
-    expect not write_directly("update holiday set name = 'fair'")
-    expect not write_directly("insert into holiday values ('2026-04-05', 'Easter')")
-    expect not write_directly("insert into holiday values ('2026-04-05', repeat('a', 41))")
-    expect not write_directly("insert into holiday values ('infinity', 'easter')")
+    expect not changes_calendar("insert into holiday values (date '2026-01-01' + 180, 'fair')")
+    expect not changes_calendar("insert into holiday values (date '2026-01-01' - 180, 'fair')")
+    expect not changes_calendar("update holiday set name = 'fair'")
+    expect not changes_calendar("insert into holiday values ('2026-04-05', 'Easter')")
+    expect not changes_calendar("insert into holiday values ('2026-04-05', repeat('a', 41))")
+    expect not changes_calendar("insert into holiday values ('infinity', 'easter')")
 
-    expect write_directly("insert into holiday values (date '2026-01-01' + 181, 'fair')")
-    expect write_directly("insert into holiday values (date '2026-01-01' - 181, 'fair')")
-    expect write_directly("insert into holiday values ('2026-04-05', repeat('a-19', 10))")
+    expect changes_calendar("insert into holiday values (date '2026-01-01' + 181, 'fair')")
+    expect changes_calendar("insert into holiday values (date '2026-01-01' - 181, 'fair')")
+    expect changes_calendar("insert into holiday values ('2026-04-05', repeat('a-19', 10))")
   })
 }
 
@@ -304,7 +330,7 @@ test "a calendar that was saved before the database had its rules is kept" {
 
   test_db.run(main, database.Migrations.steps[..9], inserts: saved, () => {
     expect admin().get("/reports/pairs?{easter}").text_at("pairs.0.last_year.day") == "2025-04-20"
-    expect not write_directly("update trading_year set weeks = 52")
+    expect not changes_calendar("update trading_year set weeks = 52")
   })
 }
 
@@ -460,8 +486,7 @@ fn set_up_easter() {
   for day in ["2025-04-20", "2026-04-05"] { record_holiday(day, "easter") }
   open_store("hull", opened_on: "2026-01-10")
   open_store("bath", region: "south")
-  closure = `{"kind":"closure","first_day":"2025-09-01"}`
-  expect admin().post("/stores/bath/disruptions", closure).status() == 201
+  record_disruption("bath", "closure", "2025-09-01")
 
   record("/stores/leeds/sales/2025-04-20", submission(["food 800", "toys 200"]))
   record("/stores/leeds/sales/2026-04-05", submission(["food 900"]))
@@ -713,8 +738,7 @@ test "a correction changes the next report" {
     expect admin().delete("/stores/york/sales/2025-04-20").status() == 204
     expect admin().get(path).text_at("items.0.left_out.0.reason") == "not_submitted"
 
-    refit = `{"kind":"refit","first_day":"2025-04-20","last_day":"2025-04-20"}`
-    expect admin().post("/stores/york/disruptions", refit).status() == 201
+    record_disruption("york", "refit", "2025-04-20", "2025-04-20")
     expect admin().get(path).text_at("items.0.left_out.0.reason") == "refit"
   })
 }
@@ -785,14 +809,6 @@ test "closes that are sent at once are numbered without gaps, and never go back"
     expect saved.map(reply => reply.int_at("number")) == List.filled_by(saved.size, at => at + 1)
     expect saved.map(reply => reply.int_at("week")).is_sorted()
   })
-}
-
-fn breaks_a_rule(statement: sql.Statement) -> Bool {
-  with db.Pool = db.new_pool(), db.Db = test_db.of_scene() {
-    _ = db.execute(statement) catch e { return "{e}".contains("broke the rule") }
-  }
-
-  false
 }
 
 test "the database refuses to change or remove a close or a correction" {
@@ -994,8 +1010,7 @@ fn add_to(list: Str, at: Int) -> Reply {
   match list {
     "/accounts" => admin().post(list, `{"name":"Ann","role":"head_office"}`)
     "/closes" => close_week(2025, 12)
-    "/stores/leeds/disruptions" =>
-      admin().post(list, json.object().text("kind", "refit").text("first_day", day).finish())
+    "/stores/leeds/disruptions" => admin().post(list, disruption("refit", day))
     "/corrections?store=leeds" => correct(admin(), "leeds", day, 1)
     else => correct(admin(), if at == 0 { "leeds" } else { "bath" }, day, 1)
   }
@@ -1004,15 +1019,14 @@ fn add_to(list: Str, at: Int) -> Reply {
 // Corrections of different days then share no page of the index. If they did, Postgres would see a
 // conflict, and the one that was held up would be run again with a later number.
 fn spread_out_sales() {
-  with db.Pool = db.new_pool(), db.Db = test_db.of_scene() {
-    _ = db.execute(
-      "insert into department select 'd' || n, 'A department' from generate_series(1, 20) n"
-    )
-    _ = db.execute("""
-      insert into sale select store.code, date '2024-04-22' + n, department.code, 1
-      from store, generate_series(0, 100) n, department
-      """)
-  }
+  expect write_directly(
+    "insert into department select 'd' || n, 'A department' from generate_series(1, 20) n"
+  ) is none
+  expect write_directly("""
+    insert into sale select store.code, date '2024-04-22' + n, department.code, 1
+    from store, generate_series(0, 100) n, department
+    """)
+    is none
 }
 
 // The next row that's added to any of the lists gets its number, but can't be committed until this
@@ -1097,8 +1111,7 @@ fn reports_of_the_week(client: TestClient, close: Str = "") -> List<Text> {
 
 fn restate_the_week() {
   expect correct(admin(), "leeds", "2025-04-20", 1200).status() == 204
-  refit = `{"kind":"refit","first_day":"2025-04-20","last_day":"2025-04-20"}`
-  expect admin().post("/stores/bath/disruptions", refit).status() == 201
+  record_disruption("bath", "refit", "2025-04-20", "2025-04-20")
   open_store("bath", "north", "2015-03-01")
   open_store("york", "north", "2015-03-01")
 }
@@ -1454,8 +1467,7 @@ test "a pair that has another reason keeps it, though one of its days is zeros" 
     set_up_week_19()
     for day in ["2026-06-07", "2026-06-08"] { sell("leeds", day, 0) }
     expect admin().delete("/stores/leeds/sales/2025-06-09").status() == 204
-    closure = `{"kind":"closure","first_day":"2025-06-08","last_day":"2025-06-08"}`
-    expect admin().post("/stores/leeds/disruptions", closure).status() == 201
+    record_disruption("leeds", "closure", "2025-06-08", "2025-06-08")
     expect pairs_left_out_at_leeds()
       == ["2026-06-07 closure 2025-06-08", "2026-06-08 not_submitted 2025-06-09"]
     expect not growth_of_week_19().contains("no_trade")
@@ -1770,12 +1782,6 @@ fn overlap(request: concurrent fn(), meanwhile: concurrent fn()) {
   })
 }
 
-fn add_head_office(name: Str) -> TestClient {
-  body = json.object().text("name", name).text("role", "head_office").finish()
-  id = admin().post("/accounts", body).int_at("id")
-  with_token(name, admin().post("/accounts/{id}/token", "").text_at("token"))
-}
-
 test "someone who's removed while their request is arriving can't take a colleague's token" {
   with_server(() => {
     (leaver, colleague) = (add_head_office("ann"), add_head_office("bob"))
@@ -1816,12 +1822,10 @@ test "a token that's replaced while its submission is arriving saves nothing" {
   })
 }
 
-const open_refit: Str = `{"kind":"refit","first_day":"2026-05-01"}`
-
 // A method, a path and a body for each route. Any request can be held up by its body, so one that
 // needs none has spaces.
 fn every_route() -> List<(Text, Text, Text)> {
-  named = `{"name":"new"}`
+  (named, refit) = (`{"name":"new"}`, disruption("refit", "2026-05-01"))
   var requests: List<(Text, Text, Text)> = [
     ("POST", "/accounts", `{"name":"Eve","role":"head_office"}`),
     ("POST", "/accounts/3/token", "    "),
@@ -1829,8 +1833,8 @@ fn every_route() -> List<(Text, Text, Text)> {
     ("PUT", "/regions/new", named),
     ("PUT", "/departments/new", named),
     ("PUT", "/stores/new", `{"name":"New","region":"north","opened_on":"2026-01-01"}`),
-    ("POST", "/stores/york/disruptions", open_refit),
-    ("PUT", "/stores/york/disruptions/2", open_refit),
+    ("POST", "/stores/york/disruptions", refit),
+    ("PUT", "/stores/york/disruptions/2", refit),
     ("DELETE", "/stores/bath/disruptions/1", "    "),
     ("PUT", "/calendar/years/2024", `{"first_day":"2024-02-04","weeks":52}`),
     ("DELETE", "/calendar/years/2027", "    "),
@@ -1863,7 +1867,7 @@ test "a request that's still arriving is refused just when its caller's access h
   ending = each(none, some(("DELETE", "/accounts/2")), some(("POST", "/accounts/2/token")))
   with_server(() => {
     set_up_easter()
-    expect admin().post("/stores/york/disruptions", open_refit).status() == 201
+    record_disruption("york", "refit", "2026-05-01")
     expect close_week(2025, 1).status() == 201
     caller = add_head_office("ann").with_slow_body(2s)
     for name in ["bob", "cy"] { _ = add_head_office(name) }
@@ -1955,7 +1959,7 @@ test "no reply to a manager, not even a refusal, depends on what happens at anot
         2 => leeds.delete(path)
         3 => submit(leeds, "leeds", "2026-01-25", ["food 3"])
         4 => submit(leeds, "leeds", "2026-02-08", ["food 4"])
-        5 => admin().post("/stores/leeds/disruptions", `{"kind":"refit","first_day":"2026-04-01"}`)
+        5 => admin().post("/stores/leeds/disruptions", disruption("refit", "2026-04-01"))
         else =>
           admin().put("/stores/leeds", `{"name":"L","region":"south","opened_on":"2026-01-01"}`)
       }
@@ -1980,7 +1984,7 @@ test "nor does any reply to a manager depend on what's corrected or restated at 
       _ = match change {
         0 => correct(admin(), "leeds", "2026-04-05", 1)
         1 => admin().delete("/stores/leeds/sales/2025-04-20?reason=wrong")
-        2 => admin().post("/stores/leeds/disruptions", `{"kind":"refit","first_day":"2026-04-01"}`)
+        2 => admin().post("/stores/leeds/disruptions", disruption("refit", "2026-04-01"))
         else =>
           admin().put("/stores/leeds", `{"name":"L","region":"south","opened_on":"2026-01-01"}`)
       }
@@ -2000,7 +2004,7 @@ fn set_up_customer(name: Str) -> Customer {
   opening = json.object().text("name", "The shop of {name}").text("region", "{store}-region")
   record("/stores/{store}", opening.text("opened_on", "2020-01-01").finish())
   manager = add_manager(store)
-  refit = `{"kind":"refit","first_day":"2026-05-01","last_day":"2026-05-02"}`
+  refit = disruption("refit", "2026-05-01", "2026-05-02")
   id = admin().post("/stores/{store}/disruptions", refit).int_at("id")
   record("/stores/{store}/disruptions/{id}", refit)
   record_holiday("2026-04-05", "easter")
