@@ -22,6 +22,19 @@ with Keys, KeyChecks =
 
 fn with_server(scene: fn()) { test_db.run(main, database.Migrations.steps, scene) }
 
+// How many of database.stet's migrations had been written before each of these changes.
+table BuildBefore    | migrations: Int {
+  calendar_rules     | 9   // The next is check_trading_year.
+  closes             | 13  // The next is create_close.
+  no_trade           | 21  // The next is add_close_leaves_out_zeros.
+  correction_account | 22  // The next is add_correction_account.
+}
+
+// Starts today's server on a database that an earlier build made, and saved these rows in.
+fn with_upgraded_server(before: BuildBefore, saved: [Sql], scene: fn()) {
+  test_db.run(main, database.Migrations.steps[..before.migrations], inserts: saved, scene)
+}
+
 fn with_token(name: Str, token: Str) -> TestClient {
   as_user(name).with_header("authorization", "Bearer {token}")
 }
@@ -328,7 +341,7 @@ test "a calendar that was saved before the database had its rules is kept" {
     "insert into holiday values ('2025-04-20', 'easter'), ('2026-04-05', 'easter')",
   ]
 
-  test_db.run(main, database.Migrations.steps[..9], inserts: saved, () => {
+  with_upgraded_server(before: :calendar_rules, saved, () => {
     expect admin().get("/reports/pairs?{easter}").text_at("pairs.0.last_year.day") == "2025-04-20"
     expect not changes_calendar("update trading_year set weeks = 52")
   })
@@ -731,7 +744,7 @@ test "an escaped name or a stray & is no mistake, and other routes still skip wh
   })
 }
 
-test "a correction changes the next report" {
+test "a withdrawal or a refit changes the next report" {
   with_server(() => {
     set_up_easter()
     path = "/reports/exclusions?{easter}&store=york"
@@ -743,7 +756,8 @@ test "a correction changes the next report" {
   })
 }
 
-fn set_up_books() {
+// Leeds grows by a tenth, and Bath shrinks by a tenth.
+fn set_up_week_12() {
   record("/calendar/years/2024", `{"first_day":"2024-02-04","weeks":52}`)
   record("/calendar/years/2025", `{"first_day":"2025-02-02","weeks":52}`)
   record("/departments/food", `{"name":"Food"}`)
@@ -766,7 +780,7 @@ fn is_conflict(reply: Reply, code: Str) -> Bool {
 
 test "head office closes a week, and may close it again but not an earlier one" {
   with_server(() => {
-    set_up_books()
+    set_up_week_12()
     manager = add_manager("leeds")
     expect manager.get("/closes").int_at("items.size") == 0
     first = close_week(2025, 12)
@@ -813,7 +827,7 @@ test "closes that are sent at once are numbered without gaps, and never go back"
 
 test "the database refuses to change or remove a close or a correction" {
   with_server(() => {
-    set_up_closed_books()
+    set_up_closed_week_12()
     expect breaks_a_rule("update close set last_day = last_day - 7")
 
     // Without its copies, no foreign key stands in the way.
@@ -828,8 +842,8 @@ test "the database refuses to change or remove a close or a correction" {
   })
 }
 
-fn set_up_closed_books() {
-  set_up_books()
+fn set_up_closed_week_12() {
+  set_up_week_12()
   expect close_week(2025, 12).status() == 201
 }
 
@@ -853,7 +867,7 @@ fn count_corrections() -> Int { admin().get("/corrections").int_at("items.size")
 
 test "a manager can't change a closed day, but may send it again" {
   with_server(() => {
-    set_up_closed_books()
+    set_up_closed_week_12()
     (leeds, bath) = (add_manager("leeds"), add_manager("bath"))
     for (manager, is_own) in [(leeds, true), (bath, false)] {
       for reply in [
@@ -878,7 +892,7 @@ test "a manager can't change a closed day, but may send it again" {
 
 test "a closed day gets an open day's refusals first" {
   with_server(() => {
-    set_up_closed_books()
+    set_up_closed_week_12()
     for client in [add_manager("leeds"), admin()] {
       expect submit(client, "leeds", "2025-04-20", ["hats 1"]).text_at("field")
         == "lines[0].department"
@@ -890,7 +904,7 @@ test "a closed day gets an open day's refusals first" {
 
 test "head office corrects a closed day once, however often it's sent" {
   with_server(() => {
-    set_up_closed_books()
+    set_up_closed_week_12()
     (leeds, bath) = (add_manager("leeds"), add_manager("bath"))
     for _ in 0..2 {
       expect correct(admin(), "leeds", "2025-04-20", 1200).status() == 204
@@ -913,10 +927,10 @@ test "head office corrects a closed day once, however often it's sent" {
 
 test "a bad reason is refused just when a closed day would change" {
   with_server(() => {
-    set_up_closed_books()
+    set_up_closed_week_12()
     (closed, open) = ("/stores/leeds/sales/2025-04-20", "/stores/leeds/sales/2025-04-27")
     (changed, long) = (submission(["food 1200"]), "é".repeat(201))
-    var refused = [admin().put(closed, changed), admin().delete(closed)].map(reply => reply)
+    var refused: List<Reply> = [admin().put(closed, changed), admin().delete(closed)]
     for reason in [`""`, `" \t\n"`, `"\u00a0\u3000"`, `"a\u0000"`, json.quote(long), "null", "7"] {
       refused.push(admin().put(closed, with_reason(changed, reason)))
       record(closed, with_reason(submission(["food 1100"]), reason))
@@ -962,7 +976,7 @@ test "the lines that a closed day already has may come in any order" {
 
 test "corrections are listed oldest first, by store, and with the name of an account that's gone" {
   with_server(() => {
-    set_up_closed_books()
+    set_up_closed_week_12()
     ann = add_head_office("ann")
     expect correct(ann, "leeds", "2025-04-26", 5).status() == 204
     expect correct(ann, "bath", "2025-04-20", 460).status() == 204
@@ -982,7 +996,7 @@ test "corrections are listed oldest first, by store, and with the name of an acc
 
 test "corrections of one day that are sent at once each start from the one before" {
   with_server(() => {
-    set_up_closed_books()
+    set_up_closed_week_12()
     simulate(only: [], () => {
       _ = tasks.map_index(3, at => {
         expect correct(admin(), "leeds", "2025-04-26", at % 2).status() == 204
@@ -1064,7 +1078,7 @@ test "a list that's oldest first only ever grows at its end" {
     "/stores/leeds/disruptions",
   )
   with_server(() => {
-    set_up_closed_books()
+    set_up_closed_week_12()
     spread_out_sales()
     before = items_of(admin().get(list))
     (_, seen) = tasks.all(
@@ -1084,21 +1098,31 @@ test "a list that's oldest first only ever grows at its end" {
 
 test "a correction whose reply is lost is still made once" {
   with_server(() => {
-    set_up_closed_books()
+    set_up_closed_week_12()
     _ = simulate(only: [:lost_reply], () => correct(admin(), "leeds", "2025-04-20", 1200))
     expect correct(admin(), "leeds", "2025-04-20", 1200).status() == 204
     expect count_corrections() == 1
   })
 }
 
-const the_week: Str = "year=2025&from_week=12&to_week=12"
-
-fn growth_of_the_week(others: Str = "") -> Text {
-  admin().get("/reports/growth?{the_week}{others}").json_at("sales.growth_percent")
+// `others` is any more parameters, each after a &.
+fn growth_of(period: Str, others: Str = "") -> Reply {
+  admin().get("/reports/growth?{period}{others}")
 }
 
+fn growth_percent_of(period: Str, others: Str = "") -> Text {
+  growth_of(period, others).json_at("sales.growth_percent")
+}
+
+// It's against the first close.
+fn restatement_of(period: Str, others: Str = "", client: TestClient = admin()) -> Reply {
+  client.get("/reports/restatement?{period}&close=1{others}")
+}
+
+const week_12: Str = "year=2025&from_week=12&to_week=12"
+
 // Returns what each report says of the week, with some filters that work and some that don't.
-fn reports_of_the_week(client: TestClient, close: Str = "") -> List<Text> {
+fn reports_of_week_12(client: TestClient, close: Str = "") -> List<Text> {
   var paths: List<Text> = ["pairs?", "exclusions?limit=1&"]
   for report in ["growth", "exclusions"] {
     for filter in ["", "region=south", "region=east", "store=bath", "store=york"] {
@@ -1106,10 +1130,11 @@ fn reports_of_the_week(client: TestClient, close: Str = "") -> List<Text> {
     }
   }
 
-  paths.map(path => told(client.get("/reports/{path}{the_week}{close}")))
+  paths.map(path => told(client.get("/reports/{path}{week_12}{close}")))
 }
 
-fn restate_the_week() {
+// Leeds is corrected, Bath has a refit and moves north, and York is added.
+fn change_week_12() {
   expect correct(admin(), "leeds", "2025-04-20", 1200).status() == 204
   record_disruption("bath", "refit", "2025-04-20", "2025-04-20")
   open_store("bath", "north", "2015-03-01")
@@ -1118,35 +1143,37 @@ fn restate_the_week() {
 
 test "a close's reports stay as they were after a correction, a refit, a move and an opening" {
   with_server(() => {
-    set_up_books()
+    set_up_week_12()
     manager = add_manager("bath")
-    (published, own) = (reports_of_the_week(admin()), reports_of_the_week(manager))
+    (published, own) = (reports_of_week_12(admin()), reports_of_week_12(manager))
     expect close_week(2025, 12).status() == 201
-    expect growth_of_the_week() == "3.33" and reports_of_the_week(admin(), "&close=1") == published
-    expect admin().get("/reports/growth?{the_week}&close=1").json_at("sales.comparable")
+    expect growth_percent_of(week_12) == "3.33"
+      and reports_of_week_12(admin(), "&close=1") == published
+    expect growth_of(week_12, "&close=1").json_at("sales.comparable")
       == `{"this_year":1550.00,"last_year":1500.00}`
 
     expect correct(admin(), "leeds", "2025-04-20", 1200).status() == 204
-    expect growth_of_the_week() == "10.00" and growth_of_the_week("&close=1") == "3.33"
+    expect growth_percent_of(week_12) == "10.00"
+      and growth_percent_of(week_12, "&close=1") == "3.33"
 
-    restate_the_week()
+    change_week_12()
     record("/regions/east", `{"name":"East"}`)
-    expect growth_of_the_week() == "20.00"
-    expect reports_of_the_week(admin(), "&close=1") == published
-    expect reports_of_the_week(manager, "&close=1") == own
-    expect growth_of_the_week("&close=1&region=south") == "-10.00"
-    expect admin().get("/reports/growth?{the_week}&close=1&store=york").status() == 404
-    expect add_manager("york").get("/reports/growth?{the_week}&close=1").json_at("regions") == "[]"
+    expect growth_percent_of(week_12) == "20.00"
+    expect reports_of_week_12(admin(), "&close=1") == published
+    expect reports_of_week_12(manager, "&close=1") == own
+    expect growth_percent_of(week_12, "&close=1&region=south") == "-10.00"
+    expect growth_of(week_12, "&close=1&store=york").status() == 404
+    expect add_manager("york").get("/reports/growth?{week_12}&close=1").json_at("regions") == "[]"
   })
 }
 
 test "each close keeps its own calendar, refits and sales" {
   with_server(() => {
-    set_up_closed_books()
-    restate_the_week()
+    set_up_closed_week_12()
+    change_week_12()
     expect close_week(2025, 12).int_at("number") == 2
     for day in ["2024-03-31", "2025-04-20"] { record_holiday(day, "easter") }
-    expect growth_of_the_week() == "-40.00"
+    expect growth_percent_of(week_12) == "-40.00"
 
     expect admin().delete("/stores/bath/disruptions/1").status() == 204
     for amount in [1, 2] {
@@ -1154,8 +1181,8 @@ test "each close keeps its own calendar, refits and sales" {
     }
 
     for (close, growth) in [(1, "3.33"), (2, "20.00")] {
-      expect growth_of_the_week("&close={close}") == growth
-      pairs = admin().get("/reports/pairs?{the_week}&close={close}")
+      expect growth_percent_of(week_12, "&close={close}") == growth
+      pairs = admin().get("/reports/pairs?{week_12}&close={close}")
       expect pairs.text_at("pairs.0.last_year.day") == "2024-04-21"
     }
   })
@@ -1163,8 +1190,8 @@ test "each close keeps its own calendar, refits and sales" {
 
 test "a closed year's report outlasts a withdrawal, the year before it and a restart" {
   with_server(() => {
-    set_up_closed_books()
-    restate_the_week()
+    set_up_closed_week_12()
+    change_week_12()
     expect close_week(2025, 12).int_at("number") == 2
     for day in ["2024-03-31", "2025-04-20"] { record_holiday(day, "easter") }
     expect close_week(2025, 52).int_at("number") == 3
@@ -1203,7 +1230,7 @@ test "a close keeps the sales of a day that its report omits" {
 
 test "a report needs a known close, which has to cover its period" {
   with_server(() => {
-    set_up_closed_books()
+    set_up_closed_week_12()
     record("/calendar/years/2026", `{"first_day":"2026-02-01","weeks":52}`)
     for report in ["pairs", "growth", "exclusions"] {
       path = "/reports/{report}"
@@ -1213,10 +1240,10 @@ test "a report needs a known close, which has to cover its period" {
 
       expect admin().get("{path}?year=2026&close=1").text_at("code") == "outside_calendar"
       for close in [9, 0, Int.max_value()] {
-        expect admin().get("{path}?{the_week}&close={close}").status() == 404
+        expect admin().get("{path}?{week_12}&close={close}").status() == 404
       }
 
-      for close in ["", "one"] { expect_refusal("{path}?{the_week}&close={close}", "close") }
+      for close in ["", "one"] { expect_refusal("{path}?{week_12}&close={close}", "close") }
     }
   })
 }
@@ -1224,7 +1251,7 @@ test "a report needs a known close, which has to cover its period" {
 test "a submission that races a close is in it, or else is treated as coming after it" {
   is_manager = each(true, false)
   with_server(() => {
-    set_up_books()
+    set_up_week_12()
     client = if is_manager { add_manager("leeds") } else { admin() }
     (sent, published) = simulate(
       only: [],
@@ -1232,18 +1259,20 @@ test "a submission that races a close is in it, or else is treated as coming aft
         () => correct(client, "leeds", "2025-04-20", 1200),
         () => {
           expect close_week(2025, 12).status() == 201
-          growth_of_the_week("&close=1")
+          growth_percent_of(week_12, "&close=1")
         },
       ),
     )
 
-    expect growth_of_the_week("&close=1") == published
+    expect growth_percent_of(week_12, "&close=1") == published
     if published == "10.00" {
       expect sent.status() == 204 and count_corrections() == 0
     } else if is_manager {
-      expect is_conflict(sent, "day_closed") and growth_of_the_week() == "3.33"
+      expect is_conflict(sent, "day_closed") and growth_percent_of(week_12) == "3.33"
     } else {
-      expect sent.status() == 204 and count_corrections() == 1 and growth_of_the_week() == "10.00"
+      expect sent.status() == 204
+        and count_corrections() == 1
+        and growth_percent_of(week_12) == "10.00"
     }
   })
 }
@@ -1257,15 +1286,13 @@ test "a database from before there were closes starts with nothing closed" {
     "insert into sale values ('leeds', '2024-04-21', 'food', 1000)",
   ]
 
-  test_db.run(main, database.Migrations.steps[..13], inserts: saved, () => {
+  with_upgraded_server(before: :closes, saved, () => {
     expect submit(add_manager("leeds"), "leeds", "2025-04-20", ["food 1100"]).status() == 204
     expect close_week(2025, 12).int_at("number") == 1
     expect correct(admin(), "leeds", "2024-04-21", 1).status() == 204
-    expect growth_of_the_week("&close=1") == "10.00"
+    expect growth_percent_of(week_12, "&close=1") == "10.00"
   })
 }
-
-const restatement: Str = "/reports/restatement?year=2025&from_week=12&to_week=12&close=1"
 
 fn stores_in(page: Reply) -> List<Text> {
   List.filled_by(page.int_at("items.size"), at => page.text_at("items.{at}.store"))
@@ -1273,10 +1300,10 @@ fn stores_in(page: Reply) -> List<Text> {
 
 test "a restatement lists just the stores whose region or figures have changed" {
   with_server(() => {
-    set_up_closed_books()
-    expect admin().get(restatement).body == `{"items":[]}`
-    restate_the_week()
-    reply = admin().get(restatement)
+    set_up_closed_week_12()
+    expect restatement_of(week_12).body == `{"items":[]}`
+    change_week_12()
+    reply = restatement_of(week_12)
     expect stores_in(reply) == ["bath", "leeds"]
     for (side, region, growth) in [
       ("0.closed", "south", "-10.00"),
@@ -1289,24 +1316,25 @@ test "a restatement lists just the stores whose region or figures have changed" 
     }
 
     for (side, close) in [("closed", "&close=1"), ("now", "")] {
-      exclusions = admin().get("/reports/exclusions?{the_week}{close}")
+      exclusions = admin().get("/reports/exclusions?{week_12}{close}")
       for at in 0..2 {
         expect reply.json_at("items.{at}.{side}.sales") == exclusions.json_at("items.{at}.sales")
       }
     }
 
-    expect add_manager("bath").get(restatement).json_at("items") == "[{reply.json_at("items.0")}]"
+    expect restatement_of(week_12, client: add_manager("bath")).json_at("items")
+      == "[{reply.json_at("items.0")}]"
     expect correct(admin(), "leeds", "2025-04-20", 1100).status() == 204
-    expect stores_in(admin().get(restatement)) == ["bath"]
+    expect stores_in(restatement_of(week_12)) == ["bath"]
   })
 }
 
 test "a store that was added since a close sold nothing then, in its present region" {
   with_server(() => {
-    set_up_closed_books()
+    set_up_closed_week_12()
     open_store("york", "east")
     expect correct(admin(), "york", "2025-04-21", 30).status() == 204
-    reply = add_manager("york").get(restatement)
+    reply = restatement_of(week_12, client: add_manager("york"))
     nothing = `{"this_year":0.00,"last_year":0.00}`
     expect reply.json_at("items.0.closed")
       == "\{\"region\":\"east\",\"sales\":\{\"comparable\":{nothing},\"excluded\":{nothing},"
@@ -1317,39 +1345,40 @@ test "a store that was added since a close sold nothing then, in its present reg
 
 test "a restatement's pages are full, however many unchanged stores lie between" {
   with_server(() => {
-    set_up_books()
+    set_up_week_12()
     for number in 0..110 {
       record("/stores/hull-{number}", `{"name":"Hull","region":"north","opened_on":"2020-01-01"}`)
     }
 
     expect close_week(2025, 12).status() == 201
-    restate_the_week()
-    first = admin().get("{restatement}&limit=1")
-    second = admin().get("{restatement}&limit=1&after={first.text_at("next")}")
+    change_week_12()
+    first = restatement_of(week_12, "&limit=1")
+    second = restatement_of(week_12, "&limit=1&after={first.text_at("next")}")
     expect stores_in(first) == ["bath"] and stores_in(second) == ["leeds"]
     expect not second.contains(`"next"`)
-    expect admin().get("{restatement}&limit=2").body == admin().get(restatement).body
+    expect restatement_of(week_12, "&limit=2").body == restatement_of(week_12).body
   })
 }
 
 test "a restatement refuses what exclusions would, then or now" {
   with_server(() => {
-    set_up_closed_books()
-    expect_refusal("/reports/restatement?{the_week}", "close")
-    expect_refusal("/reports/restatement?{the_week}&close=", "close")
-    expect_refusal("{restatement}&department=food", "department")
-    expect_refusal("{restatement}&store=", "store")
-    expect_refusal("{restatement}&after=", "after")
+    set_up_closed_week_12()
+    path = "/reports/restatement?{week_12}"
+    expect_refusal(path, "close")
+    expect_refusal("{path}&close=", "close")
+    expect_refusal("{path}&close=1&department=food", "department")
+    expect_refusal("{path}&close=1&store=", "store")
+    expect_refusal("{path}&close=1&after=", "after")
 
     expect admin().delete("/calendar/years/2024").status() == 204
     record("/calendar/years/2026", `{"first_day":"2026-02-01","weeks":52}`)
     for (query, status) in [
       ("close=1", 400),
-      ("{the_week}&close=9", 404),
+      ("{week_12}&close=9", 404),
       ("year=2025&close=1", 409),
       ("year=2026&close=1", 400),
-      ("{the_week}&close=1&after=nonsense", 400),
-      ("{the_week}&close=1&limit=0", 400),
+      ("{week_12}&close=1&after=nonsense", 400),
+      ("{week_12}&close=1&limit=0", 400),
     ] {
       reply = admin().get("/reports/restatement?{query}")
       expect reply.status() == status
@@ -1381,7 +1410,6 @@ fn set_up_week_19() {
   }
 }
 
-fn growth_of_week_19(others: Str = "") -> Reply { admin().get("/reports/growth?{week_19}{others}") }
 fn exclusions_of_leeds() -> Reply { admin().get("/reports/exclusions?{week_19}&store=leeds") }
 
 // Each is this year's day, the reason, and the day at fault.
@@ -1397,7 +1425,7 @@ test "a day on which a store took nothing is left out, with its counterpart" {
   with_server(() => {
     set_up_week_19()
     sell("leeds", "2026-06-07", 0)
-    leeds = growth_of_week_19("&store=leeds")
+    leeds = growth_of(week_19, "&store=leeds")
     expect leeds.json_at("sales.growth_percent") == "0.00"
     expect leeds.json_at("sales.comparable") == `{"this_year":6000.00,"last_year":6000.00}`
     expect leeds.json_at("sales.excluded") == `{"this_year":0.00,"last_year":1000.00}`
@@ -1407,7 +1435,7 @@ test "a day on which a store took nothing is left out, with its counterpart" {
         + `"this_year":{"day":"2026-06-07","sales":0.00},`
         + `"last_year":{"day":"2025-06-08","sales":1000.00}}]`
 
-    chain = growth_of_week_19()
+    chain = growth_of(week_19)
     expect chain.json_at("sales.growth_percent") == "3.68"
     expect chain.json_at("sales.comparable") == `{"this_year":9850.00,"last_year":9500.00}`
     expect chain.int_at("compared_store_days") == 13
@@ -1424,7 +1452,7 @@ test "zeros are shown as they were sent, and the day qualifies once its real sal
     expect manager.get("/stores/leeds/sales/2026-06-07").body == submission(["food 0.00"])
     expect submit(manager, "leeds", "2026-06-07", ["food 1070"]).status() == 204
     expect pairs_left_out_at_leeds().is_empty()
-    expect growth_of_week_19("&store=leeds").json_at("sales.growth_percent") == "1.00"
+    expect growth_percent_of(week_19, "&store=leeds") == "1.00"
   })
 }
 
@@ -1433,7 +1461,7 @@ test "last year's day of zeros doesn't make a flat store grow" {
     set_up_week_19()
     record("/stores/leeds/sales/2025-06-09", submission(["food 0", "cafe 0"]))
     expect pairs_left_out_at_leeds() == ["2026-06-08 no_trade 2025-06-09"]
-    leeds = growth_of_week_19("&store=leeds")
+    leeds = growth_of(week_19, "&store=leeds")
     expect leeds.json_at("sales.growth_percent") == "0.00"
     expect leeds.json_at("sales.excluded") == `{"this_year":1000.00,"last_year":0.00}`
     expect leeds.json_at("sales.total_growth_percent") == "16.67"
@@ -1445,7 +1473,7 @@ test "a pair with zeros on both days is left out once, because of this year's" {
     set_up_week_19()
     for day in ["2026-06-07", "2025-06-08"] { sell("leeds", day, 0) }
     expect pairs_left_out_at_leeds() == ["2026-06-07 no_trade 2026-06-07"]
-    expect growth_of_week_19().int_at("compared_store_days") == 13
+    expect growth_of(week_19).int_at("compared_store_days") == 13
   })
 }
 
@@ -1456,7 +1484,7 @@ test "a day with any line above or below zero did trade, even if its lines add u
     record("/stores/leeds/sales/2026-06-08", submission(["food 0", "cafe 0.01"]))
     sell("leeds", "2026-06-09", -20)
     expect pairs_left_out_at_leeds().is_empty()
-    leeds = growth_of_week_19("&store=leeds")
+    leeds = growth_of(week_19, "&store=leeds")
     expect leeds.json_at("sales.growth_percent") == "-43.14"
     expect leeds.json_at("sales.comparable") == `{"this_year":3980.01,"last_year":7000.00}`
   })
@@ -1470,7 +1498,7 @@ test "a pair that has another reason keeps it, though one of its days is zeros" 
     record_disruption("leeds", "closure", "2025-06-08", "2025-06-08")
     expect pairs_left_out_at_leeds()
       == ["2026-06-07 closure 2025-06-08", "2026-06-08 not_submitted 2025-06-09"]
-    expect not growth_of_week_19().contains("no_trade")
+    expect not growth_of(week_19).contains("no_trade")
   })
 }
 
@@ -1481,11 +1509,11 @@ test "a holiday of zeros is left out too, in a row after the other reasons" {
     sell("leeds", "2025-06-10", 0)
     expect exclusions_of_leeds().body
       .contains(`{"reason":"no_trade","because_of":"2025-06-10","this_year":{"day":"2026-06-10",`)
-    leeds = growth_of_week_19("&store=leeds")
+    leeds = growth_of(week_19, "&store=leeds")
     expect leeds.json_at("sales.growth_percent") == "0.00"
     expect leeds.json_at("sales.comparable") == `{"this_year":5000.00,"last_year":5000.00}`
 
-    chain = growth_of_week_19()
+    chain = growth_of(week_19)
     expect chain.json_at("sales.growth_percent") == "3.75"
     expect chain.json_at("sales.comparable") == `{"this_year":8300.00,"last_year":8000.00}`
     expect chain.int_at("left_out.size") == 2
@@ -1500,14 +1528,14 @@ test "a close keeps its days of zeros, and a restatement tells them from lines t
   with_server(() => {
     set_up_week_19()
     sell("leeds", "2026-06-07", 0)
-    published = growth_of_week_19().body
+    published = growth_of(week_19).body
     expect close_week(2026, 19).status() == 201
-    expect stores_in(admin().get("/reports/restatement?{week_19}&close=1")).is_empty()
+    expect stores_in(restatement_of(week_19)).is_empty()
 
     cancelling = with_reason(submission(["food 50", "cafe -50"]), `"it did open"`)
     record("/stores/leeds/sales/2026-06-07", cancelling)
-    expect growth_of_week_19("&close=1").body == published
-    restated = admin().get("/reports/restatement?{week_19}&close=1")
+    expect growth_of(week_19, "&close=1").body == published
+    restated = restatement_of(week_19)
     expect stores_in(restated) == ["leeds"]
     expect restated.json_at("items.0.closed.sales.growth_percent") == "0.00"
     expect restated.json_at("items.0.now.sales.growth_percent") == "-14.29"
@@ -1533,16 +1561,16 @@ test "a close from before there was no_trade still compares its days of zeros" {
     "insert into closed_store select 1, * from store",
   ]
 
-  test_db.run(main, database.Migrations.steps[..21], inserts: saved, () => {
-    published = growth_of_week_19("&close=1")
+  with_upgraded_server(before: :no_trade, saved, () => {
+    published = growth_of(week_19, "&close=1")
     expect published.json_at("sales.growth_percent") == "-14.29"
     expect admin().get("/reports/exclusions?{week_19}&close=1").json_at("items.0.left_out") == "[]"
 
     // Today's reports leave the day out, and the restatement accounts for that.
-    today = growth_of_week_19()
+    today = growth_of(week_19)
     expect today.json_at("sales.growth_percent") == "0.00"
     expect today.json_at("sales.total") == published.json_at("sales.total")
-    restated = admin().get("/reports/restatement?{week_19}&close=1")
+    restated = restatement_of(week_19)
     expect restated.json_at("items.0.closed.sales") == published.json_at("sales")
     expect restated.json_at("items.0.now.sales") == today.json_at("sales")
 
@@ -1550,8 +1578,8 @@ test "a close from before there was no_trade still compares its days of zeros" {
     expect close_week(2026, 19).int_at("number") == 2
     expect not admin().get("/closes").contains("zeros")
     expect correct(admin(), "leeds", "2026-06-07", 1070).status() == 204
-    expect growth_of_week_19("&close=1").body == published.body
-    expect growth_of_week_19("&close=2").body == today.body
+    expect growth_of(week_19, "&close=1").body == published.body
+    expect growth_of(week_19, "&close=2").body == today.body
     expect breaks_a_rule("update close set leaves_out_zeros = true")
   })
 }
@@ -1583,7 +1611,7 @@ test "renaming a store keeps its settling days, and the chain's growth" {
     expect put_york("York Central").status() == 204
     york = admin().get("/stores/york")
     expect york.text_at("name") == "York Central" and york.int_at("settling_days") == 7
-    growth = growth_of_week_19()
+    growth = growth_of(week_19)
     expect growth.json_at("sales.growth_percent") == "0.00"
     expect growth.json_at("sales.comparable") == `{"this_year":10500.00,"last_year":10500.00}`
   })
@@ -1598,7 +1626,7 @@ test "settling days can be set to 0 but not to null, and a new store has 0" {
     expect admin().get("/stores/york").body == before
 
     expect put_york("York", `,"settling_days":0`).status() == 204
-    growth = growth_of_week_19()
+    growth = growth_of(week_19)
     expect growth.json_at("sales.growth_percent") == "-28.57"
     expect growth.json_at("sales.comparable") == `{"this_year":17500.00,"last_year":24500.00}`
     open_store("hull")
@@ -1614,58 +1642,57 @@ fn set_up_move_south() {
   open_store("bath", "south", "2015-03-01")
 }
 
-fn restate_week_19(others: Str, client: TestClient = admin()) -> Reply {
-  client.get("/reports/restatement?{week_19}&close=1{others}")
-}
-
 test "a restatement can be narrowed to a store, or to a region's stores then and now" {
   with_server(() => {
     set_up_move_south()
-    whole = restate_week_19("")
+    whole = restatement_of(week_19)
     expect stores_in(whole) == ["bath", "leeds"]
     (bath, leeds) = (whole.json_at("items.0"), whole.json_at("items.1"))
-    expect restate_week_19("&region=north").body == whole.body
-    expect items_of(restate_week_19("&region=south")) == [bath]
-    expect items_of(restate_week_19("&store=leeds")) == [leeds]
-    expect items_of(restate_week_19("&region=north&store=bath")) == [bath]
+    expect restatement_of(week_19, "&region=north").body == whole.body
+    expect items_of(restatement_of(week_19, "&region=south")) == [bath]
+    expect items_of(restatement_of(week_19, "&store=leeds")) == [leeds]
+    expect items_of(restatement_of(week_19, "&region=north&store=bath")) == [bath]
     for filter in ["&store=york", "&region=south&store=leeds"] {
-      expect restate_week_19(filter).body == `{"items":[]}`
+      expect restatement_of(week_19, filter).body == `{"items":[]}`
     }
 
-    first = restate_week_19("&region=north&limit=1")
-    second = restate_week_19("&region=north&limit=1&after={first.text_at("next")}")
+    first = restatement_of(week_19, "&region=north&limit=1")
+    second = restatement_of(week_19, "&region=north&limit=1&after={first.text_at("next")}")
     expect items_of(first) == [bath] and items_of(second) == [leeds]
     expect not second.contains(`"next"`)
-    expect not restate_week_19("&region=south&limit=1").contains(`"next"`)
+    expect not restatement_of(week_19, "&region=south&limit=1").contains(`"next"`)
 
     // North's sales at the close, less Bath's, plus what Leeds gained, are today's.
     sold = "sales.comparable.this_year"
-    expect growth_of_week_19("&region=north&close=1").json_at(sold) == "10500.00"
+    expect growth_of(week_19, "&region=north&close=1").json_at(sold) == "10500.00"
     expect whole.json_at("items.0.closed.{sold}") == "3500.00"
     expect whole.json_at("items.1.closed.{sold}") == "7000.00"
     expect whole.json_at("items.1.now.{sold}") == "7070.00"
-    expect growth_of_week_19("&region=north").json_at(sold) == "7070.00"
+    expect growth_of(week_19, "&region=north").json_at(sold) == "7070.00"
   })
 }
 
 test "a restatement's region and store have to exist today, and a manager gets only their own" {
   with_server(() => {
     set_up_move_south()
-    for filter in ["&region=west", "&store=hull"] { expect restate_week_19(filter).status() == 404 }
+    for filter in ["&region=west", "&store=hull"] {
+      expect restatement_of(week_19, filter).status() == 404
+    }
+
     expect_refusal("/reports/restatement?{week_19}&close=1&region=", "region")
 
     manager = add_manager("leeds")
-    expect stores_in(restate_week_19("&region=north", manager)) == ["leeds"]
-    expect restate_week_19("&region=south", manager).body == `{"items":[]}`
-    expect restate_week_19("&store=bath", manager).status() == 404
-    expect told(restate_week_19("&store=bath", manager))
-      == told(restate_week_19("&store=hull", manager))
-    expect stores_in(restate_week_19("&region=north", add_manager("bath"))) == ["bath"]
+    expect stores_in(restatement_of(week_19, "&region=north", manager)) == ["leeds"]
+    expect restatement_of(week_19, "&region=south", manager).body == `{"items":[]}`
+    expect restatement_of(week_19, "&store=bath", manager).status() == 404
+    expect told(restatement_of(week_19, "&store=bath", manager))
+      == told(restatement_of(week_19, "&store=hull", manager))
+    expect stores_in(restatement_of(week_19, "&region=north", add_manager("bath"))) == ["bath"]
 
     open_store("hull", "west")
     expect correct(admin(), "hull", "2026-06-07", 30).status() == 204
     for filter in ["&region=west", "&store=hull"] {
-      expect stores_in(restate_week_19(filter)) == ["hull"]
+      expect stores_in(restatement_of(week_19, filter)) == ["hull"]
     }
   })
 }
@@ -1707,7 +1734,7 @@ test "a correction from before they had accounts is listed as it was" {
       """,
   ]
 
-  test_db.run(main, database.Migrations.steps[..22], inserts: saved, () => {
+  with_upgraded_server(before: :correction_account, saved, () => {
     expect correct(admin(), "leeds", "2026-06-07", 1070).status() == 204
     listed = admin().get("/corrections")
     expect listed.json_at("items.0")
