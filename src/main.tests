@@ -1,48 +1,23 @@
-// These tests run the real server beside an empty database, on a simulated network and clock. The
-// clock starts on Monday 2027-03-01.
+// The scenes that haven't yet moved to their subjects' files in scenes/.
 import json
-import keys { FakeKeys }
 import sql
 import tasks
 import time
 import server/access_test { Customer }
-import server/db { Schema }
-import server/scenarios {
-  Reply, TestClient, anonymous, as_user, kill, move_clock, set_peer, start, wait,
-}
+import server/scenarios { Reply, TestClient, anonymous, kill, move_clock, set_peer, start, wait }
 import server/test_db
-
-with scenarios
-
-const admin_token: Str = "the admin's token for tests"
-
-// The test database accepts any client, so its password is empty.
-with Keys, KeyChecks =
-  FakeKeys.with_keys([("DATABASE_URL", "".bytes), ("ADMIN_TOKEN", admin_token.bytes)])
-
-fn with_server(scene: fn()) { test_db.run(main, database.Migrations.steps, scene) }
-
-// How many of database.stet's migrations had been written before each of these changes.
-table BuildBefore    | migrations: Int {
-  calendar_rules     | 9   // The next is check_trading_year.
-  closes             | 13  // The next is create_close.
-  no_trade           | 21  // The next is add_close_leaves_out_zeros.
-  correction_account | 22  // The next is add_correction_account.
+import ./scenes/helpers {
+  add_head_office, add_manager, breaks_a_rule, close_week, correct, count_corrections, disruption,
+  expect_refusal, growth_of, growth_percent_of, is_conflict, items_of, open_store, record,
+  record_disruption, record_holiday, record_years, restatement_of, sell, stores_in, submission,
+  submit, told, with_reason, write_directly,
+}
+import ./scenes/samples {
+  change_week_12, easter, put_york, sell_in_week_19, set_up_chain, set_up_closed_week_12,
+  set_up_easter, set_up_long_year, set_up_opening_rush, set_up_week_12, week_12, week_19,
 }
 
-// Starts today's server on a database that an earlier build made, and saved these rows in.
-fn with_upgraded_server(before: BuildBefore, saved: [Sql], scene: fn()) {
-  test_db.run(main, database.Migrations.steps[..before.migrations], inserts: saved, scene)
-}
-
-fn with_token(name: Str, token: Str) -> TestClient {
-  as_user(name).with_header("authorization", "Bearer {token}")
-}
-
-fn admin() -> TestClient { with_token("admin", admin_token) }
-
-// Sends a PUT as head office, which has to be accepted.
-fn record(path: Str, body: Str) { expect admin().put(path, body).status() == 204 }
+with main
 
 test "head office names and renames a department" {
   with_server(() => {
@@ -52,12 +27,6 @@ test "head office names and renames a department" {
     expect anonymous().put("/departments/toys", `{"name":"Toys"}`).status() == 401
     expect test_db.rows("select name from department") == [["Food"]]
   })
-}
-
-fn open_store(code: Str, region: Str = "north", opened_on: Str = "2020-01-01") {
-  record("/regions/{region}", json.object().text("name", region).finish())
-  body = json.object().text("name", code).text("region", region).text("opened_on", opened_on)
-  record("/stores/{code}", body.finish())
 }
 
 test "head office opens a store, and moves it to another region" {
@@ -125,16 +94,6 @@ test "a store has what was last sent for each of its fields" (changes: [StoreCha
   })
 }
 
-fn add_account(name: Str, role: Str, store: Str? = none) -> TestClient {
-  var body = json.object().text("name", name).text("role", role)
-  if store is some(code) { body = body.text("store", code) }
-  id = admin().post("/accounts", body.finish()).int_at("id")
-  with_token(name, admin().post("/accounts/{id}/token", "").text_at("token"))
-}
-
-fn add_manager(store: Str) -> TestClient { add_account(store, "manager", store) }
-fn add_head_office(name: Str) -> TestClient { add_account(name, "head_office") }
-
 test "a manager sees only their own store, and can't change it" {
   with_server(() => {
     for store in ["leeds", "york"] { open_store(store) }
@@ -180,17 +139,6 @@ test "a manager has a store, and head office has none" {
   })
 }
 
-fn disruption(kind: Str, first_day: Str, last_day: Str? = none) -> Text {
-  var body = json.object().text("kind", kind).text("first_day", first_day)
-  if last_day is some(day) { body = body.text("last_day", day) }
-  body.finish()
-}
-
-fn record_disruption(store: Str, kind: Str, first_day: Str, last_day: Str? = none) {
-  reply = admin().post("/stores/{store}/disruptions", disruption(kind, first_day, last_day))
-  expect reply.status() == 201
-}
-
 test "head office records a refit, gives it an end, and takes it back" {
   with_server(() => {
     for store in ["leeds", "york"] { open_store(store) }
@@ -211,16 +159,6 @@ test "head office records a refit, gives it an end, and takes it back" {
     expect admin().delete("{path}/{id}").status() == 204
     expect admin().get(path).int_at("items.size") == 0
   })
-}
-
-fn record_years() {
-  record("/calendar/years/2025", `{"first_day":"2025-02-02","weeks":52}`)
-  record("/calendar/years/2026", `{"first_day":"2026-02-01","weeks":52}`)
-  record("/calendar/years/2027", `{"first_day":"2027-01-31","weeks":52}`)
-}
-
-fn record_holiday(day: Str, name: Str) {
-  record("/calendar/holidays/{day}", json.object().text("name", name).finish())
 }
 
 test "the calendar's years always run on without a gap or an overlap" {
@@ -267,20 +205,6 @@ test "of several changes at once that would spoil the calendar, only one is save
 
     expect holidays.sorted() == [204, 409, 409] and years.sorted() == [204, 409, 409]
   })
-}
-
-// Writes to the tables as would another program, or a route that forgot a check. Returns why the
-// database refused, or none if it kept the change.
-fn write_directly(statement: sql.Statement) -> Text? {
-  with db.Pool = db.new_pool(), db.Db = test_db.of_scene() {
-    _ = db.execute(statement) catch e { return "{e}" }
-  }
-
-  none
-}
-
-fn breaks_a_rule(statement: sql.Statement) -> Bool {
-  write_directly(statement) is some(refusal) and refusal.contains("broke the rule")
 }
 
 // Returns whether the database kept the change. If it did, the calendar still has to work.
@@ -345,26 +269,6 @@ test "a calendar that was saved before the database had its rules is kept" {
     expect admin().get("/reports/pairs?{easter}").text_at("pairs.0.last_year.day") == "2025-04-20"
     expect not changes_calendar("update trading_year set weeks = 52")
   })
-}
-
-fn set_up_chain() {
-  record_years()
-  for code in ["food", "toys"] { record("/departments/{code}", `{"name":"A department"}`) }
-  for store in ["leeds", "york"] { open_store(store) }
-}
-
-// Each line is a department and an amount, as in "food 12.50".
-fn submission(lines: [Str]) -> Text {
-  objects = lines.map(line => {
-    (department, amount) = line.cut(' ')
-    "\{\"department\":\"{department}\",\"amount\":{amount else panic("it has an amount")}}"
-  })
-
-  `{"lines":[` + objects.join(",") + "]}"
-}
-
-fn submit(client: TestClient, store: Str, day: Str, lines: [Str]) -> Reply {
-  client.put("/stores/{store}/sales/{day}", submission(lines))
 }
 
 test "a submission replaces the whole day, outlasts a restart, and can be withdrawn" {
@@ -492,28 +396,6 @@ test "a period is a year, some of its weeks, or two dates in the calendar" {
   })
 }
 
-// On Easter Sunday, Leeds shrinks by a tenth, York grows by a half, Hull is new and Bath has
-// closed.
-fn set_up_easter() {
-  set_up_chain()
-  for day in ["2025-04-20", "2026-04-05"] { record_holiday(day, "easter") }
-  open_store("hull", opened_on: "2026-01-10")
-  open_store("bath", region: "south")
-  record_disruption("bath", "closure", "2025-09-01")
-
-  record("/stores/leeds/sales/2025-04-20", submission(["food 800", "toys 200"]))
-  record("/stores/leeds/sales/2026-04-05", submission(["food 900"]))
-  record("/stores/york/sales/2025-04-20", submission(["toys 100"]))
-  record("/stores/york/sales/2026-04-05", submission(["toys 150"]))
-  record("/stores/hull/sales/2026-04-05", submission(["food 700.01"]))
-  record("/stores/bath/sales/2025-04-20", submission(["food 300"]))
-
-  // This is 52 weeks before this year's Easter, and has no place in its report.
-  record("/stores/leeds/sales/2025-04-06", submission(["food 5000"]))
-}
-
-const easter: Str = "from=2026-04-05&to=2026-04-05"
-
 test "a new store doesn't hide that the old ones shrank" {
   with_server(() => {
     set_up_easter()
@@ -566,22 +448,6 @@ test "each store's exclusions are listed with their reasons, a page at a time" {
     expect manager.get("{path}&store=bath").status() == 404
     expect manager.get("{path}&limit=2&after={first.text_at("next")}").int_at("items.size") == 1
   })
-}
-
-fn sell(store: Str, day: Str, amount: Int) {
-  record("/stores/{store}/sales/{day}", submission(["food {amount}"]))
-}
-
-fn set_up_long_year() {
-  record("/calendar/years/2023", `{"first_day":"2023-01-29","weeks":53}`)
-  record("/calendar/years/2024", `{"first_day":"2024-02-04","weeks":52}`)
-  record("/departments/food", `{"name":"Food"}`)
-  open_store("leeds", "north", "2015-03-01")
-  open_store("bath", "south", "2015-03-01")
-  sell("leeds", "2023-01-30", 777)
-  sell("leeds", "2023-02-06", 1000)
-  sell("leeds", "2024-02-05", 1100)
-  sell("bath", "2023-01-30", 50)
 }
 
 test "a year's report accounts for the first week of a long year before it" {
@@ -685,13 +551,6 @@ test "a holiday that moves into another trading year is omitted by one report an
   })
 }
 
-fn expect_refusal(path: Str, parameter: Str) {
-  reply = admin().get(path)
-  expect reply.status() == 400 and reply.text_at("field") == parameter
-  expect anonymous().get(path).status() == 401
-  expect with_token("eve", "a token that nobody was given").get(path).status() == 401
-}
-
 test "a report refuses a parameter that it doesn't take" {
   with_server(() => {
     set_up_chain()
@@ -754,28 +613,6 @@ test "a withdrawal or a refit changes the next report" {
     record_disruption("york", "refit", "2025-04-20", "2025-04-20")
     expect admin().get(path).text_at("items.0.left_out.0.reason") == "refit"
   })
-}
-
-// Leeds grows by a tenth, and Bath shrinks by a tenth.
-fn set_up_week_12() {
-  record("/calendar/years/2024", `{"first_day":"2024-02-04","weeks":52}`)
-  record("/calendar/years/2025", `{"first_day":"2025-02-02","weeks":52}`)
-  record("/departments/food", `{"name":"Food"}`)
-  open_store("leeds", "north", "2015-03-01")
-  open_store("bath", "south", "2015-03-01")
-  sell("leeds", "2024-03-31", 2000)
-  sell("leeds", "2024-04-21", 1000)
-  sell("leeds", "2025-04-20", 1100)
-  sell("bath", "2024-04-21", 500)
-  sell("bath", "2025-04-20", 450)
-}
-
-fn close_week(year: Int, week: Int, client: TestClient = admin()) -> Reply {
-  client.post("/closes", json.object().put("year", year).put("week", week).finish())
-}
-
-fn is_conflict(reply: Reply, code: Str) -> Bool {
-  reply.status() == 409 and reply.text_at("code") == code
 }
 
 test "head office closes a week, and may close it again but not an earlier one" {
@@ -841,29 +678,6 @@ test "the database refuses to change or remove a close or a correction" {
     expect breaks_a_rule("delete from correction")
   })
 }
-
-fn set_up_closed_week_12() {
-  set_up_week_12()
-  expect close_week(2025, 12).status() == 201
-}
-
-// The reason is any JSON.
-fn with_reason(body: Str, reason: Str) -> Text { "\{\"reason\":{reason},{body[1..]}" }
-
-fn correct(
-  client: TestClient,
-  store: Str,
-  day: Str,
-  amount: Int,
-  reason: Str = "till 3 was missed",
-) -> Reply {
-  client.put(
-    "/stores/{store}/sales/{day}",
-    with_reason(submission(["food {amount}"]), json.quote(reason)),
-  )
-}
-
-fn count_corrections() -> Int { admin().get("/corrections").int_at("items.size") }
 
 test "a manager can't change a closed day, but may send it again" {
   with_server(() => {
@@ -1014,10 +828,6 @@ test "corrections of one day that are sent at once each start from the one befor
   })
 }
 
-fn items_of(page: Reply) -> List<Text> {
-  List.filled_by(page.int_at("items.size"), at => page.json_at("items.{at}"))
-}
-
 // Adds an item to the list, which is in the order that its items were added.
 fn add_to(list: Str, at: Int) -> Reply {
   day = "2024-0{at + 5}-01"
@@ -1105,22 +915,6 @@ test "a correction whose reply is lost is still made once" {
   })
 }
 
-// `others` is any more parameters, each after a &.
-fn growth_of(period: Str, others: Str = "") -> Reply {
-  admin().get("/reports/growth?{period}{others}")
-}
-
-fn growth_percent_of(period: Str, others: Str = "") -> Text {
-  growth_of(period, others).json_at("sales.growth_percent")
-}
-
-// It's against the first close.
-fn restatement_of(period: Str, others: Str = "", client: TestClient = admin()) -> Reply {
-  client.get("/reports/restatement?{period}&close=1{others}")
-}
-
-const week_12: Str = "year=2025&from_week=12&to_week=12"
-
 // Returns what each report says of the week, with some filters that work and some that don't.
 fn reports_of_week_12(client: TestClient, close: Str = "") -> List<Text> {
   var paths: List<Text> = ["pairs?", "exclusions?limit=1&"]
@@ -1131,14 +925,6 @@ fn reports_of_week_12(client: TestClient, close: Str = "") -> List<Text> {
   }
 
   paths.map(path => told(client.get("/reports/{path}{week_12}{close}")))
-}
-
-// Leeds is corrected, Bath has a refit and moves north, and York is added.
-fn change_week_12() {
-  expect correct(admin(), "leeds", "2025-04-20", 1200).status() == 204
-  record_disruption("bath", "refit", "2025-04-20", "2025-04-20")
-  open_store("bath", "north", "2015-03-01")
-  open_store("york", "north", "2015-03-01")
 }
 
 test "a close's reports stay as they were after a correction, a refit, a move and an opening" {
@@ -1294,10 +1080,6 @@ test "a database from before there were closes starts with nothing closed" {
   })
 }
 
-fn stores_in(page: Reply) -> List<Text> {
-  List.filled_by(page.int_at("items.size"), at => page.text_at("items.{at}.store"))
-}
-
 test "a restatement lists just the stores whose region or figures have changed" {
   with_server(() => {
     set_up_closed_week_12()
@@ -1389,15 +1171,6 @@ test "a restatement refuses what exclusions would, then or now" {
     expect admin().get("/reports/restatement?year=2024&close=1").text_at("code")
       == "outside_calendar"
   })
-}
-
-const week_19: Str = "year=2026&from_week=19&to_week=19"
-
-fn sell_in_week_19(store: Str, last_year: Int, this_year: Int) {
-  for day in 0..7 {
-    sell(store, "2025-06-{(8 + day).zero_pad(2)}", last_year)
-    sell(store, "2026-06-{(7 + day).zero_pad(2)}", this_year)
-  }
 }
 
 // Leeds is flat, and Bath grows by a tenth.
@@ -1582,27 +1355,6 @@ test "a close from before there was no_trade still compares its days of zeros" {
     expect growth_of(week_19, "&close=2").body == today.body
     expect breaks_a_rule("update close set leaves_out_zeros = true")
   })
-}
-
-// `others` is any more of the body's fields, each after a comma.
-fn put_york(name: Str, others: Str = "") -> Reply {
-  body = "\{\"name\":\"{name}\",\"region\":\"north\",\"opened_on\":\"2025-06-08\"{others}}"
-  admin().put("/stores/york", body)
-}
-
-// The chain is flat, but York had an opening rush in last year's week 19.
-fn set_up_opening_rush() {
-  record_years()
-  record("/departments/food", `{"name":"Food"}`)
-  for store in ["leeds", "bath"] { open_store(store, "north", "2015-03-01") }
-  expect put_york("York", `,"settling_days":7`).status() == 204
-  for (store, last_year, this_year) in [
-    ("leeds", 1000, 1000),
-    ("bath", 500, 500),
-    ("york", 2000, 1000),
-  ] {
-    sell_in_week_19(store, last_year, this_year)
-  }
 }
 
 test "renaming a store keeps its settling days, and the chain's growth" {
@@ -1963,8 +1715,6 @@ fn pry(client: TestClient) -> List<Text> {
 
   paths.map(path => told(client.get(path)))
 }
-
-fn told(reply: Reply) -> Text { "{reply.status()} {reply.body}" }
 
 // `two_worlds` would find the requests by itself, but it runs for over eight minutes on this
 // server.
