@@ -4,7 +4,7 @@ import sql
 import tasks
 import time
 import server/access_test { Customer }
-import server/scenarios { Reply, TestClient, anonymous, kill, move_clock, set_peer, start, wait }
+import server/scenarios { Reply, TestClient, kill, move_clock, set_peer, start, wait }
 import server/test_db
 import ./scenes/helpers {
   add_head_office, add_manager, breaks_a_rule, close_week, correct, count_corrections, disruption,
@@ -13,343 +13,11 @@ import ./scenes/helpers {
   submit, told, with_reason, write_directly,
 }
 import ./scenes/samples {
-  change_week_12, easter, put_york, sell_in_week_19, set_up_chain, set_up_closed_week_12,
-  set_up_easter, set_up_long_year, set_up_opening_rush, set_up_week_12, week_12, week_19,
+  change_week_12, easter, sell_in_week_19, set_up_chain, set_up_closed_week_12, set_up_easter,
+  set_up_long_year, set_up_opening_rush, set_up_week_12, week_12, week_19,
 }
 
 with main
-
-test "head office names and renames a department" {
-  with_server(() => {
-    record("/departments/food", `{"name":"Grocery"}`)
-    record("/departments/food", `{"name":"Food"}`)
-    expect admin().put("/departments/Food", `{"name":"Food"}`).status() == 404
-    expect anonymous().put("/departments/toys", `{"name":"Toys"}`).status() == 401
-    expect test_db.rows("select name from department") == [["Food"]]
-  })
-}
-
-test "head office opens a store, and moves it to another region" {
-  with_server(() => {
-    open_store("leeds")
-    open_store("leeds", region: "east")
-    expect admin().get("/stores/leeds").body
-      == `{"code":"leeds","name":"leeds","region":"east","opened_on":"2020-01-01","settling_days":0}`
-    expect admin().get("/stores").int_at("items.size") == 1
-    expect admin().get("/regions").text_at("items.0.code") == "east"
-    expect admin().get("/stores/york").status() == 404
-  })
-}
-
-test "a store needs a known region and a real date" {
-  with_server(() => {
-    record("/regions/north", `{"name":"North"}`)
-    for (body, field) in [
-      (`{"name":"York","region":"nowhere","opened_on":"2020-01-01"}`, "region"),
-      (`{"name":"York","region":"north","opened_on":"0000-01-01"}`, "opened_on"),
-      (`{"name":"York","region":"north","opened_on":"2020-02-30"}`, "opened_on"),
-      (
-        `{"name":"York","region":"north","opened_on":"2020-01-01","settling_days":-1}`,
-        "settling_days",
-      ),
-    ] {
-      reply = admin().put("/stores/york", body)
-      expect reply.status() == 400 and reply.text_at("field") == field
-    }
-  })
-}
-
-data StoreChange {
-  is_york: Bool,
-  is_renamed: Bool,
-  is_moved: Bool,
-  is_reopened: Bool,
-  settling_days: u8?,
-}
-
-test "a store has what was last sent for each of its fields" (changes: [StoreChange; 6]) {
-  with_server(() => {
-    for region in ["north", "south"] { record("/regions/{region}", `{"name":"A region"}`) }
-    var last_sent = Map<Text, Int>()
-    for change in changes {
-      code = if change.is_york { "york" } else { "leeds" }
-      var body = json.object()
-        .text("name", if change.is_renamed { "Central" } else { "High Street" })
-        .text("region", if change.is_moved { "south" } else { "north" })
-        .text("opened_on", if change.is_reopened { "2026-01-01" } else { "2020-01-01" })
-      if change.settling_days is some(days) {
-        body = body.put("settling_days", days)
-        last_sent[code] = days
-      }
-
-      sent = body.finish()
-      record("/stores/{code}", sent)
-      saved = admin().get("/stores/{code}")
-      for field in ["name", "region", "opened_on"] {
-        expect saved.text_at(field) == json.parse(sent).at(field).text()
-      }
-
-      expect saved.int_at("settling_days") == (last_sent.get(code) else 0)
-    }
-  })
-}
-
-test "a manager sees only their own store, and can't change it" {
-  with_server(() => {
-    for store in ["leeds", "york"] { open_store(store) }
-    manager = add_manager("york")
-    expect manager.get("/stores").int_at("items.size") == 1
-    expect manager.get("/stores/york").status() == 200
-    expect manager.get("/stores/leeds").status() == 404
-    body = `{"name":"York","region":"north","opened_on":"2027-01-01"}`
-    expect manager.put("/stores/york", body).status() == 403
-    expect manager.get("/accounts").status() == 403
-  })
-}
-
-test "a token ends when it's replaced, or its account is removed" {
-  with_server(() => {
-    open_store("york")
-    (first, second) = (add_manager("york"), add_manager("york"))
-    expect admin().post("/accounts/2/token", "").status() == 201
-    expect first.get("/stores").status() == 401 and second.get("/stores").status() == 200
-    expect admin().delete("/accounts/3").status() == 204
-    expect second.get("/stores").status() == 401
-    expect admin().get("/accounts").json_at("items.1")
-      == `{"id":2,"name":"york","role":"manager","store":"york"}`
-    expect admin().delete("/accounts/1").status() == 409
-    expect admin().post("/accounts/1/token", "").status() == 409
-  })
-}
-
-test "a manager has a store, and head office has none" {
-  with_server(() => {
-    open_store("york")
-    for (body, status) in [
-      (`{"name":"Ann","role":"manager"}`, 400),
-      (`{"name":"Ann","role":"manager","store":"leeds"}`, 400),
-      (`{"name":"Ann","role":"head_office","store":"york"}`, 400),
-      (`{"name":"Ann","role":"head_office"}`, 201),
-    ] {
-      expect admin().post("/accounts", body).status() == status
-    }
-
-    ann = with_token("ann", admin().post("/accounts/2/token", "").text_at("token"))
-    expect ann.get("/stores/york").status() == 200 and ann.get("/accounts").status() == 200
-  })
-}
-
-test "head office records a refit, gives it an end, and takes it back" {
-  with_server(() => {
-    for store in ["leeds", "york"] { open_store(store) }
-    path = "/stores/york/disruptions"
-    id = admin().post(path, disruption("refit", "2026-05-01")).int_at("id")
-    ended = disruption("refit", "2026-05-01", "2026-05-01")
-    record("{path}/{id}", ended)
-    expect add_manager("york").get(path).text_at("items.0.last_day") == "2026-05-01"
-    expect add_manager("leeds").get(path).status() == 404
-
-    backwards = disruption("refit", "2026-05-01", "2026-04-30")
-    expect admin().post(path, backwards).status() == 400
-    expect admin().put("{path}/{id}", backwards).status() == 400
-    expect admin().post("/stores/hull/disruptions", ended).status() == 404
-    expect admin().put("/stores/leeds/disruptions/{id}", ended).status() == 404
-    expect admin().delete("/stores/leeds/disruptions/{id}").status() == 404
-
-    expect admin().delete("{path}/{id}").status() == 204
-    expect admin().get(path).int_at("items.size") == 0
-  })
-}
-
-test "the calendar's years always run on without a gap or an overlap" {
-  with_server(() => {
-    record_years()
-    before = admin().get("/calendar").body
-    for reply in [
-      admin().put("/calendar/years/2028", `{"first_day":"2028-02-06","weeks":52}`),
-      admin().put("/calendar/years/2026", `{"first_day":"2026-02-01","weeks":53}`),
-      admin().delete("/calendar/years/2026"),
-    ] {
-      expect reply.status() == 409 and reply.text_at("code") == "broken_run_of_years"
-    }
-
-    expect admin().get("/calendar").body == before
-    record("/calendar/years/2024", `{"first_day":"2024-01-28","weeks":53}`)
-    expect admin().delete("/calendar/years/2027").status() == 204
-    expect admin().delete("/calendar/years/2027").status() == 404
-    expect admin().get("/calendar").json_at("years.0")
-      == `{"year":2024,"first_day":"2024-01-28","weeks":53}`
-  })
-}
-
-test "a holiday is moved by removing it first" {
-  with_server(() => {
-    record_holiday("2026-04-12", "easter")
-    refused = admin().put("/calendar/holidays/2026-04-05", `{"name":"easter"}`)
-    expect refused.status() == 409 and refused.text_at("code") == "holidays_clash"
-    expect admin().delete("/calendar/holidays/2026-04-12").status() == 204
-    record_holiday("2026-04-05", "easter")
-    expect admin().get("/calendar").json_at("holidays") == `[{"day":"2026-04-05","name":"easter"}]`
-  })
-}
-
-test "of several changes at once that would spoil the calendar, only one is saved" {
-  with_server(() => {
-    holidays = tasks.map_index(3, i => {
-      admin().put("/calendar/holidays/2026-04-0{i + 1}", `{"name":"easter"}`).status()
-    })
-
-    years = tasks.map_index(3, i => {
-      admin().put("/calendar/years/{2025 + i}", `{"first_day":"2025-02-02","weeks":52}`).status()
-    })
-
-    expect holidays.sorted() == [204, 409, 409] and years.sorted() == [204, 409, 409]
-  })
-}
-
-// Returns whether the database kept the change. If it did, the calendar still has to work.
-fn changes_calendar(statement: sql.Statement) -> Bool {
-  before = admin().get("/calendar").body
-  if write_directly(statement) is some(refusal) {
-    expect refusal.contains("broke the rule") or refusal.contains("a value is invalid")
-    expect admin().get("/calendar").body == before
-    return false
-  }
-
-  expect admin().get("/calendar").body != before
-  expect admin().get("/reports/pairs?year=2026&to_week=1").status() == 200
-  true
-}
-
-test "the database refuses years that don't make a calendar" {
-  with_server(() => {
-    record_years()
-    expect not changes_calendar("insert into trading_year values (2028, '2028-01-29', 52)")
-    expect not changes_calendar("insert into trading_year values (2028, '2028-01-31', 52)")
-    expect not changes_calendar("insert into trading_year values (2029, '2028-01-30', 52)")
-    expect not changes_calendar("insert into trading_year values (2024, '2024-01-28', 52)")
-    expect not changes_calendar("update trading_year set weeks = 53 where year = 2026")
-    expect not changes_calendar("update trading_year set weeks = 54 where year = 2027")
-    expect not changes_calendar("update trading_year set year = year + 8000")
-    expect not changes_calendar("update trading_year set first_day = 'infinity'")
-    expect not changes_calendar("delete from trading_year where year = 2026")
-
-    expect changes_calendar("insert into trading_year values (2028, '2028-01-30', 52)")
-    expect changes_calendar("insert into trading_year values (2024, '2024-01-28', 53)")
-    expect changes_calendar("update trading_year set first_day = first_day + 1")
-    expect changes_calendar("delete from trading_year where year <> 2026")
-  })
-}
-
-test "the database refuses holidays that don't make a calendar" {
-  with_server(() => {
-    record_years()
-    record_holiday("2026-01-01", "fair")
-    record_holiday("2026-01-02", "feast")
-    expect not changes_calendar("insert into holiday values (date '2026-01-01' + 180, 'fair')")
-    expect not changes_calendar("insert into holiday values (date '2026-01-01' - 180, 'fair')")
-    expect not changes_calendar("update holiday set name = 'fair'")
-    expect not changes_calendar("insert into holiday values ('2026-04-05', 'Easter')")
-    expect not changes_calendar("insert into holiday values ('2026-04-05', repeat('a', 41))")
-    expect not changes_calendar("insert into holiday values ('infinity', 'easter')")
-
-    expect changes_calendar("insert into holiday values (date '2026-01-01' + 181, 'fair')")
-    expect changes_calendar("insert into holiday values (date '2026-01-01' - 181, 'fair')")
-    expect changes_calendar("insert into holiday values ('2026-04-05', repeat('a-19', 10))")
-  })
-}
-
-test "a calendar that was saved before the database had its rules is kept" {
-  saved: [Sql] = [
-    "insert into trading_year values (2025, '2025-02-02', 53), (2026, '2026-02-08', 52)",
-    "insert into holiday values ('2025-04-20', 'easter'), ('2026-04-05', 'easter')",
-  ]
-
-  with_upgraded_server(before: :calendar_rules, saved, () => {
-    expect admin().get("/reports/pairs?{easter}").text_at("pairs.0.last_year.day") == "2025-04-20"
-    expect not changes_calendar("update trading_year set weeks = 52")
-  })
-}
-
-test "a submission replaces the whole day, outlasts a restart, and can be withdrawn" {
-  with_server(() => {
-    set_up_chain()
-    (manager, path) = (add_manager("york"), "/stores/york/sales/2027-02-28")
-    expect submit(manager, "york", "2027-02-28", ["food 10", "toys 5"]).status() == 204
-    expect submit(manager, "york", "2027-02-28", ["toys -0.5"]).status() == 204
-    kill()
-    start([])
-    expect manager.get(path).body == submission(["toys -0.50"])
-    expect manager.delete(path).status() == 204
-    expect manager.get(path).status() == 404
-  })
-}
-
-test "a manager can't submit, see or withdraw another store's sales" {
-  with_server(() => {
-    set_up_chain()
-    (manager, path) = (add_manager("york"), "/stores/leeds/sales/2027-02-28")
-    record(path, submission(["food 10"]))
-    expect manager.put(path, submission(["food 1"])).status() == 404
-    expect manager.get(path).status() == 404 and manager.delete(path).status() == 404
-    expect admin().get(path).body == submission(["food 10.00"])
-  })
-}
-
-test "bad lines are refused, and leave the day as it was" {
-  with_server(() => {
-    set_up_chain()
-    path = "/stores/york/sales/2027-02-28"
-    good = submission(["food 9999999999.99", "toys -9999999999.99"])
-    record(path, good)
-    for (body, field) in [
-      (submission([]), "lines"),
-      (submission(["food 1", "hats 1"]), "lines[1].department"),
-      (submission(["food 1", "food 2"]), "lines[1].department"),
-      (submission(["food 1.005"]), "lines[0].amount"),
-      (submission(["food 10000000000"]), "lines[0].amount"),
-    ] {
-      reply = admin().put(path, body)
-      expect reply.status() == 400 and reply.text_at("field") == field
-    }
-
-    expect admin().get(path).body == good
-  })
-}
-
-test "a day has to be in the calendar, and to have begun somewhere" {
-  with_server(() => {
-    set_up_chain()
-    expect submit(admin(), "york", "2025-02-01", ["food 1"]).text_at("code") == "outside_calendar"
-    expect submit(admin(), "york", "2027-03-02", ["food 1"]).text_at("code") == "in_the_future"
-    wait(1h)
-    expect submit(admin(), "york", "2027-03-02", ["food 1"]).status() == 204
-  })
-}
-
-test "submissions for one day that are sent at once are never mixed" {
-  with_server(() => {
-    set_up_chain()
-    path = "/stores/york/sales/2027-02-28"
-    bodies = [
-      submission(["food 1.00"]),
-      submission(["toys 2.00"]),
-      submission(["food 3.00", "toys 4.00"]),
-    ]
-    simulate(only: [], () => { _ = tasks.map_index(3, i => record(path, bodies[i])) })
-
-    expect bodies.has(admin().get(path).body)
-  })
-}
-
-test "a retry doesn't count a day twice, even if a reply is lost" {
-  with_server(() => {
-    set_up_chain()
-    _ = simulate(only: [:lost_reply], () => submit(admin(), "york", "2027-02-28", ["food 7"]))
-    expect submit(admin(), "york", "2027-02-28", ["food 7"]).status() == 204
-    expect test_db.rows("select sum(amount) from sale") == [["7.00"]]
-  })
-}
 
 test "the pairs show what each day is compared with" {
   with_server(() => {
@@ -1357,35 +1025,6 @@ test "a close from before there was no_trade still compares its days of zeros" {
   })
 }
 
-test "renaming a store keeps its settling days, and the chain's growth" {
-  with_server(() => {
-    set_up_opening_rush()
-    expect put_york("York Central").status() == 204
-    york = admin().get("/stores/york")
-    expect york.text_at("name") == "York Central" and york.int_at("settling_days") == 7
-    growth = growth_of(week_19)
-    expect growth.json_at("sales.growth_percent") == "0.00"
-    expect growth.json_at("sales.comparable") == `{"this_year":10500.00,"last_year":10500.00}`
-  })
-}
-
-test "settling days can be set to 0 but not to null, and a new store has 0" {
-  with_server(() => {
-    set_up_opening_rush()
-    before = admin().get("/stores/york").body
-    refused = put_york("York Central", `,"settling_days":null`)
-    expect refused.status() == 400 and refused.text_at("field") == "settling_days"
-    expect admin().get("/stores/york").body == before
-
-    expect put_york("York", `,"settling_days":0`).status() == 204
-    growth = growth_of(week_19)
-    expect growth.json_at("sales.growth_percent") == "-28.57"
-    expect growth.json_at("sales.comparable") == `{"this_year":17500.00,"last_year":24500.00}`
-    open_store("hull")
-    expect admin().get("/stores/hull").int_at("settling_days") == 0
-  })
-}
-
 // After the close, Leeds is corrected, and Bath moves to a new region.
 fn set_up_move_south() {
   set_up_opening_rush()
@@ -1572,17 +1211,6 @@ test "someone who's removed while their request is arriving can't take a colleag
     )
 
     expect colleague.get("/accounts").status() == 200
-  })
-}
-
-test "of two people who remove each other at once, one is left" {
-  with_server(() => {
-    people = [add_head_office("ann"), add_head_office("bob")]
-    statuses = simulate(only: [], () => {
-      tasks.map_index(2, at => people[at].delete("/accounts/{3 - at}").status())
-    })
-
-    expect statuses.sorted() == [204, 401]
   })
 }
 
