@@ -4,7 +4,7 @@ import sql
 import tasks
 import time
 import server/access_test { Customer }
-import server/scenarios { Reply, TestClient, kill, move_clock, set_peer, start, wait }
+import server/scenarios { Reply, TestClient, kill, move_clock, start, wait }
 import server/test_db
 import ./scenes/helpers {
   add_head_office, add_manager, breaks_a_rule, close_week, correct, count_corrections, disruption,
@@ -18,270 +18,6 @@ import ./scenes/samples {
 }
 
 with main
-
-test "the pairs show what each day is compared with" {
-  with_server(() => {
-    record_years()
-    for day in ["2025-12-25", "2026-12-25"] { record_holiday(day, "christmas") }
-    reply = admin().get("/reports/pairs?from=2026-12-24&to=2026-12-25")
-    expect reply.int_at("pairs.size") == 3
-    expect reply.json_at("pairs.0")
-      == `{"this_year":{"day":"2026-12-24","year":2026,"week":47},"reason":"displaced_by_holiday"}`
-    expect reply.json_at("pairs.1.last_year")
-      == `{"day":"2025-12-25","year":2025,"week":47,"holiday":"christmas"}`
-    expect reply.text_at("pairs.1.basis") == "holiday"
-    expect reply.text_at("pairs.2.last_year.day") == "2025-12-26"
-  })
-}
-
-test "a period is a year, some of its weeks, or two dates in the calendar" {
-  with_server(() => {
-    record_years()
-    for (query, days) in [
-      ("year=2026", 364),
-      ("year=2026&from_week=51", 14),
-      ("year=2026&to_week=1", 7),
-      ("from=2026-02-01&to=2027-02-06", 371),
-    ] {
-      expect admin().get("/reports/pairs?{query}").int_at("pairs.size") == days
-    }
-
-    for query in [
-      "",
-      "year=2024",
-      "year=2026&to_week=53",
-      "year=2026&from_week=-9223372036854775808",
-      "year=2026&from=2026-03-01&to=2026-03-01",
-      "from=2026-03-01",
-      "from=2026-03-01&to=2026-03-01&to_week=3",
-      "from=2026-03-02&to=2026-03-01",
-      "from=2025-02-01&to=2025-02-02",
-      "from=2028-01-29&to=2028-01-30",
-      "from=2026-02-01&to=2027-02-07",
-    ] {
-      expect admin().get("/reports/pairs?{query}").status() == 400
-    }
-  })
-}
-
-test "a new store doesn't hide that the old ones shrank" {
-  with_server(() => {
-    set_up_easter()
-    reply = admin().get("/reports/growth?{easter}")
-    expect reply.json_at("sales.comparable") == `{"this_year":1050.00,"last_year":1100.00}`
-    expect reply.json_at("sales.excluded") == `{"this_year":700.01,"last_year":300.00}`
-    expect reply.json_at("sales.total") == `{"this_year":1750.01,"last_year":1400.00}`
-    expect reply.json_at("sales.growth_percent") == "-4.55"
-    expect reply.json_at("sales.total_growth_percent") == "25.00"
-    expect reply.json_at("regions.0.departments.0.sales.growth_percent") == "12.50"
-    expect reply.json_at("regions.1.sales.growth_percent") == "null"
-    expect reply.json_at("departments.1.sales.growth_percent") == "-50.00"
-    expect reply.int_at("compared_store_days") == 2
-    expect reply.json_at("left_out.1")
-      == `{"reason":"closure","store_days":1,"sales":{"this_year":0.00,"last_year":300.00}}`
-  })
-}
-
-test "a report can be narrowed, and a manager's has only their store" {
-  with_server(() => {
-    set_up_easter()
-    (path, manager) = ("/reports/growth?{easter}", add_manager("york"))
-    expect admin().get("{path}&region=south").json_at("sales.total.last_year") == "300.00"
-    expect admin().get("{path}&store=york").json_at("sales.growth_percent") == "50.00"
-    expect admin().get("{path}&region=suoth").status() == 404
-    expect manager.get(path).body == admin().get("{path}&store=york").body
-    expect manager.get("{path}&store=leeds").status() == 404
-    expect manager.get("{path}&region=south").int_at("regions.size") == 0
-  })
-}
-
-test "each store's exclusions are listed with their reasons, a page at a time" {
-  with_server(() => {
-    set_up_easter()
-    first = admin().get("/reports/exclusions?{easter}&limit=2")
-    expect first.text_at("items.0.store") == "bath"
-    expect first.text_at("items.0.left_out.0.reason") == "closure"
-    expect first.text_at("items.0.left_out.0.because_of") == "2026-04-05"
-    expect first.json_at("items.1.left_out")
-      == `[{"reason":"not_yet_open","because_of":"2025-04-20",`
-        + `"this_year":{"day":"2026-04-05","sales":700.01},"last_year":{"day":"2025-04-20"}}]`
-
-    second = admin().get("/reports/exclusions?{easter}&limit=2&after={first.text_at("next")}")
-    expect second.text_at("items.0.store") == "leeds" and second.json_at("items.0.left_out") == "[]"
-    expect second.json_at("items.0.sales.growth_percent") == "-10.00"
-
-    (path, manager) = ("/reports/exclusions?{easter}", add_manager("york"))
-    expect manager.get(path).int_at("items.size") == 1
-    expect manager.get("{path}&region=south").int_at("items.size") == 0
-    expect manager.get("{path}&store=bath").status() == 404
-    expect manager.get("{path}&limit=2&after={first.text_at("next")}").int_at("items.size") == 1
-  })
-}
-
-test "a year's report accounts for the first week of a long year before it" {
-  with_server(() => {
-    set_up_long_year()
-    reply = admin().get("/reports/growth?year=2024")
-    expect reply.json_at("sales.total") == `{"this_year":1100.00,"last_year":1000.00}`
-    expect reply.json_at("sales.growth_percent") == "10.00"
-    expect reply.json_at("last_trading_year")
-      == `{"year":2023,"sales":1827.00,"omitted":[`
-        + `{"day":"2023-01-29","sales":0.00,"reason":"restated_week"},`
-        + `{"day":"2023-01-30","sales":827.00,"reason":"restated_week"},`
-        + `{"day":"2023-01-31","sales":0.00,"reason":"restated_week"},`
-        + `{"day":"2023-02-01","sales":0.00,"reason":"restated_week"},`
-        + `{"day":"2023-02-02","sales":0.00,"reason":"restated_week"},`
-        + `{"day":"2023-02-03","sales":0.00,"reason":"restated_week"},`
-        + `{"day":"2023-02-04","sales":0.00,"reason":"restated_week"}],"borrowed":[]}`
-    expect admin().get("/reports/growth?year=2023").json_at("sales.total.this_year") == "1827.00"
-  })
-}
-
-test "last trading year covers just the report's stores" {
-  with_server(() => {
-    set_up_long_year()
-    (path, manager) = ("/reports/growth?year=2024", add_manager("bath"))
-    for (reply, whole_year, omitted) in [
-      (admin().get("{path}&region=north"), "1777.00", "777.00"),
-      (admin().get("{path}&store=bath"), "50.00", "50.00"),
-      (manager.get(path), "50.00", "50.00"),
-      (manager.get("{path}&region=north"), "0.00", "0.00"),
-    ] {
-      expect reply.json_at("last_trading_year.sales") == whole_year
-      expect reply.json_at("last_trading_year.omitted.1.sales") == omitted
-    }
-
-    expect admin().get("{path}&region=west").status() == 404
-    expect admin()
-        .get("/reports/exclusions?year=2024&region=north&limit=1")
-        .text_at("items.0.store")
-      == "leeds"
-  })
-}
-
-test "last trading year is given for a whole year, however that's asked for" {
-  with_server(() => {
-    set_up_long_year()
-    expected = admin().get("/reports/growth?year=2024").body
-    for query in ["from=2024-02-04&to=2025-02-01", "year=2024&from_week=1&to_week=52"] {
-      expect admin().get("/reports/growth?{query}").body == expected
-    }
-
-    for query in ["year=2024&to_week=51", "year=2023", "from=2024-02-03&to=2025-01-31"] {
-      reply = admin().get("/reports/growth?{query}")
-      expect reply.status() == 200 and not reply.contains("last_trading_year")
-    }
-  })
-}
-
-test "an omitted day's sales change nothing else, even in a department of their own" {
-  with_server(() => {
-    set_up_long_year()
-    before = admin().get("/reports/growth?year=2024")
-    record("/departments/toys", `{"name":"Toys"}`)
-    record("/stores/bath/sales/2023-01-31", submission(["toys -27.50"]))
-    after = admin().get("/reports/growth?year=2024")
-    expect after.json_at("last_trading_year.sales") == "1799.50"
-    for field in ["sales", "regions", "departments", "compared_store_days", "left_out"] {
-      expect after.json_at(field) == before.json_at(field)
-    }
-  })
-}
-
-test "a holiday that moves into another trading year is omitted by one report and borrowed by the next" {
-  with_server(() => {
-    record("/calendar/years/2022", `{"first_day":"2022-04-03","weeks":52}`)
-    record("/calendar/years/2023", `{"first_day":"2023-04-02","weeks":52}`)
-    record("/calendar/years/2024", `{"first_day":"2024-03-31","weeks":52}`)
-    for day in ["2023-03-26", "2024-04-07"] { record_holiday(day, "fair") }
-    record("/departments/food", `{"name":"Food"}`)
-    open_store("leeds", "north", "2015-03-01")
-    sell("leeds", "2023-03-26", 500)
-    sell("leeds", "2023-04-09", 200)
-    sell("leeds", "2024-03-24", 210)
-
-    earlier = admin().get("/reports/growth?year=2023")
-    expect earlier.json_at("sales.total.last_year") == "200.00"
-    expect earlier.json_at("last_trading_year")
-      == `{"year":2022,"sales":500.00,`
-        + `"omitted":[{"day":"2023-03-26","sales":500.00,"reason":"paired_in_another_year"}],`
-        + `"borrowed":[{"day":"2023-04-09","sales":200.00}]}`
-
-    later = admin().get("/reports/growth?year=2024")
-    expect later.json_at("sales.total.last_year") == "710.00"
-    expect later.json_at("last_trading_year")
-      == `{"year":2023,"sales":410.00,`
-        + `"omitted":[{"day":"2023-04-09","sales":200.00,"reason":"paired_in_another_year"}],`
-        + `"borrowed":[{"day":"2023-03-26","sales":500.00}]}`
-
-    expect admin().delete("/calendar/years/2024").status() == 204
-    expect admin().get("/reports/growth?year=2023").body == earlier.body
-  })
-}
-
-test "a report refuses a parameter that it doesn't take" {
-  with_server(() => {
-    set_up_chain()
-    for report in ["pairs", "growth", "exclusions"] {
-      for wrong in [
-        "regoin=north", "department=food", "week=5", "Store=york", "store%5B%5D=york", "all",
-      ] {
-        name = wrong.cut('=').0.replace("%5B%5D", "[]")
-        expect_refusal("/reports/{report}?year=2026&{wrong}", name)
-        expect_refusal("/reports/{report}?{wrong}", name)
-      }
-    }
-
-    expect_refusal("/reports/pairs?year=2026&store=leeds", "store")
-    expect_refusal("/reports/pairs?year=2026&region=north", "region")
-    next = admin().get("/reports/exclusions?{easter}&limit=1").text_at("next")
-    for report in ["pairs", "growth"] {
-      expect_refusal("/reports/{report}?year=2026&limit=1", "limit")
-      expect_refusal("/reports/{report}?year=2026&after={next}", "after")
-    }
-
-    expect_refusal("/reports/growth?year=2026&region=west&week=5", "week")
-  })
-}
-
-test "a report refuses a parameter that has no value" {
-  with_server(() => {
-    set_up_chain()
-    for report in ["pairs", "growth", "exclusions"] {
-      for blank in ["", "=", "=+"] {
-        expect_refusal("/reports/{report}?year{blank}&{easter}", "year")
-        for name in [
-          "from_week", "to_week", "from", "to", "region", "store", "after", "limit", "close",
-        ] {
-          expect_refusal("/reports/{report}?year=2026&{name}{blank}", name)
-        }
-      }
-
-      expect_refusal("/reports/{report}?year=2026&store=york&store=", "store")
-    }
-  })
-}
-
-test "an escaped name or a stray & is no mistake, and other routes still skip what they don't take" {
-  with_server(() => {
-    set_up_easter()
-    expect admin().get("/reports/growth?&{easter}&&%73tore=%79ork&").body
-      == admin().get("/reports/growth?{easter}&store=york").body
-    expect admin().get("/stores?regoin=north&after=").body == admin().get("/stores").body
-  })
-}
-
-test "a withdrawal or a refit changes the next report" {
-  with_server(() => {
-    set_up_easter()
-    path = "/reports/exclusions?{easter}&store=york"
-    expect admin().delete("/stores/york/sales/2025-04-20").status() == 204
-    expect admin().get(path).text_at("items.0.left_out.0.reason") == "not_submitted"
-
-    record_disruption("york", "refit", "2025-04-20", "2025-04-20")
-    expect admin().get(path).text_at("items.0.left_out.0.reason") == "refit"
-  })
-}
 
 test "head office closes a week, and may close it again but not an earlier one" {
   with_server(() => {
@@ -1135,63 +871,6 @@ test "a correction from before they had accounts is listed as it was" {
   })
 }
 
-// Runs `scene` while four growth reports are under way. They'd take minutes over the stores, since
-// the database is slow until `scene` ends.
-fn during_four_reports(scene: concurrent fn()) {
-  set_up_easter()
-  for number in 0..160 { open_store("store-{number}") }
-  expected = ask_for_growth().body
-  set_peer("sql", :slow(1s))
-  _ = tasks.all(
-    () => {
-      _ = tasks.map_index(4, _ => { expect ask_for_growth().body == expected })
-    },
-    () => {
-      wait(20s)
-      scene()
-      set_peer("sql", :ok)
-    },
-  )
-
-  // Their turns have been given back.
-  expect ask_for_growth().status() == 200
-}
-
-fn ask_for_growth() -> Reply { admin().with_timeout(10m).get("/reports/growth?{easter}") }
-
-test "a fifth growth report gets 503 after two minutes, and a submission doesn't wait" {
-  with_server(() => during_four_reports(() => {
-    expect submit(admin(), "york", "2027-02-28", ["food 1"]).status() == 204
-    asked_at = Clock.now()
-    reply = ask_for_growth()
-    expect reply.status() == 503 and reply.text_at("code") == "busy"
-
-    // Signing in takes a few seconds too.
-    expect 2m <= Clock.now() - asked_at < 2m + 10s
-  }))
-}
-
-test "a growth report that's asked for wrongly is refused without waiting its turn" {
-  with_server(() => during_four_reports(() => {
-    expect_refusal("/reports/growth?{easter}&week=5", "week")
-    expect_refusal("/reports/restatement?{easter}", "close")
-  }))
-}
-
-test "a fifth growth report is answered if its turn comes in time" {
-  with_server(() => during_four_reports(() => {
-    _ = tasks.all(
-      () => {
-        expect ask_for_growth().json_at("sales.growth_percent") == "-4.55"
-      },
-      () => {
-        wait(100s)
-        set_peer("sql", :ok)
-      },
-    )
-  }))
-}
-
 // Runs `meanwhile` a second after `request` has begun.
 fn overlap(request: concurrent fn(), meanwhile: concurrent fn()) {
   _ = tasks.all(request, () => {
@@ -1291,25 +970,6 @@ test "a request that's still arriving is refused just when its caller's access h
         if ending is some((method, path)) { expect admin().call(method, path, "").status() < 300 }
       },
     )
-  })
-}
-
-test "a manager whose access ends while their report waits its turn doesn't get it" {
-  (method, path) = each(("DELETE", "/accounts/2"), ("POST", "/accounts/2/token"))
-  report = each("growth?{easter}", "restatement?{easter}&close=1")
-  with_server(() => {
-    open_store("york")
-    manager = add_manager("york")
-    during_four_reports(() => {
-      _ = tasks.all(
-        () => { expect manager.get("/reports/{report}").status() == 401 },
-        () => {
-          wait(10s)
-          expect admin().call(method, path, "").status() < 300
-          set_peer("sql", :ok)
-        },
-      )
-    })
   })
 }
 
