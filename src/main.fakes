@@ -1,6 +1,7 @@
 // Runs the real server for the tests in scenes/, beside an empty database, on a simulated network
 // and clock. The clock starts on Monday 2027-03-01.
 import keys { FakeKeys }
+import sql
 import server/db { Schema }
 import server/scenarios { TestClient, as_user }
 import server/test_db
