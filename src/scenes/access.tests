@@ -1,15 +1,18 @@
-// The scenes that haven't yet moved to their subjects' files in scenes/.
+// Who may reach what, over all the routes. Add a new route to `every_route` and `pry`.
 import json
 import tasks
 import server/access_test { Customer }
 import server/scenarios { TestClient, wait }
-import ./scenes/helpers {
+import ../main { admin, with_server }
+import ./helpers {
   add_head_office, add_manager, close_week, correct, disruption, record, record_disruption,
   record_holiday, submission, submit, told,
 }
-import ./scenes/samples { easter, set_up_chain, set_up_easter }
+import ./samples { easter, set_up_chain, set_up_easter }
 
 with main
+
+// ## Access that ends while a request is arriving
 
 // Runs `meanwhile` a second after `request` has begun.
 fn overlap(request: concurrent fn(), meanwhile: concurrent fn()) {
@@ -112,6 +115,8 @@ test "a request that's still arriving is refused just when its caller's access h
     )
   })
 }
+
+// ## Keeping the stores' managers apart
 
 // Returns all that a client is told when it asks about Leeds, and about totals that might have it.
 fn pry(client: TestClient) -> List<Text> {
