@@ -3,7 +3,7 @@ import sql
 import tasks
 import ../main { admin, with_server, with_upgraded_server }
 import ./helpers { record, record_holiday, record_years, write_directly }
-import ./samples { easter }
+import ./samples { easter, set_up_lone_store }
 
 with main
 
@@ -36,6 +36,19 @@ test "a holiday is moved by removing it first" {
     expect admin().delete("/calendar/holidays/2026-04-12").status() == 204
     record_holiday("2026-04-05", "easter")
     expect admin().get("/calendar").json_at("holidays") == `[{"day":"2026-04-05","name":"easter"}]`
+  })
+}
+
+test "a day's second holiday replaces its first, which leaves last year's without a match" {
+  with_server(() => {
+    set_up_lone_store()
+    for day in ["2025-04-20", "2026-04-05"] { record_holiday(day, "easter") }
+    record_holiday("2026-04-05", "fair")
+    expect admin().get("/reports/pairs?{easter}").json_at("pairs")
+      == `[{"this_year":{"day":"2026-04-05","year":2026,"week":10,"holiday":"fair"},`
+        + `"reason":"unmatched_holiday"},`
+        + `{"last_year":{"day":"2025-04-06","year":2025,"week":10},`
+        + `"reason":"displaced_by_holiday"}]`
   })
 }
 

@@ -1,11 +1,12 @@
 // What has changed since a close.
 import ../main { admin, with_server }
 import ./helpers {
-  add_manager, close_week, correct, expect_refusal, growth_of, items_of, open_store, record,
-  restatement_of, stores_in, told,
+  add_manager, close_week, correct, count_corrections, expect_refusal, growth_of, is_conflict,
+  items_of, open_store, record, restatement_of, stores_in, submission, told, with_reason,
 }
 import ./samples {
-  change_week_12, set_up_closed_week_12, set_up_opening_rush, set_up_week_12, week_12, week_19,
+  change_week_12, set_up_closed_week_12, set_up_lone_store, set_up_opening_rush, set_up_week_12,
+  week_12, week_19,
 }
 
 with main
@@ -41,6 +42,23 @@ test "a restatement lists just the stores whose region or figures have changed" 
   })
 }
 
+test "sales that move between departments change their growth, but restate no store" {
+  with_server(() => {
+    set_up_lone_store()
+    expect close_week(2026, 19).status() == 201
+    moved = with_reason(submission(["food 900", "cafe 200"]), `"the wrong till"`)
+    record("/stores/leeds/sales/2026-06-07", moved)
+    for (close, cafe, food) in [("", "100.00", "-10.00"), ("&close=1", "0.00", "0.00")] {
+      growth = growth_of(week_19, close)
+      expect growth.json_at("sales.growth_percent") == "0.00"
+      expect growth.json_at("departments.0.sales.growth_percent") == cafe
+      expect growth.json_at("departments.1.sales.growth_percent") == food
+    }
+
+    expect count_corrections() == 1 and restatement_of(week_19).body == `{"items":[]}`
+  })
+}
+
 test "a store that was added since a close sold nothing then, in its present region" {
   with_server(() => {
     set_up_closed_week_12()
@@ -69,6 +87,29 @@ test "a restatement's pages are full, however many unchanged stores lie between"
     expect stores_in(first) == ["bath"] and stores_in(second) == ["leeds"]
     expect not second.contains(`"next"`)
     expect restatement_of(week_12, "&limit=2").body == restatement_of(week_12).body
+  })
+}
+
+test "a restatement's page has 50 stores, and a `next` just when another has changed" {
+  with_server(() => {
+    set_up_lone_store()
+    codes = List.filled_by(250, at => "s{(at + 1).zero_pad(3)}")
+    for code in codes { open_store(code) }
+    expect close_week(2026, 19).status() == 201
+    moved = List.filled_by(100, at => codes[2 * at + 1])
+    for code in moved { open_store(code, "south") }
+
+    first = restatement_of(week_19)
+    after_first = "&after={first.text_at("next")}"
+    second = restatement_of(week_19, after_first)
+    expect stores_in(first) == moved[..50] and stores_in(second) == moved[50..]
+    expect not second.contains(`"next"`)
+
+    open_store("s250", "south")
+    second_again = restatement_of(week_19, after_first)
+    third = restatement_of(week_19, "&after={second_again.text_at("next")}")
+    expect stores_in(second_again) == moved[50..] and stores_in(third) == ["s250"]
+    expect not third.contains(`"next"`)
   })
 }
 
@@ -164,6 +205,34 @@ test "a restatement's region and store have to exist today, and a manager gets o
     expect correct(admin(), "hull", "2026-06-07", 30).status() == 204
     for filter in ["&region=west", "&store=hull"] {
       expect stores_in(restatement_of(week_19, filter)) == ["hull"]
+    }
+  })
+}
+
+test "a store is restated in its region at the close and in today's, but in none between" {
+  with_server(() => {
+    set_up_lone_store()
+    expect close_week(2026, 19).status() == 201
+    for region in ["south", "west"] { open_store("leeds", region, "2015-03-01") }
+    for region in ["north", "west"] {
+      expect stores_in(restatement_of(week_19, "&region={region}")) == ["leeds"]
+    }
+
+    expect restatement_of(week_19, "&region=south").body == `{"items":[]}`
+    open_store("leeds", "north", "2015-03-01")
+    for filter in ["", "&region=north", "&region=south", "&region=west"] {
+      expect restatement_of(week_19, filter).body == `{"items":[]}`
+    }
+  })
+}
+
+test "a restatement's period is refused before its unknown region or store" {
+  with_server(() => {
+    set_up_lone_store()
+    expect close_week(2026, 19).status() == 201
+    for filter in ["&region=east", "&store=hull"] {
+      expect restatement_of(week_19, filter).status() == 404
+      expect is_conflict(restatement_of("year=2026&from_week=1&to_week=20", filter), "not_closed")
     }
   })
 }

@@ -85,6 +85,18 @@ pub fn change_week_12() {
 
 pub const week_19: Str = "year=2026&from_week=19&to_week=19"
 
+// Leeds is the only store, and is flat on the only day that it sent.
+pub fn set_up_lone_store() {
+  record("/calendar/years/2025", `{"first_day":"2025-02-02","weeks":52}`)
+  record("/calendar/years/2026", `{"first_day":"2026-02-01","weeks":52}`)
+  for code in ["north", "south", "west"] { record("/regions/{code}", `{"name":"A region"}`) }
+  for code in ["food", "cafe"] { record("/departments/{code}", `{"name":"A department"}`) }
+  open_store("leeds", "north", "2015-03-01")
+  for day in ["2025-06-08", "2026-06-07"] {
+    record("/stores/leeds/sales/{day}", submission(["food 1000", "cafe 100"]))
+  }
+}
+
 pub fn sell_in_week_19(store: Str, last_year: Int, this_year: Int) {
   for day in 0..7 {
     sell(store, "2025-06-{(8 + day).zero_pad(2)}", last_year)

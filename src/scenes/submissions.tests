@@ -4,7 +4,7 @@ import server/scenarios { kill, start, wait }
 import server/test_db
 import ../main { admin, with_server }
 import ./helpers { add_manager, record, submission, submit }
-import ./samples { set_up_chain }
+import ./samples { set_up_chain, set_up_lone_store }
 
 with main
 
@@ -51,6 +51,16 @@ test "bad lines are refused, and leave the day as it was" {
     }
 
     expect admin().get(path).body == good
+  })
+}
+
+test "a body may have 64 KiB, and no more" {
+  with_server(() => {
+    set_up_lone_store()
+    path = "/stores/leeds/sales/2026-06-08"
+    expect admin().put(path, submission(["food 5"]).pad_end(65_536)).status() == 204
+    expect admin().put(path, submission(["food 6"]).pad_end(65_537)).status() == 413
+    expect admin().get(path).body == submission(["food 5.00"])
   })
 }
 
