@@ -17,9 +17,6 @@ pub data WantedPeriod is http.Query {
   to: SavedDate?,
 }
 
-// The names of WantedPeriod's fields.
-pub const parameters: List<Text> = ["year", "from_week", "to_week", "from", "to"]
-
 pub fn WantedPeriod.within(self, calendar: Calendar) -> Period {
   match (@year, @from, @to) {
     (some(year), none, none) =>

@@ -41,13 +41,12 @@ pub fn add_routes(edit router: access.Router) {
 }
 
 // The library skips a parameter that's unknown or empty, so `regoin=north` would get the whole
-// chain's figures. Every report takes the period's parameters and `close`, and `others` names the
-// rest.
-fn check_parameters(request: http.Request, others: [Str]) {
+// chain's figures. A handler passes all of its query's records, whose fields are what it takes.
+fn check_parameters<Queries: record of http.Query>(request: http.Request, .._wanted: Queries) {
   (_, query) = request.target().cut('?')
   for parameter in url.parse_query(query else return) {
     name = parameter.name
-    if not (periods.parameters.has(name) or name == "close" or others.has(name)) {
+    if not names_in<Queries>.has(name) {
       fail error.with_field(error.bad_request("isn't a parameter of this report"), name)
     }
 
@@ -55,6 +54,12 @@ fn check_parameters(request: http.Request, others: [Str]) {
       fail error.with_field(error.bad_request("needs a value"), name)
     }
   }
+}
+
+const names_in<Queries: record of http.Query>: List<Str> = {
+  var names = List<Str>()
+  for part<Query> in Queries { names.append(format.names_of<Query, http.InQuery>()) }
+  names
 }
 
 data WantedClose is http.Query { close: Int? }
@@ -99,7 +104,7 @@ fn show_pairs(
   wanted: WantedPeriod,
   at: WantedClose,
 ) -> Pairs {
-  check_parameters(request, [])
+  check_parameters(request, wanted, at)
   Scope { as_of: _, calendar, period } = Scope.read(edit tx, wanted, at.close)
   lined_up = slots.line_up(calendar, period)
   Pairs { pairs: lined_up.map(slot => Pair.of(calendar, slot)) }
@@ -171,7 +176,7 @@ fn show_growth(
   at: WantedClose,
   among: WantedStores,
 ) -> GrowthReport {
-  check_parameters(request, ["region", "store"])
+  check_parameters(request, wanted, at, among)
   turns.run_when_free("growth", () => max_long_reports, 2m, () => {
     db.snapshot(tx => growth_report(user.readmit(edit tx), edit tx, wanted, at, among))
   }) else fail too_busy()
@@ -250,7 +255,7 @@ fn list_exclusions(
   among: WantedStores,
   paging: owned.Wanted<50>,
 ) -> Page<StoreExclusions> {
-  check_parameters(request, ["region", "store", "after", "limit"])
+  check_parameters(request, wanted, at, among, paging)
   Scope { as_of, calendar, period } = Scope.read(edit tx, wanted, at.close)
   lined_up = slots.line_up(calendar, period)
   among.check_known(user, edit tx, as_of)
@@ -323,7 +328,7 @@ fn list_restatement(
   among: WantedStores,
   paging: owned.Wanted<50>,
 ) -> Page<Restated> {
-  check_parameters(request, ["region", "store", "after", "limit"])
+  check_parameters(request, wanted, at, among, paging)
   close = error.check_field("close", at.close, "is needed")
   turns.run_when_free("growth", () => max_long_reports, 2m, () => {
     db.snapshot(tx => restate(user.readmit(edit tx), edit tx, wanted, close, among, paging.page()))
