@@ -8,7 +8,6 @@ import url
 import server/db { Page, PageRequest, Tx }
 import server/http
 import server/owned
-import server/slots as turns
 import server/verbs { Verbs }
 import ./access { Heading, User }
 import ./calendars
@@ -27,6 +26,7 @@ import ./core/tally { Figures, Part, Tally, Verdict, cents_judged }
 import ./fields { Code }
 import ./history { AsOf }
 import ./periods { WantedPeriod }
+import ./reports/queue
 import ./stores { Store }
 
 pub fn add_routes(edit router: access.Router) {
@@ -161,14 +161,6 @@ data GrowthReport is Json {
   last_trading_year: LastTradingYear?,
 }
 
-// A report holds a database connection while it runs, so those that read the whole chain take
-// turns, and leave most of the connections for submissions.
-const max_long_reports = 4
-
-fn too_busy() -> error.Error {
-  error.unavailable("too many reports are running", code: "busy")
-}
-
 fn show_growth(
   user: User,
   request: http.Request,
@@ -177,9 +169,7 @@ fn show_growth(
   among: WantedStores,
 ) -> GrowthReport {
   check_parameters(request, wanted, at, among)
-  turns.run_when_free("growth", () => max_long_reports, 2m, () => {
-    db.snapshot(tx => growth_report(user.readmit(edit tx), edit tx, wanted, at, among))
-  }) else fail too_busy()
+  queue.run_in_turn(user, (caller, tx) => growth_report(caller, edit tx, wanted, at, among))
 }
 
 fn growth_report(
@@ -330,9 +320,9 @@ fn list_restatement(
 ) -> Page<Restated> {
   check_parameters(request, wanted, at, among, paging)
   close = error.check_field("close", at.close, "is needed")
-  turns.run_when_free("growth", () => max_long_reports, 2m, () => {
-    db.snapshot(tx => restate(user.readmit(edit tx), edit tx, wanted, close, among, paging.page()))
-  }) else fail too_busy()
+  queue.run_in_turn(user, (caller, tx) => {
+    restate(caller, edit tx, wanted, close, among, paging.page())
+  })
 }
 
 const stores_at_a_time = 100
