@@ -4,7 +4,7 @@ import time { Date }
 import server/db { Tx }
 import ./access { User }
 import ./core/days { Day }
-import ./core/qualifying { Disruption, DisruptionKind, History }
+import ./core/qualifying { Disruption, DisruptionKind, StoreFacts }
 import ./core/report { Ledger }
 import ./core/restatement { Standing }
 import ./core/sales { Money, Takings, add_takings, sold_on }
@@ -65,7 +65,7 @@ pub fn Comparer.compare(self, user: User, edit tx: Tx, store: Store) -> Comparis
     ledger.add(row.day.day_number(), row.department, row.amount)
   }
 
-  verdicts = tally.judge(@history(store, ledger.whole_store, ledger.days_of_zeros()), @slots)
+  verdicts = tally.judge(@facts_about(store, ledger.whole_store, ledger.days_of_zeros()), @slots)
   Comparison { ledger, verdicts }
 }
 
@@ -73,7 +73,7 @@ pub fn Comparer.compare(self, user: User, edit tx: Tx, store: Store) -> Comparis
 // the database adds up each day's departments.
 pub fn Comparer.standing(self, user: User, edit tx: Tx, store: Store) -> Standing {
   DayTotals { takings, days_of_zeros } = read_totals(edit tx, @sales(user, store))
-  verdicts = tally.judge(@history(store, takings, days_of_zeros), @slots)
+  verdicts = tally.judge(@facts_about(store, takings, days_of_zeros), @slots)
   Standing { region: store.region, sales: Figures.of([Tally.of(verdicts, takings)]) }
 }
 
@@ -83,14 +83,19 @@ fn Comparer.sales(self, user: User, store: Store) -> sql.Rows<SaleRow> {
   as_of.sales(user, store.code, @dates)
 }
 
-fn Comparer.history(self, store: Store, takings: Takings, days_of_zeros: Set<Day>) -> History {
+fn Comparer.facts_about(
+  self,
+  store: Store,
+  takings: Takings,
+  days_of_zeros: Set<Day>,
+) -> StoreFacts {
   disruptions = (@disruptions.get(store.code) else []).map(row => Disruption {
     kind: row.kind,
     first_day: row.first_day.day_number(),
     last_day: row.last_day.map(date => date.day_number()),
   })
 
-  History {
+  StoreFacts {
     opened_on: store.opened_on.day_number(),
     settling_days: store.settling_days,
     disruptions,

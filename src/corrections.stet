@@ -16,22 +16,22 @@ pub fn add_routes(edit router: access.Router) {
   router.with(http.Options { cpu: 10s }, long => long.query("GET /corrections", list_corrections))
 }
 
-// Postgres can't keep a NUL.
-type Reason = Text
+// A correction's `reason`, in head office's own words. Postgres can't keep a NUL.
+type Explanation = Text
   where it.char_count() <= 200 and not unicode.trim(it).is_empty() and not it.contains("\0")
 
 // Both lists are in order of department. A day with no lines isn't submitted.
 pub data Change { store: Code, day: Date, before: List<Line>, after: List<Line> }
 
 // Shows that the caller may change a closed day, and has said why.
-pub type Permit { rows: sql.Writable<access.Corrections, sql.Everyone>, reason: Reason }
+pub type Permit { rows: sql.Writable<access.Corrections, sql.Everyone>, reason: Explanation }
 
 pub fn permit(user: User, given: Text?) -> Permit {
   rows = access.corrections_to_add(user)
     else fail error.conflict("that day is closed", code: "day_closed")
   reason = error.check_field(
     "reason",
-    Reason.of(given else ""),
+    Explanation.of(given else ""),
     "is needed to change a closed day, and must be 1 to 200 characters, not blank",
   )
 

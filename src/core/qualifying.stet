@@ -13,7 +13,7 @@ pub DisruptionKind is Row
 pub data Disruption { kind: DisruptionKind, first_day: Day, last_day: Day? }
 
 // All that decides which of a store's days qualify.
-pub data History {
+pub data StoreFacts {
   opened_on: Day,
   settling_days: Size,
   disruptions: List<Disruption>,
@@ -24,7 +24,7 @@ pub data History {
 // `day` is the one that's at fault, which may be in either year.
 pub data Exclusion { reason: Reason, day: Day }
 
-pub spec fn qualifies(store: History, day: Day) -> Bool {
+pub spec fn qualifies(store: StoreFacts, day: Day) -> Bool {
   day >= store.opened_on + store.settling_days
     and store.submitted.has(day)
     and not store.days_of_zeros.has(day)
@@ -33,7 +33,7 @@ pub spec fn qualifies(store: History, day: Day) -> Bool {
     }
 }
 
-spec fn is_disrupted(store: History, kind: DisruptionKind, day: Day) -> Bool {
+spec fn is_disrupted(store: StoreFacts, kind: DisruptionKind, day: Day) -> Bool {
   any disruption in store.disruptions {
     disruption.kind == kind
       and day >= disruption.first_day
@@ -41,7 +41,7 @@ spec fn is_disrupted(store: History, kind: DisruptionKind, day: Day) -> Bool {
   }
 }
 
-spec fn applies(store: History, reason: Reason, day: Day) -> Bool {
+spec fn applies(store: StoreFacts, reason: Reason, day: Day) -> Bool {
   match reason {
     :not_yet_open => day < store.opened_on
     :settling_in => store.opened_on <= day < store.opened_on + store.settling_days
@@ -69,7 +69,7 @@ spec fn rank(reason: Reason, is_this_year: Bool) -> Int {
 }
 
 // Returns why the store's sales in this slot are left out, or none if they're compared.
-pub fn exclusion(store: History, slot: Slot) -> Exclusion? {
+pub fn exclusion(store: StoreFacts, slot: Slot) -> Exclusion? {
   claim (result is none)
     == (slot is :pair(day, last_year, _) and qualifies(store, day) and qualifies(store, last_year))
 
@@ -113,7 +113,7 @@ pub fn exclusion(store: History, slot: Slot) -> Exclusion? {
   }
 }
 
-fn History.recorded_fault(self, day: Day) -> Exclusion? {
+fn StoreFacts.recorded_fault(self, day: Day) -> Exclusion? {
   if day < @opened_on { return Exclusion { reason: :not_yet_open, day } }
   if @has(:closure, day) { return Exclusion { reason: :closure, day } }
   if @has(:refit, day) { return Exclusion { reason: :refit, day } }
@@ -121,14 +121,14 @@ fn History.recorded_fault(self, day: Day) -> Exclusion? {
   none
 }
 
-fn History.has(self, kind: DisruptionKind, day: Day) -> Bool {
+fn StoreFacts.has(self, kind: DisruptionKind, day: Day) -> Bool {
   @disruptions.any(each => each.kind == kind and each.first_day <= day <= (each.last_day else day))
 }
 
-fn History.missing_sales(self, day: Day) -> Exclusion? {
+fn StoreFacts.missing_sales(self, day: Day) -> Exclusion? {
   if @submitted.has(day) { none } else { Exclusion { reason: :not_submitted, day } }
 }
 
-fn History.no_trade(self, day: Day) -> Exclusion? {
+fn StoreFacts.no_trade(self, day: Day) -> Exclusion? {
   if @days_of_zeros.has(day) { Exclusion { reason: :no_trade, day } } else { none }
 }

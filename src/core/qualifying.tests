@@ -4,12 +4,12 @@ fn store_with(
   settling_days: Size = 0,
   missing: [Day] = [],
   zeros: [Day] = [],
-) -> History {
+) -> StoreFacts {
   submitted = Set.of(List.filled_by(1000, day => Int(day)).filter(day => not missing.has(day)))
-  History { opened_on: 100, settling_days, disruptions, submitted, days_of_zeros: Set.of(zeros) }
+  StoreFacts { opened_on: 100, settling_days, disruptions, submitted, days_of_zeros: Set.of(zeros) }
 }
 
-fn judge(store: History, day: Day) -> Exclusion? {
+fn judge(store: StoreFacts, day: Day) -> Exclusion? {
   exclusion(store, :pair(day, day - 364, :weekday))
 }
 

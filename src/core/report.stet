@@ -4,7 +4,7 @@ part report_lemmas
 import json { Json }
 import ./days { Day }
 import ./reason { Reason }
-import ./sales { Money, Sales, Takings, Year, cents_in_slots, cents_on, day_in, sold_on }
+import ./sales { Money, Sales, Side, Takings, cents_in_slots, cents_on, day_in, sold_on }
 import ./tally { Figures, Part, Tally, Verdict, cents_judged }
 
 // One store's sales. A day is in `whole_store` just when it was submitted.
@@ -82,19 +82,19 @@ pub data Growth is Json {
 // One department of one store.
 data Cell { department: Text, tally: Tally }
 
-spec fn cents_of(cells: [Cell], part: Part, year: Year) -> Int {
-  cells.sum(cell => cell.tally.cents(part, year))
+spec fn cents_of(cells: [Cell], part: Part, side: Side) -> Int {
+  cells.sum(cell => cell.tally.cents(part, side))
 }
 
 // What each department sold in a group of stores, which is a region or the chain.
 type Group = Map<Text, Tally>
 
-spec fn cents_in_group(group: Group, part: Part, year: Year) -> Int {
-  group.values().sum(tally => tally.cents(part, year))
+spec fn cents_in_group(group: Group, part: Part, side: Side) -> Int {
+  group.values().sum(tally => tally.cents(part, side))
 }
 
-spec fn cents_under(group: Group, department: Str, part: Part, year: Year) -> Int {
-  if group.get(department) is some(tally) { tally.cents(part, year) } else { 0 }
+spec fn cents_under(group: Group, department: Str, part: Part, side: Side) -> Int {
+  if group.get(department) is some(tally) { tally.cents(part, side) } else { 0 }
 }
 
 // Whether each department has grown by just its own cells, and is new only if it has one.
@@ -103,10 +103,10 @@ spec fn has_grown(before: Group, after: Group, cells: [Cell]) -> Bool {
     after.has(department)
         == (before.has(department) or cells.any(cell => cell.department == department))
       and every part: Part {
-        every year: Year {
-          cents_under(after, department, part, year) - cents_under(before, department, part, year)
+        every side: Side {
+          cents_under(after, department, part, side) - cents_under(before, department, part, side)
             == cells.sum(cell => if cell.department == department {
-              cell.tally.cents(part, year)
+              cell.tally.cents(part, side)
             } else {
               0
             })
@@ -118,18 +118,18 @@ spec fn has_grown(before: Group, after: Group, cells: [Cell]) -> Bool {
 fn add_cells(edit group: Group, cells: [Cell]) {
   claim has_grown(old group, group, cells)
   claim every part: Part {
-    every year: Year {
-      cents_in_group(group, part, year)
-        == cents_in_group(old group, part, year) + cents_of(cells, part, year)
+    every side: Side {
+      cents_in_group(group, part, side)
+        == cents_in_group(old group, part, side) + cents_of(cells, part, side)
     }
   }
 
   for at, cell in cells {
     invariant has_grown(old group, group, cells[..at])
     invariant every part: Part {
-      every year: Year {
-        cents_in_group(group, part, year)
-          == cents_in_group(old group, part, year) + cents_of(cells[..at], part, year)
+      every side: Side {
+        cents_in_group(group, part, side)
+          == cents_in_group(old group, part, side) + cents_of(cells[..at], part, side)
       }
     }
 
@@ -146,21 +146,21 @@ pub type Summary {
   left_out: Map<Reason, LeftOut> = Map(),
 }
   claim every part: Part {
-    every year: Year {
-      @regions.values().sum(region => cents_in_group(region, part, year))
-        == cents_in_group(@chain, part, year)
+    every side: Side {
+      @regions.values().sum(region => cents_in_group(region, part, side))
+        == cents_in_group(@chain, part, side)
     }
   }
 
   claim every reason, row in @left_out { row.reason == reason }
 
   // The sums by reason add up to the excluded sales.
-  claim every year: Year {
-    @left_out.values().sum(row => row.sales.cents(year)) == cents_in_group(@chain, :excluded, year)
+  claim every side: Side {
+    @left_out.values().sum(row => row.sales.cents(side)) == cents_in_group(@chain, :excluded, side)
   }
 
-pub spec fn Summary.total_cents(self, year: Year) -> Int {
-  cents_in_group(@chain, :comparable, year) + cents_in_group(@chain, :excluded, year)
+pub spec fn Summary.total_cents(self, side: Side) -> Int {
+  cents_in_group(@chain, :comparable, side) + cents_in_group(@chain, :excluded, side)
 }
 
 spec fn left_out_for(rows: Map<Reason, LeftOut>, reason: Reason) -> LeftOut {
@@ -183,12 +183,12 @@ pub fn Summary.add_store(edit self, region: Str, verdicts: [Verdict], ledger: Le
     name == region or identical(@regions.get(name), (old @regions).get(name))
   }
 
-  claim every year: Year {
-    @total_cents(year)
-      == (old self).total_cents(year)
-        + cents_in_slots(verdicts.map(verdict => verdict.slot), ledger.whole_store, year)
+  claim every side: Side {
+    @total_cents(side)
+      == (old self).total_cents(side)
+        + cents_in_slots(verdicts.map(verdict => verdict.slot), ledger.whole_store, side)
   } by {
-    parts_add_up(verdicts, ledger.whole_store, year)
+    parts_add_up(verdicts, ledger.whole_store, side)
   }
 
   // Each slot counts once, as compared or under its own reason.
@@ -201,10 +201,10 @@ pub fn Summary.add_store(edit self, region: Str, verdicts: [Verdict], ledger: Le
   add_cells(edit @regions.get_or_insert(region, Map()), cells)
   for at, verdict in verdicts {
     invariant has_added(old @left_out, @left_out, verdicts[..at], ledger.whole_store)
-    invariant every year: Year {
-      @left_out.values().sum(row => row.sales.cents(year))
-        == cents_in_group(old @chain, :excluded, year)
-          + cents_judged(verdicts[..at], ledger.whole_store, :excluded, year)
+    invariant every side: Side {
+      @left_out.values().sum(row => row.sales.cents(side))
+        == cents_in_group(old @chain, :excluded, side)
+          + cents_judged(verdicts[..at], ledger.whole_store, :excluded, side)
     }
 
     if verdict.exclusion is some(exclusion) {
@@ -228,15 +228,15 @@ spec fn has_added(
   every reason: Reason {
     (was, now) = (left_out_for(before, reason), left_out_for(after, reason))
     now.store_days == was.store_days + verdicts.count(each => each.exclusion?.reason == reason)
-      and every year: Year {
-        now.sales.cents(year) == was.sales.cents(year) + cents_for(reason, verdicts, takings, year)
+      and every side: Side {
+        now.sales.cents(side) == was.sales.cents(side) + cents_for(reason, verdicts, takings, side)
       }
   }
 }
 
-spec fn cents_for(reason: Reason, verdicts: [Verdict], takings: Takings, year: Year) -> Int {
+spec fn cents_for(reason: Reason, verdicts: [Verdict], takings: Takings, side: Side) -> Int {
   verdicts.sum(each => {
-    if each.exclusion?.reason == reason { cents_on(takings, day_in(each.slot, year)) } else { 0 }
+    if each.exclusion?.reason == reason { cents_on(takings, day_in(each.slot, side)) } else { 0 }
   })
 }
 
@@ -251,8 +251,8 @@ fn cells_of(verdicts: [Verdict], ledger: Ledger) -> List<Cell> {
 
   // The departments add up to the whole store.
   claim every part: Part {
-    every year: Year {
-      cents_of(result, part, year) == cents_judged(verdicts, ledger.whole_store, part, year)
+    every side: Side {
+      cents_of(result, part, side) == cents_judged(verdicts, ledger.whole_store, part, side)
     }
   }
 
@@ -261,11 +261,11 @@ fn cells_of(verdicts: [Verdict], ledger: Ledger) -> List<Cell> {
   })
 
   prove every part: Part {
-    every year: Year {
-      cents_of(cells, part, year) == cents_judged(verdicts, ledger.whole_store, part, year)
+    every side: Side {
+      cents_of(cells, part, side) == cents_judged(verdicts, ledger.whole_store, part, side)
     }
   } by {
-    departments_add_up(ledger, verdicts, part, year)
+    departments_add_up(ledger, verdicts, part, side)
   }
 
   cells
@@ -273,15 +273,15 @@ fn cells_of(verdicts: [Verdict], ledger: Ledger) -> List<Cell> {
 
 pub fn Summary.growth(self) -> Growth {
   claim shows_group(result.sales, result.departments, @chain)
-  claim every year: Year { result.sales.total.cents(year) == @total_cents(year) }
+  claim every side: Side { result.sales.total.cents(side) == @total_cents(side) }
 
   // Each region is listed once, with its own stores' figures and departments.
   claim shows_regions(result.regions, @regions)
 
   // No sales are lost or doubled between the chain and its regions.
   claim every part: Part {
-    every year: Year {
-      result.regions.sum(row => row.sales.cents(part, year)) == result.sales.cents(part, year)
+    every side: Side {
+      result.regions.sum(row => row.sales.cents(part, side)) == result.sales.cents(part, side)
     }
   }
 
@@ -293,8 +293,8 @@ pub fn Summary.growth(self) -> Growth {
   }
 
   claim every row in result.left_out { @left_out.get(row.reason) == row }
-  claim every year: Year {
-    result.left_out.sum(row => row.sales.cents(year)) == result.sales.excluded.cents(year)
+  claim every side: Side {
+    result.left_out.sum(row => row.sales.cents(side)) == result.sales.excluded.cents(side)
   }
 
   Growth {
@@ -335,8 +335,8 @@ spec fn shows_departments(rows: [DepartmentGrowth], group: Group) -> Bool {
       group.get(row.department) is some(tally) and sums_up(row.sales, [tally])
     }
     and every part: Part {
-      every year: Year {
-        rows.sum(row => row.sales.cents(part, year)) == cents_in_group(group, part, year)
+      every side: Side {
+        rows.sum(row => row.sales.cents(part, side)) == cents_in_group(group, part, side)
       }
     }
 }
@@ -355,9 +355,9 @@ spec fn sums_up(shown: Figures, tallies: [Tally]) -> Bool {
 fn by_region(regions: Map<Text, Group>) -> List<RegionGrowth> {
   claim shows_regions(result, regions)
   claim every part: Part {
-    every year: Year {
-      result.sum(row => row.sales.cents(part, year))
-        == regions.values().sum(own => cents_in_group(own, part, year))
+    every side: Side {
+      result.sum(row => row.sales.cents(part, side))
+        == regions.values().sum(own => cents_in_group(own, part, side))
     }
   }
 
@@ -383,8 +383,8 @@ fn by_department(group: Group) -> List<DepartmentGrowth> {
 fn figures(group: Group) -> Figures {
   claim sums_up(result, group.values())
   claim every part: Part {
-    every year: Year {
-      result.cents(part, year) == cents_in_group(group, part, year)
+    every side: Side {
+      result.cents(part, side) == cents_in_group(group, part, side)
     }
   }
 

@@ -1,6 +1,6 @@
 // What has changed in a store's figures since a close.
 import json { Json }
-import ./sales { Year }
+import ./sales { Side }
 import ./tally { Figures, Part }
 
 // What the exclusions report says of a store, apart from its days.
@@ -9,14 +9,14 @@ pub data Standing is Json { region: Text, sales: Figures }
 pub data Restated is Json { store: Text, closed: Standing, now: Standing }
 
 // What a store adds to a region's sales, or to the chain's if `region` is none.
-spec fn cents_in(store: Standing?, region: Text?, part: Part, year: Year) -> Int {
+spec fn cents_in(store: Standing?, region: Text?, part: Part, side: Side) -> Int {
   known = store else return 0
-  if region is none or region == known.region { known.sales.cents(part, year) } else { 0 }
+  if region is none or region == known.region { known.sales.cents(part, side) } else { 0 }
 }
 
-spec fn difference(entry: Restated?, region: Text?, part: Part, year: Year) -> Int {
+spec fn difference(entry: Restated?, region: Text?, part: Part, side: Side) -> Int {
   listed = entry else return 0
-  cents_in(listed.now, region, part, year) - cents_in(listed.closed, region, part, year)
+  cents_in(listed.now, region, part, side) - cents_in(listed.closed, region, part, side)
 }
 
 // Returns none if nothing has changed. `closed` is none for a store that was added since.
@@ -32,9 +32,9 @@ pub fn Restated.of(store: Str, closed: Standing?, now: Standing) -> Restated? {
   // No change in any region's sales, or the chain's, goes unexplained.
   claim every region: Text? {
     every part: Part {
-      every year: Year {
-        cents_in(closed, region, part, year) + difference(result, region, part, year)
-          == cents_in(now, region, part, year)
+      every side: Side {
+        cents_in(closed, region, part, side) + difference(result, region, part, side)
+          == cents_in(now, region, part, side)
       }
     }
   }

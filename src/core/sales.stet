@@ -19,19 +19,19 @@ pub spec fn cents_on(takings: Takings, day: Day?) -> Int {
   if day is some(known) and takings.get(known) is some(amount) { amount.units } else { 0 }
 }
 
-// Lets one claim speak of both years.
-pub type Year = this_year | last_year
+// A side of the comparison, which lets one claim speak of both.
+pub type Side = this_year | last_year
 
-pub spec fn Sales.cents(self, year: Year) -> Int {
-  if year == :this_year { @this_year.units } else { @last_year.units }
+pub spec fn Sales.cents(self, side: Side) -> Int {
+  if side == :this_year { @this_year.units } else { @last_year.units }
 }
 
-pub spec fn day_in(slot: Slot, year: Year) -> Day? {
-  if year == :this_year { slot.this_year() } else { slot.last_year() }
+pub spec fn day_in(slot: Slot, side: Side) -> Day? {
+  if side == :this_year { slot.this_year() } else { slot.last_year() }
 }
 
-pub spec fn cents_in_slots(slots: [Slot], takings: Takings, year: Year) -> Int {
-  slots.sum(slot => cents_on(takings, day_in(slot, year)))
+pub spec fn cents_in_slots(slots: [Slot], takings: Takings, side: Side) -> Int {
+  slots.sum(slot => cents_on(takings, day_in(slot, side)))
 }
 
 pub fn Sales.in_slot(slot: Slot, takings: Takings) -> Sales {
@@ -59,14 +59,14 @@ pub proof fn takings_add_up(
   one: Takings,
   another: Takings,
   both: Takings,
-  year: Year,
+  side: Side,
 ) {
   require every day: Day {
     cents_on(both, day) == cents_on(one, day) + cents_on(another, day)
   }
 
-  claim cents_in_slots(slots, both, year)
-    == cents_in_slots(slots, one, year) + cents_in_slots(slots, another, year)
+  claim cents_in_slots(slots, both, side)
+    == cents_in_slots(slots, one, side) + cents_in_slots(slots, another, side)
 }
 
 // Returns none if last year's sales weren't above zero, or if the answer is too large to hold.

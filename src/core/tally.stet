@@ -1,14 +1,14 @@
 // Splits sales into those that are compared and those that are left out, and adds them up.
 import json { Json }
-import ./qualifying { Exclusion, History }
-import ./sales { Percent, Sales, Takings, Year, cents_on, day_in }
+import ./qualifying { Exclusion, StoreFacts }
+import ./sales { Percent, Sales, Side, Takings, cents_on, day_in }
 import ./slots { Slot }
 import ./days { Day }
 
 // What became of one slot, for one store.
 pub data Verdict { slot: Slot, exclusion: Exclusion? }
 
-pub fn judge(store: History, slots: [Slot]) -> List<Verdict> {
+pub fn judge(store: StoreFacts, slots: [Slot]) -> List<Verdict> {
   claim result.size == slots.size
   claim every at, verdict in result {
     verdict.slot == slots[at]
@@ -37,17 +37,17 @@ pub fn Tally.new() -> Tally { Tally {} }
 
 pub type Part = comparable | excluded
 
-pub spec fn Tally.cents(self, part: Part, year: Year) -> Int {
-  if part == :comparable { @comparable.cents(year) } else { @excluded.cents(year) }
+pub spec fn Tally.cents(self, part: Part, side: Side) -> Int {
+  if part == :comparable { @comparable.cents(side) } else { @excluded.cents(side) }
 }
 
-// The day, if any, whose sales this verdict puts in that part of that year.
-pub spec fn Verdict.day(self, part: Part, year: Year) -> Day? {
-  if (@exclusion is none) == (part == :comparable) { day_in(@slot, year) } else { none }
+// The day, if any, whose sales this verdict puts in that part of that side.
+pub spec fn Verdict.day(self, part: Part, side: Side) -> Day? {
+  if (@exclusion is none) == (part == :comparable) { day_in(@slot, side) } else { none }
 }
 
-pub spec fn cents_judged(verdicts: [Verdict], takings: Takings, part: Part, year: Year) -> Int {
-  verdicts.sum(verdict => cents_on(takings, verdict.day(part, year)))
+pub spec fn cents_judged(verdicts: [Verdict], takings: Takings, part: Part, side: Side) -> Int {
+  verdicts.sum(verdict => cents_on(takings, verdict.day(part, side)))
 }
 
 pub fn Tally.of(verdicts: [Verdict], takings: Takings) -> Tally {
@@ -64,8 +64,8 @@ pub fn Tally.of(verdicts: [Verdict], takings: Takings) -> Tally {
   })
 
   claim every part: Part {
-    every year: Year {
-      result.cents(part, year) == cents_judged(verdicts, takings, part, year)
+    every side: Side {
+      result.cents(part, side) == cents_judged(verdicts, takings, part, side)
     }
   }
 
@@ -103,8 +103,8 @@ pub data Figures {
 
 pub Figures is Json { writes_null = true }
 
-pub spec fn Figures.cents(self, part: Part, year: Year) -> Int {
-  if part == :comparable { @comparable.cents(year) } else { @excluded.cents(year) }
+pub spec fn Figures.cents(self, part: Part, side: Side) -> Int {
+  if part == :comparable { @comparable.cents(side) } else { @excluded.cents(side) }
 }
 
 pub fn Figures.of(tallies: [Tally]) -> Figures {
@@ -136,19 +136,19 @@ spec fn Verdict.is_no_trade(self) -> Bool {
   @slot is :pair(_, _, _) and @exclusion?.reason == :no_trade
 }
 
-spec fn cents_of_no_trade(verdicts: [Verdict], takings: Takings, year: Year) -> Int {
+spec fn cents_of_no_trade(verdicts: [Verdict], takings: Takings, side: Side) -> Int {
   verdicts.sum(each => if each.is_no_trade() {
-    cents_on(takings, day_in(each.slot, year))
+    cents_on(takings, day_in(each.slot, side))
   } else {
     0
   })
 }
 
 // Compares a store's figures with what they'd be if its days of zeros qualified.
-pub proof fn zeros_only_move_sales(store: History, slots: [Slot], takings: Takings, year: Year) {
-  spec before = judge(History { ..store, days_of_zeros: Set() }, slots)
+pub proof fn zeros_only_move_sales(store: StoreFacts, slots: [Slot], takings: Takings, side: Side) {
+  spec before = judge(StoreFacts { ..store, days_of_zeros: Set() }, slots)
   spec after = judge(store, slots)
-  spec moved = cents_of_no_trade(after, takings, year)
+  spec moved = cents_of_no_trade(after, takings, side)
 
   // A pair that was left out anyway keeps its reason.
   claim every at, verdict in before {
@@ -156,28 +156,28 @@ pub proof fn zeros_only_move_sales(store: History, slots: [Slot], takings: Takin
   }
 
   claim Tally.of(after, takings).total == Tally.of(before, takings).total
-  claim cents_judged(after, takings, :comparable, year)
-    == cents_judged(before, takings, :comparable, year) - moved
-  claim cents_judged(after, takings, :excluded, year)
-    == cents_judged(before, takings, :excluded, year) + moved
+  claim cents_judged(after, takings, :comparable, side)
+    == cents_judged(before, takings, :comparable, side) - moved
+  claim cents_judged(after, takings, :excluded, side)
+    == cents_judged(before, takings, :excluded, side) + moved
 
-  moves_add_up(before, after, takings, year)
+  moves_add_up(before, after, takings, side)
 }
 
-proof fn moves_add_up(before: [Verdict], after: [Verdict], takings: Takings, year: Year) {
+proof fn moves_add_up(before: [Verdict], after: [Verdict], takings: Takings, side: Side) {
   require before.size == after.size
   require every at, now in after {
     was = before[at]
     if now.is_no_trade() { was.slot == now.slot and was.exclusion is none } else { was == now }
   }
 
-  spec moved = cents_of_no_trade(after, takings, year)
+  spec moved = cents_of_no_trade(after, takings, side)
 
-  claim cents_judged(after, takings, :comparable, year)
-    == cents_judged(before, takings, :comparable, year) - moved
-  claim cents_judged(after, takings, :excluded, year)
-    == cents_judged(before, takings, :excluded, year) + moved
+  claim cents_judged(after, takings, :comparable, side)
+    == cents_judged(before, takings, :comparable, side) - moved
+  claim cents_judged(after, takings, :excluded, side)
+    == cents_judged(before, takings, :excluded, side) + moved
 
   last = after.size - 1
-  if last >= 0 { moves_add_up(before[..last], after[..last], takings, year) }
+  if last >= 0 { moves_add_up(before[..last], after[..last], takings, side) }
 }

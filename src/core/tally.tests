@@ -6,7 +6,7 @@ fn compared(last_year: Money, this_year: Money) -> Tally {
 }
 
 test "both days of a slot are left out together" {
-  store = History {
+  store = StoreFacts {
     opened_on: 1,
     settling_days: 0,
     disruptions: [],

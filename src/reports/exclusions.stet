@@ -8,7 +8,7 @@ import ../access { User }
 import ../comparison { Comparer, Comparison }
 import ../core/days { Day, date_of }
 import ../core/reason { Reason }
-import ../core/sales { Money, Takings, Year }
+import ../core/sales { Money, Side, Takings }
 import ../core/slots
 import ../core/tally { Figures, Part, Tally, Verdict, cents_judged }
 import ../fields { Code }
@@ -65,9 +65,9 @@ fn StoreExclusions.of(store: Store, compared: Comparison) -> StoreExclusions {
   // The figures are this store's own, and so add up as the growth report's do.
   claim result.store == store.code and result.region == store.region
   claim every part: Part {
-    every year: Year {
-      result.sales.cents(part, year)
-        == cents_judged(compared.verdicts, compared.ledger.whole_store, part, year)
+    every side: Side {
+      result.sales.cents(part, side)
+        == cents_judged(compared.verdicts, compared.ledger.whole_store, part, side)
     }
   }
 
