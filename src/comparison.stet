@@ -11,7 +11,7 @@ import ./core/sales { Money, Takings, add_takings, sold_on }
 import ./core/slots { Slot }
 import ./core/tally { Figures, Tally, Verdict }
 import ./fields { Code }
-import ./history { AsOf, DisruptionRow, SaleRow }
+import ./history { AsOf, DisruptionRow, SaleRow, SalesSource }
 import ./stores { Store }
 
 pub data Comparison { ledger: Ledger, verdicts: List<Verdict> }
@@ -19,29 +19,28 @@ pub data Comparison { ledger: Ledger, verdicts: List<Verdict> }
 // Compares some stores, one at a time. What's small is read for all of them at once, since a short
 // report's time goes on its number of statements.
 pub type Comparer {
+  pub readonly stores: List<Store>,
   pub readonly slots: List<Slot>,
   as_of: AsOf,
-  dates: List<Date>,
   disruptions: Map<Code, List<DisruptionRow>>,
-  corrected: Set<Code>,
+  sales: SalesSource,
 }
 
 pub fn Comparer.read(
   user: User,
   edit tx: Tx,
   as_of: AsOf,
-  among: [Store],
+  take stores: List<Store>,
   slots: [Slot],
 ) -> Comparer {
   claim if succeeds { result.slots == slots }
 
-  codes = among.map(store => store.code)
-  wanted = slots.filter_map(slot => slot.last_year()) + slots.filter_map(slot => slot.this_year())
-  dates = wanted.map(day => days.date_of(day))
+  codes = stores.map(store => store.code)
+  days = slots.filter_map(slot => slot.last_year()) + slots.filter_map(slot => slot.this_year())
   disruptions =
     tx.all<DisruptionRow>("select * from {as_of.disruptions(user)} where store = any({codes})")
-  corrected = as_of.corrected_since(user, edit tx, codes, dates)
-  Comparer { slots, as_of, dates, disruptions: disruptions.group_by(row => row.store), corrected }
+  sales = as_of.sales(user, edit tx, codes, days)
+  Comparer { stores, slots, as_of, disruptions: disruptions.group_by(row => row.store), sales }
 }
 
 pub fn Comparer.compare(self, user: User, edit tx: Tx, store: Store) -> Comparison {
@@ -61,7 +60,7 @@ pub fn Comparer.compare(self, user: User, edit tx: Tx, store: Store) -> Comparis
   }
 
   var ledger = Ledger()
-  for row in tx.all<SaleRow>("select * from {@sales(user, store)}") {
+  for row in tx.all<SaleRow>("select * from {@sales.rows(user, store.code)}") {
     ledger.add(row.day.day_number(), row.department, row.amount)
   }
 
@@ -72,15 +71,26 @@ pub fn Comparer.compare(self, user: User, edit tx: Tx, store: Store) -> Comparis
 // Returns the figures that the exclusions report gives a store. It's quicker than `compare`, since
 // the database adds up each day's departments.
 pub fn Comparer.standing(self, user: User, edit tx: Tx, store: Store) -> Standing {
-  DayTotals { takings, days_of_zeros } = read_totals(edit tx, @sales(user, store))
+  DayTotals { takings, days_of_zeros } = read_totals(edit tx, @sales.rows(user, store.code))
   verdicts = tally.judge(@facts_about(store, takings, days_of_zeros), @slots)
   Standing { region: store.region, sales: Figures.of([Tally.of(verdicts, takings)]) }
 }
 
-// With no correction since a close, today's sales are that close's, and are quicker to read.
-fn Comparer.sales(self, user: User, store: Store) -> sql.Rows<SaleRow> {
-  as_of: AsOf = if @corrected.has(store.code) { @as_of } else { :now }
-  as_of.sales(user, store.code, @dates)
+// Returns what all the stores sold together on each of these days, which needn't be in any slot.
+pub fn Comparer.takings_on(self, user: User, edit tx: Tx, days: [Day]) -> Takings {
+  claim if succeeds {
+    every day, _ in result { days.has(day) }
+  }
+
+  if days.is_empty() { return Map() }
+  codes = @stores.map(store => store.code)
+  sales = @as_of.sales(user, edit tx, codes, days)
+  var found: Takings = Map()
+  for code in codes {
+    add_takings(edit found, read_totals(edit tx, sales.rows(user, code)).takings)
+  }
+
+  Map.of(days, day => (day, sold_on(found, day)))
 }
 
 fn Comparer.facts_about(
@@ -116,26 +126,4 @@ fn read_totals(edit tx: Tx, sold: sql.Rows<SaleRow>) -> DayTotals {
     takings: Map.of(rows, row => (row.day.day_number(), row.amount)),
     days_of_zeros: Set.of(rows.filter(row => row.is_all_zeros).map(row => row.day.day_number())),
   }
-}
-
-// Returns what the stores sold together on each of these days.
-pub fn read_takings(
-  user: User,
-  edit tx: Tx,
-  as_of: AsOf,
-  among: [Store],
-  wanted: [Day],
-) -> Takings {
-  claim if succeeds {
-    every day, _ in result { wanted.has(day) }
-  }
-
-  if wanted.is_empty() { return Map() }
-  dates = wanted.map(day => days.date_of(day))
-  var found: Takings = Map()
-  for store in among {
-    add_takings(edit found, read_totals(edit tx, as_of.sales(user, store.code, dates)).takings)
-  }
-
-  Map.of(wanted, day => (day, sold_on(found, day)))
 }

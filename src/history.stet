@@ -6,6 +6,7 @@ import sql { Row }
 import time { Date }
 import server/db { Tx }
 import ./access { Close, Corrections, Heading, HeadOffice, HolidayRow, User, YearRow }
+import ./core/days { Day, date_of }
 import ./core/qualifying { DisruptionKind }
 import ./core/sales { Money }
 import ./fields { Code }
@@ -88,16 +89,37 @@ pub fn AsOf.disruptions(self, user: User) -> sql.Rows<DisruptionRow> {
 
 pub data SaleRow is Row { day: Date, department: Text, amount: Money }
 
-// For a close, these have to be days that it closed. One that has been corrected since had the
-// lines from before the first of those corrections.
-pub fn AsOf.sales(self, user: User, store: Code, dates: [Date]) -> sql.Rows<SaleRow> {
-  :close(close) = self else {
-    return """
+// Where to read any store's sales on some days.
+pub type SalesSource {
+  as_of: AsOf,
+  dates: List<Date>,
+
+  // For a close, some stores that have had none of those days corrected since.
+  uncorrected: Set<Code>,
+}
+
+// `among` has the stores that will be read. For a close, the days have to be ones that it closed.
+pub fn AsOf.sales(self, user: User, edit tx: Tx, among: [Code], days: [Day]) -> SalesSource {
+  dates = days.map(day => date_of(day))
+  :close(close) = self else return SalesSource { as_of: self, dates, uncorrected: Set() }
+  since = corrections_since(user, close, dates)
+  corrected = Set.of(tx.all<Code>("select distinct store from {since} where store = any({among})"))
+  SalesSource { as_of: self, dates, uncorrected: Set.of(among).difference(corrected) }
+}
+
+// With no correction since a close, today's sales are that close's, and are quicker to read.
+pub fn SalesSource.rows(self, user: User, store: Code) -> sql.Rows<SaleRow> {
+  match @as_of {
+    :close(close) if not @uncorrected.has(store) => sales_at(close, user, store, @dates)
+    :close(_) | :now => """
       select day, department, amount from {access.sales(user)}
-      where store = {store} and day = any({dates}::date[])
+      where store = {store} and day = any({@dates}::date[])
       """
   }
+}
 
+// A day that has been corrected since had the lines from before the first of those corrections.
+fn sales_at(close: Close, user: User, store: Code, dates: [Date]) -> sql.Rows<SaleRow> {
   since = corrections_since(user, close, dates).where("store = {store}")
   """
     select day, department, amount from {access.sales(user)}
@@ -111,19 +133,6 @@ pub fn AsOf.sales(self, user: User, store: Code, dates: [Date]) -> sql.Rows<Sale
     ) earliest,
       jsonb_to_recordset(earliest.before) as line (department text, amount numeric(12, 2))
     """
-}
-
-// Returns those of the stores that have had one of these days corrected since.
-pub fn AsOf.corrected_since(
-  self,
-  user: User,
-  edit tx: Tx,
-  among: [Code],
-  dates: [Date],
-) -> Set<Code> {
-  :close(close) = self else return Set()
-  since = corrections_since(user, close, dates)
-  Set.of(tx.all<Code>("select distinct store from {since} where store = any({among})"))
 }
 
 fn corrections_since(user: User, close: Close, dates: [Date]) -> sql.Rows<Corrections> {

@@ -53,7 +53,7 @@ fn growth_report(
   comparer = Comparer.read(user, edit tx, as_of, chosen, lined_up)
 
   var summary = Summary(), takings: Takings = Map()
-  for store in chosen {
+  for store in comparer.stores {
     invariant summary.total_cents(:last_year) == cents_in_slots(lined_up, takings, :last_year)
 
     compared = comparer.compare(user, edit tx, store)
@@ -67,7 +67,7 @@ fn growth_report(
   if calendar.year_before(period) is some(year) {
     // These days are kept out of the ledgers, or a department that sold only then would get a row.
     omitted = reconciliation.omitted_days(year, lined_up)
-    uncounted = comparison.read_takings(user, edit tx, as_of, chosen, omitted)
+    uncounted = comparer.takings_on(user, edit tx, omitted)
     prove cents_in_slots(lined_up, uncounted, :last_year) == 0
     spec before = takings
     add_takings(edit takings, uncounted)
