@@ -44,11 +44,10 @@ pub fn list_exclusions(
   paging: owned.Wanted<50>,
 ) -> Page<StoreExclusions> {
   check_parameters(request, wanted, at, among, paging)
-  Scope { as_of, calendar, period } = Scope.read(edit tx, wanted, at.close)
-  lined_up = slots.line_up(calendar, period)
-  among.check_known(user, edit tx, as_of)
-  page = tx.page<Store>(among.rows(user, as_of), "code", paging.page())
-  comparer = Comparer.read(user, edit tx, as_of, page.items, lined_up)
+  scope = Scope.read(edit tx, wanted, at.close)
+  among.check_known(user, edit tx, scope.as_of)
+  page = tx.page<Store>(among.rows(user, scope.as_of), "code", paging.page())
+  comparer = Comparer.read(user, edit tx, scope.as_of, page.items, scope.slots)
   items = page.items.map(store => StoreExclusions.of(store, comparer.compare(user, edit tx, store)))
   Page { items, next: page.next }
 }

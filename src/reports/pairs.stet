@@ -32,9 +32,8 @@ pub fn show_pairs(
   at: WantedClose,
 ) -> Pairs {
   check_parameters(request, wanted, at)
-  Scope { as_of: _, calendar, period } = Scope.read(edit tx, wanted, at.close)
-  lined_up = slots.line_up(calendar, period)
-  Pairs { pairs: lined_up.map(slot => Pair.of(calendar, slot)) }
+  scope = Scope.read(edit tx, wanted, at.close)
+  Pairs { pairs: scope.slots.map(slot => Pair.of(scope.calendar, slot)) }
 }
 
 fn Pair.of(calendar: Calendar, slot: Slot) -> Pair {

@@ -10,6 +10,7 @@ import ../calendars
 import ../closes
 import ../core/calendar { Calendar }
 import ../core/days { Period }
+import ../core/slots { Slot, has_no_repeats, line_up }
 import ../fields { Code }
 import ../history { AsOf }
 import ../periods { WantedPeriod }
@@ -40,13 +41,15 @@ const names_in<Queries: record of http.Query>: List<Str> = {
 pub data WantedClose is http.Query { close: Int? }
 
 // What a report covers, by the calendar of the moment that it's for.
-pub data Scope { as_of: AsOf, calendar: Calendar, period: Period }
+pub data Scope { as_of: AsOf, calendar: Calendar, period: Period, slots: List<Slot> }
 
 pub fn Scope.read(edit tx: Tx, wanted: WantedPeriod, number: Int?) -> Scope {
   claim if succeeds { (result.as_of is :now) == (number is none) }
   claim if succeeds and result.as_of is :close(known) {
     result.period.last <= known.last_day.day_number()
   }
+
+  claim if succeeds { has_no_repeats(result.slots) }
 
   as_of: AsOf = if number is some(known) { :close(closes.find(edit tx, known)) } else { :now }
   calendar = calendars.load(edit tx, as_of)
@@ -55,7 +58,7 @@ pub fn Scope.read(edit tx: Tx, wanted: WantedPeriod, number: Int?) -> Scope {
     fail error.conflict("that period ends after the close's last day", code: "not_closed")
   }
 
-  Scope { as_of, calendar, period }
+  Scope { as_of, calendar, period, slots: line_up(calendar, period) }
 }
 
 pub data WantedStores is http.Query { region: Code?, store: Code? }

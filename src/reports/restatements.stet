@@ -38,8 +38,6 @@ fn restate(
   paging: PageRequest,
 ) -> Page<Restated> {
   (closed, now) = (Scope.read(edit tx, wanted, close), Scope.read(edit tx, wanted, none))
-  closed_slots = slots.line_up(closed.calendar, closed.period)
-  slots_now = slots.line_up(now.calendar, now.period)
 
   // No store or region is ever removed, so today's are all that there have been. A store that has
   // moved belongs to the restatements of both its regions.
@@ -56,8 +54,8 @@ fn restate(
     codes = batch.items.map(store => store.code)
     closed_stores =
       tx.all<Store>("select * from {closed.as_of.stores(user)} where code = any({codes})")
-    at_close = Comparer.read(user, edit tx, closed.as_of, closed_stores, closed_slots)
-    today = Comparer.read(user, edit tx, :now, batch.items, slots_now)
+    at_close = Comparer.read(user, edit tx, closed.as_of, closed_stores, closed.slots)
+    today = Comparer.read(user, edit tx, :now, batch.items, now.slots)
     for store in batch.items {
       if changed.size > paging.limit { break }
       was = closed_stores.first_where(each => each.code == store.code)
