@@ -1,12 +1,14 @@
 // The report of the stores whose figures have changed since a close.
 import error
+import sql
 import server/db { Page, PageRequest, Tx }
 import server/http
 import server/owned
-import ../access { User }
+import ../access { Stores, User }
 import ../comparison { Comparer }
 import ../core/restatement { Restated }
 import ../core/slots
+import ../history { AsOf }
 import ../periods { WantedPeriod }
 import ../stores { Store }
 import ./parameters { Scope, WantedClose, WantedStores, check_parameters }
@@ -27,8 +29,6 @@ pub fn list_restatement(
   })
 }
 
-const stores_at_a_time = 100
-
 fn restate(
   user: User,
   edit tx: Tx,
@@ -38,39 +38,80 @@ fn restate(
   paging: PageRequest,
 ) -> Page<Restated> {
   (closed, now) = (Scope.read(edit tx, wanted, close), Scope.read(edit tx, wanted, none))
-
-  // No store or region is ever removed, so today's are all that there have been. A store that has
-  // moved belongs to the restatements of both its regions.
   among.check_known(user, edit tx, :now)
-  chosen = access.stores(user).where("""
-    code in (select code from {among.rows(user, closed.as_of)})
-    or code in (select code from {among.rows(user, :now)})
-    """)
+  chosen = stores_then_or_now(user, among, closed.as_of)
 
   // One change more than a page holds shows that there's another page.
-  var changed = List<Restated>(), after = paging.after
+  changes = first_changes(user, edit tx, closed, now, chosen, paging.after, paging.limit + 1)
+  page_of(user, edit tx, changes, paging.limit)
+}
+
+// No store or region is ever removed, so today's are all that there have been. A store that has
+// moved belongs to the restatements of both its regions.
+fn stores_then_or_now(user: User, among: WantedStores, closed: AsOf) -> sql.Rows<Stores> {
+  access.stores(user).where("""
+    code in (select code from {among.rows(user, closed)})
+    or code in (select code from {among.rows(user, :now)})
+    """)
+}
+
+const stores_at_a_time = 100
+
+// Goes through the stores in order from the cursor `after`, until it has found `most` changes.
+fn first_changes(
+  user: User,
+  edit tx: Tx,
+  closed: Scope,
+  now: Scope,
+  chosen: sql.Rows<Stores>,
+  take after: Text?,
+  most: Int,
+) -> List<Restated> {
+  var changes = List<Restated>(), cursor = after
   loop {
-    batch = tx.page<Store>(chosen, "code", PageRequest { after, limit: stores_at_a_time })
-    codes = batch.items.map(store => store.code)
-    closed_stores =
-      tx.all<Store>("select * from {closed.as_of.stores(user)} where code = any({codes})")
-    at_close = Comparer.read(user, edit tx, closed.as_of, closed_stores, closed.slots)
-    today = Comparer.read(user, edit tx, :now, batch.items, now.slots)
+    batch = tx.page<Store>(chosen, "code", PageRequest { after: cursor, limit: stores_at_a_time })
+    both = ThenAndNow.read(user, edit tx, closed, now, batch.items)
     for store in batch.items {
-      if changed.size > paging.limit { break }
-      was = closed_stores.first_where(each => each.code == store.code)
-      before = was.map(known => at_close.standing(user, edit tx, known))
-      standing = today.standing(user, edit tx, store)
-      if Restated.of(store.code, before, standing) is some(entry) { changed.push(entry) }
+      if both.change_at(user, edit tx, store) is some(change) { changes.push(change) }
+      if changes.size == most { return changes }
     }
 
-    after = batch.next
-    if after is none or changed.size > paging.limit { break }
+    cursor = batch.next else return changes
   }
+}
 
-  // Paging through just those stores gives the right `next`.
-  codes = changed.map(entry => entry.store)
-  page = tx.page<Store>(access.stores(user).where("code = any({codes})"), "code", paging)
-  changed.truncate(paging.limit)
-  Page { items: changed, next: page.next }
+// Compares some stores as they were at a close, and as they are today.
+data ThenAndNow { closed: Comparer, now: Comparer }
+
+fn ThenAndNow.read(
+  user: User,
+  edit tx: Tx,
+  closed: Scope,
+  now: Scope,
+  stores: [Store],
+) -> ThenAndNow {
+  codes = stores.map(store => store.code)
+  as_closed = tx.all<Store>("select * from {closed.as_of.stores(user)} where code = any({codes})")
+  ThenAndNow {
+    closed: Comparer.read(user, edit tx, closed.as_of, as_closed, closed.slots),
+    now: Comparer.read(user, edit tx, now.as_of, stores, now.slots),
+  }
+}
+
+fn ThenAndNow.change_at(self, user: User, edit tx: Tx, store: Store) -> Restated? {
+  as_closed = @closed.stores.first_where(each => each.code == store.code)
+  before = as_closed.map(known => @closed.standing(user, edit tx, known))
+  Restated.of(store.code, before, @now.standing(user, edit tx, store))
+}
+
+fn page_of(user: User, edit tx: Tx, changes: [Restated], limit: Int) -> Page<Restated> {
+  if changes.size <= limit { return Page { items: changes, next: none } }
+
+  // Only a query can make a cursor, so this pages through the two stores at the page's edge.
+  edge = [changes[limit - 1].store, changes[limit].store]
+  rows = access.stores(user).where("code = any({edge})")
+  Page {
+    items: changes[..limit],
+    next: tx.page<Store>(rows, "code", PageRequest { limit: 1 }).next,
+  }
 }
