@@ -9,6 +9,9 @@ limits src/main.stet
   only src/access may use server/tables
   nobody may use db.unchecked
 
+  // Locking the books' row takes no role, so nothing else may be done with it.
+  only src/locks may use src/access.books_to_lock
+
   // The library knows a caller from when their request arrived, and their access may have ended
   // since. So each route takes one of src/access's callers, and works in the transaction that
   // checks them. Only growth and restatements wait first, and they check them again.

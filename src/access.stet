@@ -221,42 +221,10 @@ Books is tables.Shared { name = "books" }
 
 pub fn Books.last_closed_day(self) -> Day? { @closed_to?.day_number() }
 
-// Keeps the books as they are until this transaction ends. A close waits for it, and if one has
-// been saved since it began, it's run again. Being serializable isn't enough: that would let it
-// count as before a close, and yet be saved after the close's first report.
-//
-// The advisory lock is a queue. The row's lock has none, so a close could wait for as long as
-// submissions kept overlapping.
-pub fn hold_books(edit tx: Tx) -> Books {
-  tx.execute("select pg_advisory_xact_lock_shared({books_lock})")
-  row.required(tx.one<Books>("select * from {Books.rows()} for share"))
-}
-
-pub fn hold_books_alone(_: HeadOffice, edit tx: Tx) -> Books {
-  tx.execute("select pg_advisory_xact_lock({books_lock})")
-  row.required(tx.one<Books>("select * from {Books.rows()} for update"))
-}
-
-// Any number would do that nothing else locks.
-const books_lock = 0x626f6f6b73
+// Only rows that can be written can be locked, so package.stet keeps this to locks.stet.
+pub fn books_to_lock() -> sql.Writable<Books, sql.Everyone> { Books.rows() }
 
 pub fn books_to_edit(_: HeadOffice) -> sql.Writable<Books, sql.Everyone> { Books.rows() }
-
-// ## Lists that are paged by a serial id
-
-// Any numbers would do that nothing else locks.
-pub table SerialList | lock: Int {
-  accounts           | 0x6c69737401
-  corrections        | 0x6c69737402
-  disruptions        | 0x6c69737403
-}
-
-// Call this before adding to the list. A row gets its id before it's committed, so unless its
-// writers take turns, it can appear behind a page that has already been read. The turn lasts until
-// this transaction ends, and holds for every server.
-pub fn take_turn_to_add(edit tx: Tx, list: SerialList) {
-  tx.execute("select pg_advisory_xact_lock({list.lock})")
-}
 
 // ## Tables whose rows are about one store
 

@@ -9,6 +9,7 @@ import server/row
 import server/verbs { Verbs }
 import ./access { HeadOffice, Role }
 import ./fields { Code, Name, Paging }
+import ./locks
 
 pub fn add_routes(edit router: access.Router) {
   router.change("POST /accounts", add_account)
@@ -32,7 +33,7 @@ fn add_account(office: HeadOffice, edit tx: Tx, new: NewAccount) -> Created<Adde
     }
   }
 
-  access.take_turn_to_add(edit tx, :accounts)
+  locks.take_turn_to_add(edit tx, :accounts)
   Created(row.required(tx.execute_one<Added>("""
     insert into {access.accounts(office)} (name, role, store)
     values ({new.name}, {new.role}, {new.store}) returning id

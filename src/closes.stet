@@ -11,6 +11,7 @@ import ./core/closing { CloseRefusal }
 import ./core/days { Day, date_of }
 import ./fields { Paging }
 import ./history
+import ./locks
 import ./periods
 
 pub fn add_routes(edit router: access.Router) {
@@ -21,7 +22,7 @@ pub fn add_routes(edit router: access.Router) {
 data WantedWeek is Json { year: Int, week: Int }
 
 fn add_close(office: HeadOffice, edit tx: Tx, wanted: WantedWeek) -> Created<Close> {
-  books = access.hold_books_alone(office, edit tx)
+  books = locks.hold_books_alone(office, edit tx)
   week = calendars.load(edit tx, :now).weeks(wanted.year, wanted.week, wanted.week)
     else fail periods.outside_calendar()
   now = Clock.now()

@@ -9,6 +9,7 @@ import server/http
 import server/verbs { Verbs }
 import ./access { User }
 import ./fields { Code, Line, Paging }
+import ./locks
 import ./stores
 
 pub fn add_routes(edit router: access.Router) {
@@ -40,7 +41,7 @@ pub fn permit(user: User, given: Text?) -> Permit {
 
 // `after_close` is the latest close's number, so the change is in none up to that one.
 pub fn record(user: User, edit tx: Tx, after_close: Int, change: Change, allowed: Permit) {
-  access.take_turn_to_add(edit tx, :corrections)
+  locks.take_turn_to_add(edit tx, :corrections)
   by = user.identity(edit tx)
   tx.execute("""
     insert into {allowed.rows} (after_close, store, day, before, after, reason, by, account, at)

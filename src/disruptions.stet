@@ -10,6 +10,7 @@ import server/verbs { Verbs }
 import ./access { HeadOffice, User }
 import ./core/qualifying { DisruptionKind }
 import ./fields { Code, Paging, SavedDate }
+import ./locks
 import ./stores
 
 pub fn add_routes(edit router: access.Router) {
@@ -32,7 +33,7 @@ data Recorded is Json, Row { id: Int, kind: DisruptionKind, first_day: Date, las
 fn add_disruption(office: HeadOffice, edit tx: Tx, store: Code, new: Details) -> Created<Recorded> {
   _ = error.found(tx.find<stores.Store>(access.stores_to_edit(office), store))
   new.check_order()
-  access.take_turn_to_add(edit tx, :disruptions)
+  locks.take_turn_to_add(edit tx, :disruptions)
   Created(row.required(tx.execute_one<Recorded>("""
     insert into {access.disruptions_to_edit(office)} (store, kind, first_day, last_day)
     values ({store}, {new.kind}, {new.first_day}, {new.last_day}) returning *

@@ -11,6 +11,7 @@ import ./calendars
 import ./core/closing
 import ./corrections { Change }
 import ./fields { Code, Line, SavedDate }
+import ./locks
 import ./periods
 import ./stores
 
@@ -46,7 +47,7 @@ fn replace_day(user: User, edit tx: Tx, store: Code, day: Date, lines: [Line], r
   // A closed day is only written by someone who may correct it, and only kept with a correction
   // from the lines that it had to the new ones. A failure rolls the write back.
   claim before save_lines(_, _, _, _, _) {
-    any access.hold_books(_) returned held {
+    any locks.hold_books(_) returned held {
       day.day_number() > (held.closed_to?.day_number() else day.day_number() - 1)
         or corrections.permit(user, reason) returned _
     }
@@ -57,7 +58,7 @@ fn replace_day(user: User, edit tx: Tx, store: Code, day: Date, lines: [Line], r
   }
 
   claim before corrections.record(_, _, after_close, _, _) {
-    any access.hold_books(_) returned held { after_close == held.latest_close }
+    any locks.hold_books(_) returned held { after_close == held.latest_close }
   }
 
   claim before read_lines(_, _, _, _) { save_lines never called }
@@ -74,7 +75,7 @@ fn replace_day(user: User, edit tx: Tx, store: Code, day: Date, lines: [Line], r
     change.before != change.after and save_lines(_, _, store, day, lines) returned _
   }
 
-  books = access.hold_books(edit tx)
+  books = locks.hold_books(edit tx)
   if not closing.is_closed(day.day_number(), books.last_closed_day()) {
     return save_lines(user, edit tx, store, day, lines)
   }
