@@ -87,17 +87,17 @@ pub fn User.identity(self, edit tx: Tx) -> Identity {
   row.required(tx.one<Identity>("select id, name from {Accounts.readable(@by.owner())}"))
 }
 
-pub check HeadOffice { staff: Staff<Credential> }
+// `user` is the same caller, for reading what either role may.
+pub check HeadOffice { staff: Staff<Credential>, pub readonly user: User }
 
 pub HeadOffice is verbs.Caller<Credential> {
   checks = ["account"]
 
   fn admit(take staff: Staff<Credential>, _given: (), edit tx: Tx) -> HeadOffice {
-    if current_reach(http.caller_of_staff(staff), edit tx) is not :every_store {
-      fail error.forbidden()
-    }
-
-    HeadOffice { staff }
+    by = http.caller_of_staff(staff)
+    user = User { by, reach: current_reach(by, edit tx) }
+    if user.reach is not :every_store { fail error.forbidden() }
+    HeadOffice { staff, user }
   }
 }
 
@@ -228,14 +228,23 @@ pub fn books_to_edit(_: HeadOffice) -> sql.Writable<Books, sql.Everyone> { Books
 
 // ## Tables whose rows are about one store
 
+// Narrows a table to the rows that the caller may reach. `is_about` picks out one store's.
+fn User.narrow<T: sql.Named>(
+  self,
+  take rows: sql.Writable<T, sql.Everyone>,
+  is_about: fn(Code) -> sql.Where<T>,
+) -> sql.Writable<T, sql.Everyone> {
+  match @reach {
+    :every_store => rows
+    :only(store) => rows.restrict_to(is_about(store))
+  }
+}
+
 pub type Stores {}
 Stores is tables.Shared { name = "store" }
 
 pub fn stores(user: User) -> sql.Rows<Stores> {
-  match user.reach {
-    :every_store => Stores.rows().read_only()
-    :only(store) => Stores.rows().where("code = {store}").read_only()
-  }
+  user.narrow(Stores.rows(), store => "code = {store}").read_only()
 }
 
 pub fn stores_to_edit(_: HeadOffice) -> sql.Writable<Stores, sql.Everyone> { Stores.rows() }
@@ -244,10 +253,7 @@ pub type Disruptions {}
 Disruptions is tables.Shared { name = "disruption" }
 
 pub fn disruptions(user: User) -> sql.Rows<Disruptions> {
-  match user.reach {
-    :every_store => Disruptions.rows().read_only()
-    :only(store) => Disruptions.rows().where("store = {store}").read_only()
-  }
+  user.narrow(Disruptions.rows(), store => "store = {store}").read_only()
 }
 
 pub fn disruptions_to_edit(_: HeadOffice) -> sql.Writable<Disruptions, sql.Everyone> {
@@ -259,20 +265,14 @@ Sales is tables.Shared { name = "sale" }
 
 // Head office may submit for any store, as when its manager is away.
 pub fn sales(user: User) -> sql.Writable<Sales, sql.Everyone> {
-  match user.reach {
-    :every_store => Sales.rows()
-    :only(store) => Sales.rows().restrict_to("store = {store}")
-  }
+  user.narrow(Sales.rows(), store => "store = {store}")
 }
 
 pub type Corrections {}
 Corrections is tables.Shared { name = "correction" }
 
 pub fn corrections(user: User) -> sql.Rows<Corrections> {
-  match user.reach {
-    :every_store => Corrections.rows().read_only()
-    :only(store) => Corrections.rows().where("store = {store}").read_only()
-  }
+  user.narrow(Corrections.rows(), store => "store = {store}").read_only()
 }
 
 // Returns none for a manager, who may not change a closed day.
@@ -307,22 +307,16 @@ pub type ClosedStores {}
 ClosedStores is tables.Shared { name = "closed_store" }
 
 pub fn closed_stores(user: User, close: Close) -> sql.Rows<ClosedStores> {
-  rows = ClosedStores.rows().where("close = {close.number}").read_only()
-  match user.reach {
-    :every_store => rows
-    :only(store) => rows.where("code = {store}")
-  }
+  rows = ClosedStores.rows().where("close = {close.number}")
+  user.narrow(rows, store => "code = {store}").read_only()
 }
 
 pub type ClosedDisruptions {}
 ClosedDisruptions is tables.Shared { name = "closed_disruption" }
 
 pub fn closed_disruptions(user: User, close: Close) -> sql.Rows<ClosedDisruptions> {
-  rows = ClosedDisruptions.rows().where("close = {close.number}").read_only()
-  match user.reach {
-    :every_store => rows
-    :only(store) => rows.where("store = {store}")
-  }
+  rows = ClosedDisruptions.rows().where("close = {close.number}")
+  user.narrow(rows, store => "store = {store}").read_only()
 }
 
 pub data ClosedRecords {

@@ -27,8 +27,7 @@ fn add_account(office: HeadOffice, edit tx: Tx, new: NewAccount) -> Created<Adde
   match new.role {
     :head_office => error.check(new.store is none, "only a manager has a store")
     :manager => {
-      known =
-        tx.one<Code>("select code from {access.stores_to_edit(office)} where code = {new.store}")
+      known = tx.one<Code>("select code from {access.stores(office.user)} where code = {new.store}")
       _ = error.check_field("store", known, "has to be a known store")
     }
   }

@@ -31,7 +31,7 @@ fn Details.check_order(self) {
 data Recorded is Json, Row { id: Int, kind: DisruptionKind, first_day: Date, last_day: Date? }
 
 fn add_disruption(office: HeadOffice, edit tx: Tx, store: Code, new: Details) -> Created<Recorded> {
-  _ = error.found(tx.find<stores.Store>(access.stores_to_edit(office), store))
+  _ = stores.find(office.user, edit tx, store)
   new.check_order()
   locks.take_turn_to_add(edit tx, :disruptions)
   Created(row.required(tx.execute_one<Recorded>("""

@@ -37,11 +37,11 @@ pub fn keep_records(office: HeadOffice, edit tx: Tx, close: Int) {
   tx.execute("""
     insert into {to.stores} (close, code, name, region, opened_on, settling_days)
     select {close}, code, name, region, opened_on, settling_days
-    from {access.stores_to_edit(office)}
+    from {access.stores(office.user)}
     """)
   tx.execute("""
     insert into {to.disruptions} (close, id, store, kind, first_day, last_day)
-    select {close}, id, store, kind, first_day, last_day from {access.disruptions_to_edit(office)}
+    select {close}, id, store, kind, first_day, last_day from {access.disruptions(office.user)}
     """)
 }
 
