@@ -4,8 +4,8 @@ import time { Date }
 import server/db { Tx }
 import ./access { User }
 import ./core/days { Day }
+import ./core/ledger { Ledger }
 import ./core/qualifying { Disruption, DisruptionKind, StoreFacts }
-import ./core/report { Ledger }
 import ./core/restatement { Standing }
 import ./core/sales { Money, Takings, add_takings, sold_on }
 import ./core/slots { Slot }

@@ -1,8 +1,9 @@
 import ./qualifying { Exclusion }
+import ./sales { Money }
 
 // Adds a store with one pair of days. Each line is a department, and its sales last year and this.
 fn Summary.add(edit self, region: Str, lines: [(Str, Int, Int)], reason: Reason? = none) {
-  var ledger = Ledger {}
+  var ledger = Ledger()
   for (department, last_year, this_year) in lines {
     ledger.add(0, department, Money(last_year))
     ledger.add(364, department, Money(this_year))
@@ -34,16 +35,4 @@ test "growth is summed by region, by department, and by both" {
     LeftOut { reason: :not_yet_open, store_days: 1, sales: Sales { this_year: 5500 } },
     LeftOut { reason: :not_submitted, store_days: 1 },
   ]
-}
-
-test "a day of zeros has no line above or below zero" {
-  var ledger = Ledger()
-  for (day, food, cafe) in [(1, 0, 0), (2, 50, -50), (3, 0, 1), (4, -20, 0)] {
-    ledger.add(day, "food", Money(food))
-    ledger.add(day, "cafe", Money(cafe))
-  }
-
-  ledger.add(5, "cafe", 0)
-  expect ledger.days_of_zeros().keys() == [1, 5]
-  expect Ledger().days_of_zeros().is_empty()
 }
