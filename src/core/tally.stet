@@ -53,18 +53,6 @@ pub spec fn cents_judged(verdicts: [Verdict], takings: Takings, part: Part, side
 }
 
 pub fn Tally.of(verdicts: [Verdict], takings: Takings) -> Tally {
-  claim result.total.this_year.units
-    == verdicts.sum(each => cents_on(takings, each.slot.this_year()))
-  claim result.total.last_year.units
-    == verdicts.sum(each => cents_on(takings, each.slot.last_year()))
-  claim result.comparable.this_year.units == verdicts.sum(each => {
-    if each.exclusion is none { cents_on(takings, each.slot.this_year()) } else { 0 }
-  })
-
-  claim result.comparable.last_year.units == verdicts.sum(each => {
-    if each.exclusion is none { cents_on(takings, each.slot.last_year()) } else { 0 }
-  })
-
   claim every part: Part {
     every side: Side {
       result.cents(part, side) == cents_judged(verdicts, takings, part, side)

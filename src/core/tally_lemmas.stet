@@ -30,7 +30,8 @@ pub proof fn zeros_only_move_sales(store: StoreFacts, slots: [Slot], takings: Ta
   claim cents_judged(after, takings, :excluded, side)
     == cents_judged(before, takings, :excluded, side) + moved
 
-  moves_add_up(before, after, takings, side)
+  moves_add_up(before, after, takings, :this_year)
+  moves_add_up(before, after, takings, :last_year)
 }
 
 proof fn moves_add_up(before: [Verdict], after: [Verdict], takings: Takings, side: Side) {
