@@ -21,14 +21,7 @@ pub data Growth is Json {
   left_out: List<LeftOut>,
 }
 
-// One department of one store.
-data Cell { department: Text, tally: Tally }
-
-spec fn cents_of(cells: [Cell], part: Part, side: Side) -> Int {
-  cells.sum(cell => cell.tally.cents(part, side))
-}
-
-// What each department sold in a group of stores, which is a region or the chain.
+// What each department sold in a group of stores, which is one store, a region or the chain.
 type Group = Map<Text, Tally>
 
 spec fn cents_in_group(group: Group, part: Part, side: Side) -> Int {
@@ -39,44 +32,50 @@ spec fn cents_under(group: Group, department: Str, part: Part, side: Side) -> In
   if group.get(department) is some(tally) { tally.cents(part, side) } else { 0 }
 }
 
-// Whether each department has grown by just its own cells, and is new only if it has one.
-spec fn has_grown(before: Group, after: Group, cells: [Cell]) -> Bool {
+// Whether each department has grown by just its own sales in `added`, and is new only if it's
+// there.
+spec fn has_grown(before: Group, after: Group, added: Group) -> Bool {
   every department: Text {
-    after.has(department)
-        == (before.has(department) or cells.any(cell => cell.department == department))
+    after.has(department) == (before.has(department) or added.has(department))
       and every part: Part {
         every side: Side {
           cents_under(after, department, part, side) - cents_under(before, department, part, side)
-            == cells.sum(cell => if cell.department == department {
-              cell.tally.cents(part, side)
-            } else {
-              0
-            })
+            == cents_under(added, department, part, side)
         }
       }
   }
 }
 
-fn add_cells(edit group: Group, cells: [Cell]) {
-  claim has_grown(old group, group, cells)
+fn add_group(edit group: Group, added: Group) {
+  claim has_grown(old group, group, added)
   claim every part: Part {
     every side: Side {
       cents_in_group(group, part, side)
-        == cents_in_group(old group, part, side) + cents_of(cells, part, side)
+        == cents_in_group(old group, part, side) + cents_in_group(added, part, side)
     }
   }
 
-  for at, cell in cells {
-    invariant has_grown(old group, group, cells[..at])
-    invariant every part: Part {
-      every side: Side {
-        cents_in_group(group, part, side)
-          == cents_in_group(old group, part, side) + cents_of(cells[..at], part, side)
+  for department, tally in added {
+    invariant every name: Text {
+      is_added = added.has(name) and not _rest.has(name)
+      group.has(name) == ((old group).has(name) or is_added) and every part: Part {
+        every side: Side {
+          cents_under(group, name, part, side) - cents_under(old group, name, part, side)
+            == (if is_added { cents_under(added, name, part, side) } else { 0 })
+        }
       }
     }
 
-    edit sum = group.get_or_insert(cell.department, Tally())
-    sum = sum.plus(cell.tally)
+    invariant every part: Part {
+      every side: Side {
+        cents_in_group(group, part, side)
+            + _rest.entry_list().sum(each => each.value.cents(part, side))
+          == cents_in_group(old group, part, side) + cents_in_group(added, part, side)
+      }
+    }
+
+    edit sum = group.get_or_insert(department, Tally())
+    sum = sum.plus(tally)
   }
 }
 
@@ -118,9 +117,9 @@ pub fn Summary.new() -> Summary {
 
 pub fn Summary.add_store(edit self, region: Str, verdicts: [Verdict], ledger: Ledger) {
   // The store's departments are added to the chain and to its own region, and no other changes.
-  claim has_grown(old @chain, @chain, cells_of(verdicts, ledger))
+  claim has_grown(old @chain, @chain, group_of(verdicts, ledger))
   claim @regions.get(region) is some(own)
-    and has_grown((old @regions).get(region) else Map(), own, cells_of(verdicts, ledger))
+    and has_grown((old @regions).get(region) else Map(), own, group_of(verdicts, ledger))
   claim every name: Text {
     name == region or identical(@regions.get(name), (old @regions).get(name))
   }
@@ -138,9 +137,9 @@ pub fn Summary.add_store(edit self, region: Str, verdicts: [Verdict], ledger: Le
     == old @compared_store_days + verdicts.count(each => each.exclusion is none)
   claim has_added(old @left_out, @left_out, verdicts, ledger.whole_store)
 
-  cells = cells_of(verdicts, ledger)
-  add_cells(edit @chain, cells)
-  add_cells(edit @regions.get_or_insert(region, Map()), cells)
+  store = group_of(verdicts, ledger)
+  add_group(edit @chain, store)
+  add_group(edit @regions.get_or_insert(region, Map()), store)
   for at, verdict in verdicts {
     invariant has_added(old @left_out, @left_out, verdicts[..at], ledger.whole_store)
     invariant every side: Side {
@@ -182,35 +181,49 @@ spec fn cents_for(reason: Reason, verdicts: [Verdict], takings: Takings, side: S
   })
 }
 
-fn cells_of(verdicts: [Verdict], ledger: Ledger) -> List<Cell> {
-  spec departments = ledger.by_department.entry_list()
+fn group_of(verdicts: [Verdict], ledger: Ledger) -> Group {
+  claim every department: Text {
+    result.has(department) == ledger.by_department.has(department)
+  }
 
-  claim result.size == departments.size
-  claim every at, cell in result {
-    cell.department == departments[at].key
-      and cell.tally == Tally.of(verdicts, departments[at].value)
+  claim every department, takings in ledger.by_department {
+    result.get(department) == Tally.of(verdicts, takings)
   }
 
   // The departments add up to the whole store.
   claim every part: Part {
     every side: Side {
-      cents_of(result, part, side) == cents_judged(verdicts, ledger.whole_store, part, side)
+      cents_in_group(result, part, side) == cents_judged(verdicts, ledger.whole_store, part, side)
     }
   }
 
-  cells = ledger.by_department.map((department, takings) => {
-    Cell { department, tally: Tally.of(verdicts, takings) }
-  })
+  var group: Group = Map()
+  group.reserve(ledger.by_department.size)
+  for department, takings in ledger.by_department {
+    invariant every name: Text {
+      group.has(name) == (ledger.by_department.has(name) and not _rest.has(name))
+    }
+
+    invariant every part: Part {
+      every side: Side {
+        cents_in_group(group, part, side)
+            + _rest.entry_list().sum(each => cents_judged(verdicts, each.value, part, side))
+          == ledger.by_department.values().sum(each => cents_judged(verdicts, each, part, side))
+      }
+    }
+
+    group[department] = Tally.of(verdicts, takings)
+  }
 
   prove every part: Part {
     every side: Side {
-      cents_of(cells, part, side) == cents_judged(verdicts, ledger.whole_store, part, side)
+      cents_in_group(group, part, side) == cents_judged(verdicts, ledger.whole_store, part, side)
     }
   } by {
     departments_add_up(ledger, verdicts, part, side)
   }
 
-  cells
+  group
 }
 
 pub fn Summary.growth(self) -> Growth {
