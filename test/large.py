@@ -6,23 +6,19 @@ import time
 from concurrent.futures import ThreadPoolExecutor
 from decimal import Decimal
 
+import chain
 import server
 from server import call, run_sql, timed
 
 STORES = int(os.environ.get("STORES", 20))
 
 
-def fill_database():
-    """Adds the sales a day at a time, as they'd really be laid out."""
-    run_sql(f"""
-        insert into region select 'region-' || n, 'A region' from generate_series(0, 9) n;
-        insert into department select 'd' || n, 'A department' from generate_series(1, 1300) n;
-        insert into store select 'store-' || n, 'A store', 'region-' || n % 10, '2020-01-01', 0
-          from generate_series(1, {STORES}) n;
-        insert into sale
-          select code, date '2024-02-04' + n, 'd' || d, case when n < 364 then 1000 else 1025 end
-          from generate_series(0, 727) n, store, generate_series(1, 20) d order by n, code;
-        analyze sale""")
+def set_up():
+    chain.add_years(2024, 2025, 2026)
+    chain.add_departments(1300)
+    chain.spread_stores(STORES)
+    for year, amount in [(2024, 1000), (2025, 1025)]:
+        chain.sell_daily(chain.first_day_of(year), chain.last_day_of(year), departments=20, amount=amount)
 
 
 def submit(store, departments, amount, day="2026-02-01"):
@@ -86,9 +82,7 @@ def time_a_year_of_zeros():
 
 
 with server.running():
-    for year, first_day in [(2024, "2024-02-04"), (2025, "2025-02-02"), (2026, "2026-02-01")]:
-        call("PUT", f"/calendar/years/{year}", {"first_day": first_day, "weeks": 52})
-    timed("loading", fill_database)
+    timed("loading", set_up)
 
     week = timed("a week's growth", lambda: call("GET", "/reports/growth?year=2025&to_week=1"))
     year = timed("a year's growth", lambda: call("GET", "/reports/growth?year=2025"))

@@ -2,6 +2,7 @@
 """Pages through the corrections while long and short ones are being made, through two servers."""
 from concurrent.futures import ThreadPoolExecutor
 
+import chain
 import server
 from server import call, timed
 
@@ -10,18 +11,18 @@ STORES = {"bath": (700, 100), "hull": (1, 1000), "leeds": (1, 1000), "york": (1,
 
 
 def set_up():
-    call("PUT", "/calendar/years/2026", {"first_day": "2026-02-01", "weeks": 52})
+    chain.add_years(2026)
+    chain.add_departments(700)
     call("PUT", "/regions/north", {"name": "North"})
-    server.run_sql("insert into department select 'd' || n, 'A department' from generate_series(0, 699) n")
     for store in STORES:
-        call("PUT", f"/stores/{store}", {"name": store, "region": "north", "opened_on": "2015-03-01"})
+        chain.put_store(store, "north")
     call("POST", "/closes", {"year": 2026, "week": 19})
 
 
 def keep_correcting(store, replica):
     size, times = STORES[store]
     for amount in range(times):
-        lines = [{"department": f"d{n}", "amount": amount} for n in range(size)]
+        lines = [{"department": f"d{n}", "amount": amount} for n in range(1, size + 1)]
         call("PUT", f"/stores/{store}/sales/2026-06-07", {"lines": lines, "reason": "a race"}, replica)
 
 

@@ -4,12 +4,13 @@ import itertools
 import threading
 import time
 from concurrent.futures import ThreadPoolExecutor
-from datetime import date, timedelta
+from datetime import timedelta
 
+import chain
 import server
 from server import call
 
-FIRST_DAY = date(2025, 2, 2)
+FIRST_DAY = chain.first_day_of(2025)
 STORES = [f"store-{n}" for n in range(6)]
 REGIONS = [f"region-{n}" for n in range(10)]
 WEEKS = 30
@@ -17,10 +18,6 @@ WEEKS = 30
 amounts = itertools.count(1)
 next_week = 1
 is_over = threading.Event()
-
-
-def put_store(code, region):
-    call("PUT", f"/stores/{code}", {"name": code, "region": region, "opened_on": "2015-01-01"})
 
 
 def sell(store, week, amount):
@@ -37,7 +34,7 @@ def keep_selling(store):
 def keep_moving():
     """Moves a store and then counts the move in its sales, so the count is never ahead."""
     for count in itertools.count(1):
-        put_store("mover", REGIONS[count % len(REGIONS)])
+        chain.put_store("mover", REGIONS[count % len(REGIONS)])
         sell("mover", 1, count)
         if is_over.is_set():
             return
@@ -82,12 +79,12 @@ def check(week, published, corrections):
 
 
 with server.running():
-    call("PUT", "/calendar/years/2025", {"first_day": str(FIRST_DAY), "weeks": 52})
+    chain.add_years(2025)
     call("PUT", "/departments/food", {"name": "Food"})
     for region in REGIONS:
         call("PUT", f"/regions/{region}", {"name": region})
     for store in STORES + ["mover"]:
-        put_store(store, REGIONS[0])
+        chain.put_store(store, REGIONS[0])
 
     with ThreadPoolExecutor(16) as callers:
         busy = [callers.submit(keep_selling, store) for store in STORES + STORES[:2]] + [callers.submit(keep_moving)]

@@ -6,6 +6,7 @@ import random
 from collections import Counter
 from decimal import Decimal
 
+import chain
 import server
 from server import call, run_sql, timed
 
@@ -13,7 +14,7 @@ GROWTH = "/reports/growth?from=2026-06-07&to=2026-06-07"
 STORES, DEPARTMENTS, REGIONS = 1000, 700, 500
 
 
-def fill_database(code_size):
+def replace_chain(code_size):
     """Codes are numbers, padded with zeros."""
     code = f"lpad(n::text, {code_size}, '0')"
     run_sql(f"""
@@ -62,7 +63,7 @@ def unevenly(regions, rng):
 
 def check_chain(code_size, splits):
     """The last split is also tried at a close, and by region."""
-    timed("loading", lambda: fill_database(code_size))
+    timed("loading", lambda: replace_chain(code_size))
     for regions in splits:
         report = check_split(code_size, regions)
     close = call("POST", "/closes", {"year": 2026, "week": 19})["number"]
@@ -74,11 +75,8 @@ def check_chain(code_size, splits):
 
 
 def set_up():
-    for year, first_day in [(2025, "2025-02-02"), (2026, "2026-02-01")]:
-        call("PUT", f"/calendar/years/{year}", {"first_day": first_day, "weeks": 52})
-
-    # Checking these would take most of the script's time.
-    run_sql("alter table sale drop constraint sale_store_fkey, drop constraint sale_department_fkey")
+    chain.add_years(2025, 2026)
+    chain.skip_checks_on_sales()
 
 
 if __name__ == "__main__":
