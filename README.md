@@ -265,7 +265,7 @@ that it's on for every report, except those for a close from before that rule ex
 - That the largest chain gets one day's growth, by test/wide.py and slow/splits.py.
 - That a fifth growth report waits its turn, or gets 503 after two minutes.
 
-test/model.py compares all three reports with a plain model, under 14 calendars. They have holidays in
+test/against_model.py compares all three reports with the plain model in test/model.py, under 14 calendars. They have holidays in
 week 53, before the first day and past the last, and the sales have days of zeros and lines that cancel
 out. It then makes six closes, and changes sales, stores, refits and the calendar after each. Every
 close's reports have to stay the same, and the corrections and restatements, whole and narrowed, have to
