@@ -1,23 +1,31 @@
 # Comparable Store Sales
 
-An HTTP service on Postgres that compares this year's sales with last year's, using only the stores
-and days that can fairly be compared. Managers submit daily sales by department, and head office
-records openings, refits, closures and the calendar. It reports true growth by region and
-department, and lists everything that it left out, with the reason. Head office can close the books,
-so that a published figure stays put.
+Opening new shops makes a chain look healthy even when its old ones are shrinking. This service shows
+a retailer its true growth, by comparing this year's sales with last year's for only the stores and
+days that can fairly be compared.
 
-## Running it
-Build it with `stet build`, which writes tmp/main. It needs Postgres 14 or later, and makes its own
-tables.
+Store managers submit each day's sales by department. Head office records openings, refits, closures
+and the calendar of trading years and holidays. The service then reports growth by region and
+department, and lists everything that it left out, with the reason. Head office can also close the
+books, so that a published figure stays put. It's all done over HTTP, and the data is kept in Postgres.
 
+## Getting a growth report
+You need Stet, curl 7.82 or later, and Postgres 14 or later. Run these commands in the project's folder,
+to build the server, start it and wait until it's ready:
+
+    stet build
     export ADMIN_TOKEN=$(openssl rand -hex 16)
     kit/bin/with-database tmp/main &
+    curl -s --retry 60 --retry-delay 1 --retry-connrefused -o /dev/null 127.0.0.1:8080/healthz
 
-That uses the database in `DATABASE_URL`, or starts one for development if there's none. `HOST` and
-`PORT` say where it listens (127.0.0.1:8080), and `HOSTS` lists the names that it answers to. Once
-it's ready, try a chain whose old store shrank, while a new one opened:
+The server uses the database in `DATABASE_URL`, and makes its own tables. If that isn't set, the script
+starts a database for development. `HOST` and `PORT` say where the server listens, and `HOSTS` lists the
+names that it answers to. `ADMIN_TOKEN` is the token of head office's first account.
 
-    api() { curl -sS -X "$1" "127.0.0.1:8080$2" -H "Authorization: Bearer $ADMIN_TOKEN" ${3:+--json "$3"}; }
+Now record a small chain, and ask for its growth on Easter Sunday. Leeds is an old store whose sales
+fell from 1000 to 900, and Hull is a new one that sold 600.
+
+    api() { curl -sS -X "$1" "127.0.0.1:8080$2" -H "Authorization: Bearer $ADMIN_TOKEN" ${3:+--json} ${3:+"$3"}; }
     api PUT /calendar/years/2025 '{"first_day": "2025-02-02", "weeks": 52}'
     api PUT /calendar/years/2026 '{"first_day": "2026-02-01", "weeks": 52}'
     api PUT /calendar/holidays/2025-04-20 '{"name": "easter"}'
@@ -30,18 +38,26 @@ it's ready, try a chain whose old store shrank, while a new one opened:
     api PUT /stores/leeds/sales/2026-04-05 '{"lines": [{"department": "food", "amount": 900}]}'
     api PUT /stores/hull/sales/2026-04-05 '{"lines": [{"department": "food", "amount": 600}]}'
     api GET '/reports/growth?from=2026-04-05&to=2026-04-05'
-    api GET '/reports/exclusions?from=2026-04-05&to=2026-04-05'
 
-The chain, each region, each department, and each department within a region get figures like these:
+The reply's `sales` has these figures for the chain. Its total sales rose by 50%, but its true growth,
+which is `growth_percent`, is -10%.
 
     {"comparable": {"this_year": 900.00, "last_year": 1000.00},
      "excluded": {"this_year": 600.00, "last_year": 0.00},
      "total": {"this_year": 1500.00, "last_year": 1000.00},
      "growth_percent": -10.00, "total_growth_percent": 50.00}
 
+The reply has figures in the same form for each region, each department, and each department within a
+region. The exclusions report shows that Hull's day was left out as `not_yet_open`, since the store
+wasn't open at Easter last year:
+
+    api GET '/reports/exclusions?from=2026-04-05&to=2026-04-05'
+
 ## How days are compared
+Each day is paired with a day about a year before, which is called its counterpart.
 - An ordinary day meets the same weekday 52 weeks earlier.
-- A holiday meets the holiday of the same name that's within 90 days of that date.
+- A holiday meets the holiday of the same name that's within 90 days of that date, even if both are in
+  one trading year.
 - If a holiday took an ordinary day's counterpart, that day gets the one that the holiday gave up,
   provided that it's an ordinary day on the same weekday.
 
@@ -59,13 +75,17 @@ A store's pair of days is compared only if both qualify. Otherwise both are left
 | `unmatched_holiday` | It's a holiday that has no match in the other year |
 | `displaced_by_holiday` | It's an ordinary day that a holiday left without a partner |
 
+So a new store is first compared 52 weeks after it opens. Head office can give it `settling_days`, to
+leave out its opening rush as well.
+
 Nobody has to record `no_trade`, and the day qualifies again if its real sales are sent. A day with
-any line above or below zero did trade, even if its lines add up to zero.
+any line above or below zero did trade, in all of its departments, even if its lines add up to zero.
 
 ## Tying a year to the books
 The days that a year is compared with aren't always those of the trading year before it. So growth
-for exactly one whole trading year also has `last_trading_year`, if the calendar has that year. It
-covers just the report's stores:
+for exactly one whole trading year, whether that's asked for by its number, its weeks or its dates, also
+has `last_trading_year`, if the calendar has that year. It covers just the report's stores, and looks
+like this:
 
     {"year": 2022, "sales": 500.00,
      "omitted": [{"day": "2023-03-26", "sales": 500.00, "reason": "paired_in_another_year"}],
@@ -73,14 +93,17 @@ covers just the report's stores:
 
 - `sales` is everything submitted for that year, and is `total.this_year` in that year's own report.
 - `omitted` has its days that this report doesn't count as last year's. A day is
-  `paired_in_another_year` if it's the counterpart of a day outside the period, and otherwise
-  `restated_week`, for week 1 of a 53-week year.
+  `paired_in_another_year` if it's the counterpart of any day outside the period, even one in its own
+  year or past the calendar's end. Otherwise it's `restated_week`, for week 1 of a 53-week year.
 - `borrowed` has the days of any other year that this report counts as last year's.
 
-`total.last_year`, plus the omitted sales, less the borrowed sales, is exactly `sales`.
+Both lists are in date order, and have their days even if nothing was sold on them. `total.last_year`,
+plus the omitted sales, less the borrowed sales, is exactly `sales`.
 
 ## Closing the books
-`POST /closes` closes every day up to the end of a week, and gives the close a number:
+`POST /closes` closes every day up to the end of a week, and gives the close a number. These commands
+go on from the example above. They close Easter's week, and then correct Leeds' sales to 950. The close's
+report still shows -10.00, and the restatement shows that Leeds has gone from that to -5.00.
 
     api POST /closes '{"year": 2026, "week": 10}'
     api PUT /stores/leeds/sales/2026-04-05 '{"lines": [{"department": "food", "amount": 950}], "reason": "till 3 was missed"}'
@@ -108,22 +131,12 @@ covers just the report's stores:
 
 A close copies the stores, regions, refits, closures and calendar, but no sales. Its reports take a
 corrected day's sales from the first correction since. So **never write to a closed day except through
-this service**, and stop any server from before there were closes before making the first. Such a
-build won't start again on this database.
-
-A close that was made before `no_trade` existed still compares its days of zeros, so that its reports
-stay as they were published. Its restatement shows the difference, and closing the week again publishes
-the new figures. Stop any server from before `no_trade` before making that close, since it would compare
-those days. Such a build won't start again either.
-
-A correction that was saved before they had `account` has none. Stop any server from that time when you
-upgrade, since its corrections would lack it too, and a reader's pages could skip them. Nor will such a
-build start again.
+this service.**
 
 ## Routes
-Every route but `/healthz` takes a bearer token. `ADMIN_TOKEN` is head office's first. A manager
-belongs to one store, and sees only that store, even in reports. Stores, regions, departments and
-holidays are named by codes of lower-case letters, digits and hyphens.
+Every route but `/healthz` takes a bearer token. A manager belongs to one store, and sees only that
+store, even in reports. Stores, regions, departments and holidays are named by codes of 1 to 40
+lower-case letters, digits and hyphens.
 
 | Head office only | Body |
 |-|-|
@@ -152,14 +165,21 @@ holidays are named by codes of lower-case letters, digits and hyphens.
 A report takes `year`, with any `from_week` and `to_week`, or else `from` and `to` dates that span up
 to 53 weeks. Each takes `close`, which a restatement needs. All but the pairs can be narrowed by
 `region` or `store`. Lists, exclusions and restatements come in pages: pass a page's `next` as `after`,
-with any `limit`.
+with any `limit`. A new account, refit, closure or close comes at the end of its list, so paging doesn't
+skip it.
 
 A report gives 400 for any other parameter, or one with an empty value or none, and names it in the
 reply's `field`. So leave `after` out for the first page of a report.
 
-## How large a chain can be
-The limit is 1,000 stores with 700 departments each, split in any way among up to 500 regions, with
-codes of any length. One day's growth for such a chain takes 2 to 9 s on four cores. Nothing refuses a
+## Limits
+A request's body can have at most 64 KiB, and a larger one gets 413. So a submission of 700 lines with
+long codes only fits if its JSON isn't indented.
+
+Growth gets 507 if the report's stores have about a million refits and closures between them. Half a
+million works.
+
+A chain can have 1,000 stores with 700 departments each, split in any way among up to 500 regions, with
+the longest codes. One day's growth for such a chain takes 2 to 9 s on four cores. Nothing refuses a
 larger chain, but a growth report that needs over 256 MiB gets 507, as it does for 1,000 regions that
 each sell in 700 departments. Such a chain has to ask by region.
 
@@ -172,17 +192,34 @@ For that chain, a close takes under 0.1 s and about 120 KB. A report takes about
 and a whole restatement about one and a half times as long. If every store has corrected one of its
 days since, a week's growth takes 0.4 to 0.8 s, and its restatement 0.6 to 1.1 s.
 
+## Upgrading
+A new build brings the database up to date when it starts. Stop all the old servers first if they're
+from before any of these changes. None of those builds will start again on the upgraded database.
+
+- **Closes.** A server from before there were closes would change a closed day's sales and record no
+  correction. An upgraded database starts with nothing closed.
+- **The reason `no_trade`.** A server from before it would compare days of zeros in a new close's
+  reports. A close that was made back then still compares them, so that its reports stay as they were
+  published. Its restatement lists each store whose figures that reason has changed, though nobody
+  corrected anything. Close the week again to publish the new figures.
+- **A correction's `account`.** A server from before it would save corrections without one, and a
+  reader's pages could skip them. A correction that was saved back then is listed with no `account`.
+
 ## When someone leaves head office
-The accounts and tokens that they issued go on working, and `GET /accounts` doesn't show who issued
-them.
+The accounts and tokens that they issued go on working, even if `ADMIN_TOKEN` is changed, and
+`GET /accounts` doesn't show who issued them. So take these steps.
 1. Remove their account. If they knew `ADMIN_TOKEN`, change it and restart every server.
 2. Replace each token that they issued or saw, by `POST /accounts/:id/token`, head office's first.
 3. Check `GET /accounts`, and remove any account that nobody can vouch for.
 
 ## What's proved, and what's tested
-These are proved for every calculation that finishes. A sum that's too large for 64 bits fails its
-request. The proofs cover the rules. Most of the code that feeds them, or acts on their answers, is only
-tested, and is listed after them.
+The rules for comparing days and adding up sales are proved, which means that the compiler has checked
+them for every possible input. Most of the code that feeds those rules, or acts on their answers, is only
+tested. `stet prove` checks the proofs, and `stet test --scripts` runs the tests.
+
+### What's proved
+These statements hold for every calculation that finishes. A sum that's too large for 64 bits fails its
+request.
 
 **The calendar**
 - Years and holidays make a calendar exactly when the years run on without a gap or an overlap, and
@@ -244,32 +281,38 @@ that it's on for every report, except those for a close from before that rule ex
 - What a store added to a region or the chain at the close, plus its listed difference, is what it adds
   now. That these differences tie the two growth reports together is only tested.
 
-**Only tested**
-- Reading a request's period and filters, and refusing its other parameters.
-- Reading the calendar, and each store's region, opening, refits, closures and sales, as they are now
+### What's only tested
+Tests check that the service does the following, but no proof does.
+- It reads a request's period and filters, and refuses a report's other parameters and a body that's too
+  large.
+- It reads the calendar, and each store's region, opening, refits, closures and sales, as they are now
   or were at a close.
-- Handing each store to the rules once, and writing the replies, including the rows of `/reports/pairs`.
-- Finding a restatement's stores, its figures and its days of zeros, which it does in SQL of its own.
+- It hands each store to the rules once, and writes the replies, including the rows of `/reports/pairs`.
+- It finds a restatement's stores, its figures and its days of zeros, which it does in SQL of its own.
   slow/restatement.py checks that a tenth of the chain takes under a quarter of the time.
-- The order of a report's other rows, which way a half is rounded, and whether a day near the
-  calendar's start gets `no_last_year` or a holiday's reason.
-- Who may see and change what. A test tries every route as another store's manager, and another
-  checks that a manager's reports and refusals stay the same while a second store's data changes.
-- That a removed account or a replaced token is refused, even in a request that's already been sent.
-- That a day counts once when it's sent twice, or by several callers at once.
-- That a close's reports never change, and are those of one moment, even while submissions race it.
-  That's tried in simulation, and on a real database by test/races.py.
-- Which reasons are accepted, and the pages of closes, corrections and restatements.
-- That the lists of corrections, closes, accounts and a store's refits and closures gain new items only at
-  their end. test/paging.py also pages through the corrections while two servers are making them.
-- That the largest chain gets one day's growth, by test/wide.py and slow/splits.py.
-- That a fifth growth report waits its turn, or gets 503 after two minutes.
+- It puts a report's other rows in order, rounds a half away from zero, and chooses between
+  `no_last_year` and a holiday's reason for a day near the calendar's start.
+- It lets each caller see and change only what they may. A test tries every route as another store's
+  manager, and another checks that a manager's reports and refusals stay the same while a second store's
+  data changes.
+- It refuses a removed account or a replaced token, even in a request that's already been sent.
+- It counts a day once when it's sent twice, or by several callers at once.
+- It never changes a close's reports, which are those of one moment, even while submissions race the
+  close. That's tried in simulation, and on a real database by test/races.py.
+- It accepts just the right reasons for a correction, and gives closes, corrections and restatements in
+  pages.
+- It only adds to the end of the lists of corrections, closes, accounts and a store's refits and
+  closures. test/paging.py also pages through the corrections while two servers are making them.
+- It gives the largest chain one day's growth, which test/wide.py and slow/splits.py try.
+- It has a fifth growth report or restatement wait its turn, or gives it 503 after two minutes.
 
-test/against_model.py compares all three reports with the plain model in test/model.py, under 14 calendars. They have holidays in
-week 53, before the first day and past the last, and the sales have days of zeros and lines that cancel
-out. It then makes six closes, and changes sales, stores, refits and the calendar after each. Every
-close's reports have to stay the same, and the corrections and restatements, whole and narrowed, have to
-match the model.
+The limit on refits and closures was only measured by hand.
+
+test/against_model.py compares the pairs, growth and exclusions with a plain model, under 14 calendars.
+They have holidays in week 53, before the first day and past the last, and the sales have days of zeros
+and lines that cancel out. It then makes six closes, and changes sales, stores, refits and the calendar
+after each. Every close's reports have to stay the same, and the corrections and restatements, whole and
+narrowed, have to match the model.
 
 That the saved calendar is valid isn't proved, but checked at each change: by the route, which says
 what's wrong, and again by the database, whichever route or program wrote to it.
