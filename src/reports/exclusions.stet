@@ -9,7 +9,6 @@ import ../comparison { Comparer, Comparison }
 import ../core/days { Day, date_of }
 import ../core/reason { Reason }
 import ../core/sales { Money, Side, Takings }
-import ../core/slots
 import ../core/tally { Figures, Part, Tally, Verdict, cents_judged }
 import ../fields { Code }
 import ../periods { WantedPeriod }

@@ -7,7 +7,6 @@ import server/owned
 import ../access { Stores, User }
 import ../comparison { Comparer }
 import ../core/restatement { Restated }
-import ../core/slots
 import ../history { AsOf }
 import ../periods { WantedPeriod }
 import ../stores { Store }
