@@ -76,9 +76,9 @@ These are the ones that neither SPEC.md nor README.md gives.
   stores submitted on one of its days, in either year. Both are in order of their codes. `no_trade` is
   the last row of its `left_out`.
 - A store is reported in the region that it's in now, or was in at the `close`, for both years.
-- A report's refusals come in this order: 401, a parameter's 400, any wait for a turn, an unknown
-  close's 404, the period's 400 or 409, and then 404 for its `region` or `store`. A stray `&` isn't a
-  parameter.
+- A report's refusals come in this order: 401, 400 for an unknown or empty parameter, any wait for a
+  turn, an unknown close's 404, the period's 400 or 409, and then 404 for its `region` or `store`. A
+  stray `&` isn't a parameter.
 - Each server runs four growth reports or restatements at a time, even if they're for one store.
   Others wait for two minutes, and then get 503. Pairs and exclusions never wait for a turn.
 
